@@ -1,0 +1,8 @@
+// The kinds of text that the input files hold.
+
+// Text that can go on one line of a notice, a mail header or the operator's terminal.
+pub type Line = Text where is_printable(it), "can't have a line break or a control character"
+
+pub type Id = Line where not it.is_empty(), "can't be blank"
+
+fn is_printable(text: Str) -> Bool { not text.chars.any(char => char.is_unsafe_to_print()) }

@@ -1,0 +1,28 @@
+// The morning's file of returned checks.
+import csv
+import ./cells { Id, Line }
+import ./reasons { Reason }
+
+pub type Usd = Decimal(2)
+pub type Amount = Usd where it > 0, "must be more than 0"
+pub type Fee = Usd where it >= 0, "can't be negative"
+
+// Two rows that are alike are two checks, since each was charged its own fee.
+pub data Check { account: Id, number: Line = "", amount: Amount, reason: Reason, fee: Fee }
+
+pub Check is csv.Csv { number as "check" }
+
+pub fn parse(text: Str) -> List<Check> {
+  csv.decode<Check>(text, ',', csv.RecordOptions { allow_missing: ["check"], trim_cells: true })
+}
+
+// Describes the check in two lines. Mail isn't private, so they have only the end of the account.
+pub fn Check.describe(self) -> Text {
+  title = if @number.is_empty() { "A check" } else { "Check {@number}" }
+  """
+    {title} for {dollars(@amount)}, account ending in {@account.last_bytes(4)}
+      {@reason.words}. Fee: {dollars(@fee)}
+    """
+}
+
+pub fn dollars(amount: Usd) -> Text { "${amount.text().with_commas()}" }

@@ -1,0 +1,35 @@
+fn problem_with(row: Str) -> Text {
+  _ = parse("account,check,amount,reason,fee\n{row}\n") catch e { return "{e}" }
+  "none"
+}
+
+test "columns are found by name, and check numbers may be left out" {
+  expect parse("fee,reason,branch,amount,account\r\n25, A ,Elm St,1200.5,00123456\r\n")
+    == [Check { account: "00123456", amount: 1200.50, reason: :insufficient_funds, fee: 25 }]
+}
+
+test "a day may have no returns" { expect parse("account,amount,reason,fee\n").is_empty() }
+
+test "a row that can't go in a notice is refused" {
+  expect problem_with("1,7,10.00,A,0") == "none"
+  expect problem_with(",7,10.00,A,25") == "account: can't be blank, on line 2"
+  expect problem_with("1,\"7\n8\",10.00,A,25")
+    == "check: can't have a line break or a control character, on line 2"
+  expect problem_with("1,7,0,A,25") == "amount: must be more than 0, on line 2"
+  expect problem_with("1,7,10.00,R01,25")
+    == "reason: must be a return reason code from A to Z, on line 2"
+  expect problem_with("1,7,10.00,A,-1") == "fee: can't be negative, on line 2"
+  expect problem_with("1,7,10.00,A,1.005")
+    == "fee: must be a number with at most 2 decimal places, on line 2"
+  expect problem_with("1,7,10.00,A,")
+    == "fee: is empty, but must be a number with at most 2 decimal places, on line 2"
+  expect problem_with("1,7,10.00,A")
+    == "a row has a different number of cells than the header, on line 2"
+}
+
+test "a check is described in words, without the whole account number" {
+  check = Check { account: "00123456", number: "88", amount: 1200.5, reason: :stop_payment, fee: 0 }
+  expect check.describe()
+    == "Check 88 for $1,200.50, account ending in 3456\n  Payment was stopped. Fee: $0.00"
+  expect Check { ..check, number: "" }.describe().starts_with("A check for $1,200.50,")
+}
