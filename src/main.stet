@@ -2,33 +2,56 @@
 import cli
 import io
 import system
+import time
+import ./cells { Id }
+import ./customers
+import ./notices { Notice }
 import ./returns
 
 // Tells each customer about a day's returned checks.
-type Command =
-  | preview(returns: cli.File)  // print the returned checks
+data Options {
+  command: Command,
+  day: time.Date,       // the date of the returns file, such as 2027-01-07
+  returns: cli.File,    // the day's returned checks, as CSV
+  customers: cli.File,  // whose each account is, as CSV
+  union_name: Id,       // the credit union's name, which signs the notices
+}
 
-Command is cli.Cli
+type Command =
+  | preview  // print the notices, and send nothing
+
+Options is cli.Cli { command as "COMMAND", union_name as "--union NAME" }
 
 // Something that stops the run, in words for the operator.
 data Problem { message: Text }
 
-fn read_returns(file: cli.File) -> List<returns.Check> {
+fn parse_file<T: Owned, E: Shown>(file: cli.File, parse: fn(Str) -> T fails E) -> T {
   text = io.read_text(file.path())
-  returns.parse(text) catch e { fail Problem { message: "{file.text()}: {e}" } }
+  parse(text) catch e { fail Problem { message: "{file.text()}: {e}" } }
 }
 
-fn run(command: Command) -> u8 {
-  match command {
-    :preview(file) => for check in read_returns(file) { Console.print(check.describe()) }
+fn read_notices(options: Options) -> List<Notice> {
+  directory = parse_file(options.customers, customers.parse)
+  parse_file(options.returns, text => notices.group(returns.parse(text), directory))
+}
+
+fn preview(options: Options) -> u8 {
+  for notice in read_notices(options) {
+    Console.print("----- {notice.addressee()}\n{notice.text(options.day, options.union_name)}")
   }
 
   0
 }
 
+fn run(options: Options) -> u8 {
+  match options.command {
+    :preview => preview(options)
+  }
+}
+
 fn main() -> u8 {
-  command = cli.read<Command>("notices") catch e { return cli.report(e) }
-  run(command) catch e {
+  options = cli.read<Options>("notices") catch e { return cli.report(e) }
+  run(options) catch e {
     message = match e {
       Problem(problem) => problem.message
       io.Error(error) => Text(error.unquoted())

@@ -3,5 +3,8 @@
 set -eu
 
 printf 'account,amount,reason,fee\n10001111,1200.00,A,25.00\n' > returns.csv
-"$PROGRAM" preview returns.csv | grep -qF 'Fee: $25.00'
-"$PROGRAM" --help | grep -q usage
+printf 'account,customer,name,email\n10001111,C1,Ann Lee,ann@example.com\n' > customers.csv
+"$PROGRAM" preview --day 2027-01-07 --returns returns.csv --customers customers.csv --union Elm > out
+grep -qF 'Total fees: $25.00' out
+"$PROGRAM" --help > out
+grep -q usage out
