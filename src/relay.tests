@@ -1,0 +1,122 @@
+import fake_net
+import test_peers { Step, with_peers }
+
+with fake_net
+
+// The points in a conversation at which the relay speaks.
+table Point   | usual_reply: Str {
+  greeting    | "220 relay ready"
+  hello       | "250 relay"
+  sender      | "250 ok"
+  recipient   | "250 ok"
+  data        | "354 go ahead"
+  end_of_body | "250 queued"
+}
+
+type Mishap = says(Text) | closes | resets | hangs
+
+fn steps_of(mishap: Mishap) -> List<Step> {
+  match mishap {
+    :says(reply) => [test_peers.send(1, "{reply}\r\n")]
+    :closes => [Step { action: :close }]
+    :resets => [Step { action: :reset }]
+    :hangs => []
+  }
+}
+
+data Conversation { offer: Relay.offer, body: Relay.send_body? = none, heard: List<Text> = [] }
+
+fn send_message(message: Str, uses_tls: Bool) -> Conversation {
+  peer = settings.parse_peer("relay:25") else panic("that's a peer")
+  sender = smtp.Address.parse("office@union.example") else panic("that's an address")
+  to = smtp.Address.parse("ann@example.com") else panic("that's an address")
+  with Relay = SmtpRelay.new(peer, sender, uses_tls) {
+    var conversation = Conversation { offer: Relay.offer(to) }
+    if conversation.offer is :ready { conversation.body = Relay.send_body(message) }
+    _ = Relay.hang_up()
+    conversation
+  }
+}
+
+// Sends a message to a relay that behaves well, except at one point.
+fn converse(
+  at: Point,
+  mishap: Mishap,
+  message: Str = "Hello\r\n",
+  uses_tls: Bool = false,
+) -> Conversation {
+  var heard = List<Text>()
+  outcome = with_peers(
+    1h,
+    [test_peers.Server { port: 25 }],
+    [],
+    (event, received) => {
+      if event.kind is not :opened {
+        end = if heard.last() == "DATA" { "\r\n.\r\n" } else { "\r\n" }
+        heard.push((test_peers.read_until(edit received, end) else return []).utf8_lossy())
+      }
+
+      point = Point.all.get(heard.size) else return steps_of(:says("221 bye"))
+      steps_of(if point == at { mishap } else { :says(point.usual_reply) })
+    },
+    () => send_message(message, uses_tls),
+  )
+
+  Conversation { ..(outcome.result else panic("it gives up within an hour")), heard }
+}
+
+test "a message is accepted, and a line with only a dot doesn't end it" {
+  expect converse(:end_of_body, :says("250 queued"), "a\r\n.\r\nb\r\n") == Conversation {
+    offer: :ready,
+    body: :accepted,
+    heard: [
+      "EHLO union.example",
+      "MAIL FROM:<office@union.example>",
+      "RCPT TO:<ann@example.com>",
+      "DATA",
+      "a\r\n..\r\nb",
+      "QUIT",
+    ],
+  }
+}
+
+fn any_trouble() -> Mishap {
+  each(Mishap.closes, :resets, :hangs, :says("421 closing"), :says("451 later"), :says("what?"))
+}
+
+test "trouble before the recipient is named means that the relay is unavailable" {
+  at = each(Point.greeting, :hello, :sender)
+  expect converse(at, any_trouble()).offer is :unavailable(_)
+}
+
+test "trouble after that, and before the body, is only this message's" {
+  expect converse(each(Point.recipient, :data), any_trouble()).offer is :not_taken(_)
+}
+
+test "an address is refused only by a lasting refusal of the recipient" {
+  expect converse(:recipient, :says("550-5.1.1 no such\r\n550 user\u{1b}")).offer
+    == :address_refused("the relay said 550 5.1.1 no such user\u{fffd}")
+  reply = each("450 mailbox busy", "530 sign in first", "554 5.7.1 relay access denied")
+  expect converse(:recipient, :says(reply)).offer == :not_taken("the relay said {reply}")
+  expect converse(:data, :says("554 no")).offer == :not_taken("the relay said 554 no")
+}
+
+test "after the body, a refusal means that it wasn't taken" {
+  reply = each("421 closing", "451 later", "554 looks like spam")
+  expect converse(:end_of_body, :says(reply)).body == :not_taken("the relay said {reply}")
+}
+
+test "after the body, any other trouble leaves its fate unknown" {
+  mishap = each(Mishap.closes, :resets, :hangs, :says("what?"), :says("299 hm"), :says("250-que"))
+  expect converse(:end_of_body, mishap).body is some(:unknown(_))
+}
+
+test "nothing is said of the message if the relay doesn't offer TLS" {
+  conversation = converse(:hello, :says("250 relay"), uses_tls: true)
+  expect conversation.offer == :unavailable("the relay doesn't offer TLS")
+  expect conversation.heard.all(line => line is "EHLO union.example" | "QUIT")
+}
+
+test "a relay that isn't listening is unavailable" {
+  expect send_message("Hello", false).offer is :unavailable(_)
+}
