@@ -1,0 +1,115 @@
+// Sends notices through the relay, and keeps the ledger in step with what the relay may have.
+import smtp
+import ./cells { Id }
+import ./ledger { Ending, Ledger, Records }
+import ./relay { Relay }
+import ./returns { Check }
+
+// A notice that's ready to go. `message` is the whole email, with its headers.
+pub data Letter { customer: Id, to: smtp.Address, checks: List<Check>, message: Text }
+
+// `setbacks` says why, for each notice that was tried and didn't go.
+pub data Run { sent: Int = 0, setbacks: Map<Id, Text> = Map() }
+
+type Attempt = sent | settled | not_taken(Text) | unavailable(Text) | uncertain
+
+pub fn send_all(edit ledger: Ledger, letters: [Letter]) -> Run {
+  var run = Run {}
+  for letter in letters {
+    attempt = send_one(edit ledger, letter)
+    _ = Relay.hang_up()
+    match attempt {
+      :sent => run.sent += 1
+      :settled => {}
+
+      // Going on means that one notice that always fails can't hold up the rest.
+      :not_taken(why) => run.setbacks[letter.customer] = why
+      :unavailable(why) => {
+        run.setbacks[letter.customer] = why
+        break
+      }
+
+      // A relay that's failing at this point could leave every notice in doubt.
+      :uncertain => break
+    }
+  }
+
+  run
+}
+
+fn send_one(edit ledger: Ledger, letter: Letter) -> Attempt {
+  // A notice that may have gone is left alone, and any other goes at most once.
+  claim if (old ledger).may_have_gone(letter.customer) {
+    Relay.send_body never called and Records.save never called
+  }
+
+  claim Relay.send_body.calls.size <= 1
+
+  // The body goes to its own address, and only once it's recorded as started.
+  claim before Relay.send_body(message) {
+    message == letter.message and last Relay.offer(to) returned :ready and to == letter.to
+  }
+
+  claim before Relay.send_body(_) {
+    last Records.save(record) returned :saved and record.state is :started
+  }
+
+  // It's recorded as sent only after the relay accepts it.
+  claim before Records.save(record) {
+    if record.state is :sent { Relay.send_body returned :accepted }
+  }
+
+  // No record lets it be sent again while the relay may have it.
+  claim before Records.save(record) {
+    if record.state is not :started | :sent | :uncertain {
+      every Relay.send_body(_) returned answer { answer is :not_taken(_) }
+    }
+  }
+
+  claim every Relay.send_body(_) returned answer {
+    answer is :not_taken(_) or ledger.may_have_gone(letter.customer)
+  }
+
+  // Every record is this letter's own.
+  claim before Records.save(record) {
+    record.customer == letter.customer and record.checks == letter.checks
+  }
+
+  // A notice that's due does go, if the relay and the disk are willing.
+  claim if succeeds and not (old ledger).may_have_gone(letter.customer) {
+    Relay.offer called and (Relay.offer never returned :ready or Relay.send_body called)
+  }
+
+  if ledger.may_have_gone(letter.customer) { return :settled }
+
+  address = letter.to.as_str()
+  match Relay.offer(letter.to) {
+    :ready => {}
+    :address_refused(why) => {
+      ledger.record_refused_address(letter.customer, address, letter.checks, why)
+      return :settled
+    }
+    :not_taken(why) => return :not_taken(why)
+    :unavailable(why) => return :unavailable(why)
+    :timed_out | :canceled | :malformed => return :unavailable(interrupted)
+  }
+
+  // This comes as late as it can, since a crash from here on leaves the notice in doubt.
+  started = ledger.start(letter.customer, address, letter.checks)
+  ending: Ending = match Relay.send_body(letter.message) {
+    :accepted => :sent
+    :not_taken(why) => :released(why)
+    :unknown(why) => :uncertain(why)
+    :timed_out | :canceled | :malformed => :uncertain(interrupted)
+  }
+
+  ledger.finish(take started, ending)
+
+  match ending {
+    :sent => :sent
+    :released(why) => :not_taken(why)
+    :uncertain(_) => :uncertain
+  }
+}
+
+const interrupted = "the call to the relay was interrupted"

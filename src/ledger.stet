@@ -1,0 +1,86 @@
+// What has become of each customer's notice on one day. Every change is saved before it counts.
+import ./cells { Id }
+import ./returns { Check }
+
+pub table State | may_have_gone: Bool {
+  // The body was about to be sent. A later run that finds this can't tell whether it was.
+  started | true
+  sent | true
+  uncertain | true
+  released | false
+  address_refused | false
+}
+
+pub data Record {
+  customer: Id,
+  address: Text,
+  checks: List<Check>,
+  state: State,
+  detail: Text = "",  // What went wrong, if anything did.
+  at: Moment,
+}
+
+pub port Records {
+  // Replaces the customer's record. After `saved`, the new one survives a power cut.
+  save(record: Record) keeps within forever -> saved | failed(Text)
+}
+
+pub data NotSaved { customer: Id, state: State, why: Text }
+
+pub NotSaved is Shown {
+  fn text(self) -> Text {
+    "couldn't record the notice to customer {@customer} as {@state.name}: {@why}"
+  }
+}
+
+pub type Ledger { pub readonly records: Map<Id, Record> }
+
+pub fn Ledger.new(records: [Record]) -> Ledger {
+  Ledger { records: Map.of(records, record => (record.customer, record)) }
+}
+
+pub fn Ledger.may_have_gone(self, customer: Id) -> Bool {
+  @records.get(customer) is some(record) and record.state.may_have_gone
+}
+
+// A notice that's recorded as started, and still has to be recorded as having ended.
+pub unique type Started { record: Record } must finish
+
+pub type Ending = sent | released(why: Text) | uncertain(why: Text)
+
+pub fn Ledger.start(edit self, customer: Id, address: Str, checks: [Check]) -> Started {
+  proved require not @may_have_gone(customer)
+
+  record = Record { customer, address, checks, state: :started, at: Clock.now() }
+  @save(record)
+  Started { record }
+}
+
+pub fn Ledger.finish(edit self, take started: Started, ending: Ending) {
+  Started { record } = take started
+  at = Clock.now()
+  @save(match ending {
+    :sent => Record { ..record, state: :sent, at }
+    :released(detail) => Record { ..record, state: :released, detail, at }
+    :uncertain(detail) => Record { ..record, state: :uncertain, detail, at }
+  })
+}
+
+pub fn Ledger.record_refused_address(edit self, customer: Id, address: Str, checks: [Check], why: Str) {
+  proved require not @may_have_gone(customer)
+
+  @save(Record { customer, address, checks, state: :address_refused, detail: why, at: Clock.now() })
+}
+
+fn Ledger.save(edit self, record: Record) {
+  why: Text = match Records.save(record) {
+    :saved => {
+      @records[record.customer] = record
+      return
+    }
+    :failed(reason) => reason
+    :timed_out | :canceled | :malformed => "the disk didn't answer"
+  }
+
+  fail NotSaved { customer: record.customer, state: record.state, why }
+}
