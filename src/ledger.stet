@@ -1,13 +1,14 @@
 // What has become of each customer's notice on one day. Every change is saved before it counts.
+import json { Json }
 import ./cells { Id }
 import ./returns { Check }
 
-pub table State | may_have_gone: Bool {
+pub table State   | may_have_gone: Bool {
   // The body was about to be sent. A later run that finds this can't tell whether it was.
-  started | true
-  sent | true
-  uncertain | true
-  released | false
+  started         | true
+  sent            | true
+  uncertain       | true
+  released        | false
   address_refused | false
 }
 
@@ -19,6 +20,8 @@ pub data Record {
   detail: Text = "",  // What went wrong, if anything did.
   at: Moment,
 }
+
+pub Record is Json { is_saved = true }
 
 pub port Records {
   // Replaces the customer's record. After `saved`, the new one survives a power cut.
@@ -66,7 +69,13 @@ pub fn Ledger.finish(edit self, take started: Started, ending: Ending) {
   })
 }
 
-pub fn Ledger.record_refused_address(edit self, customer: Id, address: Str, checks: [Check], why: Str) {
+pub fn Ledger.record_refused_address(
+  edit self,
+  customer: Id,
+  address: Str,
+  checks: [Check],
+  why: Str,
+) {
   proved require not @may_have_gone(customer)
 
   @save(Record { customer, address, checks, state: :address_refused, detail: why, at: Clock.now() })

@@ -1,0 +1,52 @@
+import system { FakeDisk }
+import ./cells { Id }
+import ./ledger { State }
+import ./returns { Check }
+
+with Fs, Disk, FileInfo, FileControl = FakeDisk.new()
+
+fn january(day: Int) -> time.Date { time.Date.of(2027, 1, day) else panic("that's a date") }
+
+fn record_of(customer: Id, state: State) -> Record {
+  check = Check { account: "01", amount: 80.10, reason: :closed_account, fee: 15 }
+  Record { customer, address: "a@example.com", checks: [check], state, at: Moment.epoch() }
+}
+
+fn save_on(day: time.Date, record: Record) {
+  io.make_folders("records")
+  with Records = open("records", day) { expect Records.save(record) is :saved }
+}
+
+test "a day has each customer's latest record, even after a power cut" {
+  customer: Id = each("C1", "../C1", ".")
+  save_on(january(7), record_of(customer, :released))
+  save_on(january(7), record_of(customer, :started))
+  Disk.restart(each(0..10))
+  expect open("records", january(7)).load() == [record_of(customer, :started)]
+  expect open("records", january(8)).load() == []
+}
+
+// If this changed, a rerun after an upgrade would refuse the morning's records.
+expect notice_id(january(7), "C1") == "d3d0b75c0ae546a27ab04f7a08643e28"
+
+test "a missing folder isn't taken for an empty one" {
+  expect open("records", january(7)) fails Unusable.missing
+}
+
+test "only one run has the records at a time" {
+  io.make_folders("records")
+  _first = open("records", january(7))
+  expect open("records", january(each(7, 8))) fails Unusable.busy
+}
+
+test "a damaged record isn't skipped" {
+  save_on(january(7), record_of("C1", :sent))
+  io.save("records/2027-01-07/{notice_id(january(7), "C1")}.json", each("", `{"customer":"C1"}`))
+  expect open("records", january(7)).load() fails Unusable.damaged(_, _)
+}
+
+test "an old copy of a record can't stand in for it" {
+  save_on(january(7), record_of("C1", :sent))
+  io.save("records/2027-01-07/old.json", json.encode(record_of("C1", :released)))
+  expect open("records", january(7)).load() fails Unusable.damaged("2027-01-07/old.json", _)
+}
