@@ -1,11 +1,18 @@
 // The command line of `notices`, which tells customers about their returned checks.
 import cli
 import io
+import settings
+import smtp
 import system
 import time
 import ./cells { Id }
 import ./customers
+import ./delivery { Letter }
+import ./ledger { Ledger, NotSaved, Records }
 import ./notices { Notice }
+import ./record_folder
+import ./relay { Relay, SmtpRelay }
+import ./report { Report }
 import ./returns
 
 // Tells each customer about a day's returned checks.
@@ -18,7 +25,17 @@ data Options {
 }
 
 type Command =
-  | preview  // print the notices, and send nothing
+  | preview     // print the notices, and send nothing
+  | send(Send)  // send the notices that haven't gone yet
+
+data Send {
+  sender: Text,          // the address that the notices come from
+  relay: settings.Peer,  // the union's mail relay
+  records: cli.File,     // the folder that says what has been sent. Always use the same one
+  no_tls: Bool,          // send in plain text, for a relay that has no STARTTLS
+}
+
+Send is cli.Cli { sender as "--from ADDRESS", records as "--records FOLDER" }
 
 Options is cli.Cli { command as "COMMAND", union_name as "--union NAME" }
 
@@ -43,9 +60,51 @@ fn preview(options: Options) -> u8 {
   0
 }
 
+fn due_letters(
+  options: Options,
+  sender: smtp.Address,
+  day_notices: [Notice],
+  ledger: Ledger,
+) -> List<Letter> {
+  day_notices.filter_map(notice => {
+    :due(customer, to) = report.standing(notice, ledger) else return none
+    mail = smtp.Mail {
+      sender: smtp.Mailbox { name: options.union_name, address: sender },
+      to: [to],
+      subject: "Returned check notice for {options.day}",
+      text: notice.text(options.day, options.union_name),
+    }
+
+    var message = ""
+    mail.write(Clock.now(), record_folder.notice_id(options.day, customer), edit message) catch _ {
+      panic("names have no control characters")
+    }
+
+    Letter { customer, to: to.address, checks: notice.checks, message }
+  })
+}
+
+fn send_notices(options: Options, send: Send) -> u8 {
+  sender = smtp.Address.parse(send.sender)
+    else fail Problem { message: "--from isn't an email address" }
+  day_notices = read_notices(options)
+
+  // The folder holds the lock, so it has to last until the sending is over.
+  folder = record_folder.open(send.records.path(), options.day)
+  var ledger = Ledger.new(folder.load())
+  letters = due_letters(options, sender, day_notices, ledger)
+  with Records = folder, Relay = SmtpRelay.new(send.relay, sender, not send.no_tls) {
+    outcome = delivery.send_all(edit ledger, letters)
+    summary = Report.of(options.day, day_notices, ledger, outcome)
+    Console.print(summary.text(options.day, outcome))
+    if summary.due.is_empty() { 0 } else { 1 }
+  }
+}
+
 fn run(options: Options) -> u8 {
   match options.command {
     :preview => preview(options)
+    :send(send) => send_notices(options, send)
   }
 }
 
@@ -54,6 +113,8 @@ fn main() -> u8 {
   run(options) catch e {
     message = match e {
       Problem(problem) => problem.message
+      record_folder.Unusable(problem) => "{problem}"
+      NotSaved(problem) => "{problem}"
       io.Error(error) => Text(error.unquoted())
     }
 

@@ -1,5 +1,8 @@
 // These tests run the real main on a simulated machine.
-import server/scenarios { CommandResult, remove_file, run_command, write_file }
+import server/scenarios {
+  Checkpoint, CommandResult, OutgoingCall, mail_relay_address, remove_file, run_command,
+  set_certificate_problem, set_peer, write_file,
+}
 
 with scenarios
 
@@ -42,12 +45,33 @@ fn in_back_office(scene: fn()) {
   scenarios.run(
     main,
     autostart: false,
-    files: [("returns.csv", returns_csv), ("customers.csv", customers_csv)],
+    files: [("returns.csv", returns_csv), ("customers.csv", customers_csv), ("records/lock", "")],
     scene,
   )
 }
 
+fn january_7() -> time.Date { time.Date.of(2027, 1, 7) else panic("that's a date") }
+
 fn run_preview() -> CommandResult { run_command("preview --day 2027-01-07 {inputs}") }
+
+fn send_command(day: Str = "2027-01-07") -> Text {
+  relay = mail_relay_address("relay")
+  "send --day {day} {inputs} --from office@union.example --relay {relay} --records records"
+}
+
+fn run_send() -> CommandResult { run_command(send_command()) }
+
+// Every body that has reached the relay for this address, whether or not it was acknowledged.
+fn mail_to(address: Str) -> List<OutgoingCall> { Checkpoint {}.outgoing_calls("MAIL {address}") }
+
+fn mail_counts() -> (Int, Int) {
+  (mail_to("ann@example.com").size, mail_to("bo@example.com").size)
+}
+
+fn all_sent(now: Int, earlier: Int) -> CommandResult {
+  counts = "{now} sent now, {earlier} sent earlier"
+  CommandResult { stdout: "Notices for 2027-01-07: {counts}.\n\nNothing left to send.\n" }
+}
 
 fn stopped_by(message: Str) -> CommandResult {
   CommandResult { exit_code: 2, stderr: "notices: {message}\n" }
@@ -72,5 +96,142 @@ test "a file that's missing or damaged is named" {
       == stopped_by("customers.csv: account 10001111 is listed under two customers")
     remove_file("customers.csv")
     expect run_preview() == stopped_by("customers.csv: no such file or folder")
+  })
+}
+
+test "each customer gets one notice, however often the command runs" {
+  in_back_office(() => {
+    expect run_send() == all_sent(now: 2, earlier: 0)
+    expect run_send() == all_sent(now: 0, earlier: 2)
+    expect mail_counts() == (1, 1)
+
+    mail = copy mail_to("ann@example.com")[0]
+    expect mail.header("subject") == "Returned check notice for 2027-01-07"
+    expect mail.body.replace("\r\n", "\n") == notice_to_ann
+    expect mail_to("bo@example.com")[0].body.starts_with("Dear Bo Díaz,")
+  })
+}
+
+test "notices wait while the relay is down" {
+  in_back_office(() => {
+    command = send_command()
+    set_peer("relay", :down)
+    expect run_command(command) == CommandResult {
+      exit_code: 1,
+      stdout: """
+        Notices for 2027-01-07: 0 sent now, 0 sent earlier.
+
+        Not sent yet:
+          Customer C1, Ann Lee: couldn't connect to the relay: connection refused
+          Customer C2, Bo Díaz: not tried
+
+        2 notices left to send. Run the command again.
+
+        """,
+    }
+
+    set_peer("relay", :ok)
+    expect run_send() == all_sent(now: 2, earlier: 0)
+  })
+}
+
+test "a notice that the relay never acknowledged is listed by every run, and not sent again" {
+  in_back_office(() => {
+    command = send_command()
+    set_peer("relay", :drop)
+    expect run_command(command).exit_code == 1
+
+    set_peer("relay", :ok)
+    id = record_folder.notice_id(january_7(), "C1")
+    for _ in 0..2 {
+      result = run_send()
+      expect result.exit_code == 0 and result.stdout.contains(id)
+      expect result.stdout.contains("""
+        Fate unknown, for a person to check. These won't be sent again:
+          Customer C1, Ann Lee: the relay dropped the connection
+            To ann@example.com at 2027-03-01T09:
+        """)
+    }
+
+    expect mail_counts() == (1, 1)
+    expect mail_to("ann@example.com")[0].header("message-id") == "<{id}@union.example>"
+  })
+}
+
+test "customers without an address are listed with their checks, until they have one" {
+  in_back_office(() => {
+    write_file(
+      "customers.csv",
+      """
+        account,customer,name,email
+        10001111,C1,Ann Lee,
+        20001111,C2,Bo Díaz,bo at example.com
+        """,
+    )
+    expect run_send() == CommandResult {
+      stdout: """
+        Notices for 2027-01-07: 0 sent now, 0 sent earlier.
+
+        Customers without an address:
+          Customer C1, Ann Lee: no address is on file
+            Account 10001111, check 501, $1,200.00, fee $25.00: There was not enough money in the account
+          Customer C2, Bo Díaz: "bo at example.com" isn't an email address
+            Account 20001111, check 77, $80.10, fee $15.00: The account is closed
+          Account 10002222: it isn't in the customers file
+            Account 10002222, check 9, $45.00, fee $12.50: Payment was stopped
+
+        Nothing left to send.
+
+        """,
+    }
+
+    write_file("customers.csv", customers_csv)
+    expect run_send() == all_sent(now: 2, earlier: 0)
+  })
+}
+
+test "a refused address counts as no address, until it's corrected" {
+  in_back_office(() => {
+    command = send_command()
+    set_peer("relay", :status(550))
+    expect run_command(command).exit_code == 0
+
+    set_peer("relay", :ok)
+    write_file("customers.csv", customers_csv.replace("bo@", "diaz@"))
+    result = run_send()
+    expect result.exit_code == 0
+    expect result.stdout.contains(
+      "without an address:\n  Customer C1, Ann Lee: ann@example.com was refused: the relay said 550"
+    )
+    expect mail_to("diaz@example.com").size == 1
+  })
+}
+
+test "changing an address after a notice has gone changes nothing" {
+  in_back_office(() => {
+    expect run_send().exit_code == 0
+    write_file("customers.csv", customers_csv.replace("bo@example.com", each("", "b@example.com")))
+    expect run_send() == all_sent(now: 0, earlier: 2)
+  })
+}
+
+test "nothing goes to a relay whose certificate isn't trusted" {
+  in_back_office(() => {
+    command = send_command()
+    set_certificate_problem("relay", :wrong_host)
+    expect run_command(command).stdout.contains("Customer C1, Ann Lee: TLS failed")
+    expect mail_counts() == (0, 0)
+  })
+}
+
+test "nothing goes without a records folder or a sender" {
+  in_back_office(() => {
+    expect run_command(send_command().replace("--records records", "--records recrods"))
+      == stopped_by(
+        "the records folder doesn't exist. Check its name, or make it if this is the first run"
+      )
+    expect run_command(send_command().replace("office@", ""))
+      == stopped_by("--from isn't an email address")
+    expect mail_counts() == (0, 0)
   })
 }

@@ -1,0 +1,105 @@
+// Works out where each notice stands, and tells the operator.
+import smtp
+import time
+import ./cells { Id }
+import ./delivery { Run }
+import ./ledger { Ledger, Record }
+import ./notices { Notice }
+import ./record_folder
+import ./returns { Check, dollars }
+
+pub type Standing =
+  | sent
+  | unknown(Record)
+  | no_address(why: Text)
+  | due(customer: Id, to: smtp.Mailbox)
+
+// The record comes first, so that editing an address can't change what has already happened.
+pub fn standing(notice: Notice, ledger: Ledger) -> Standing {
+  claim (result is :sent) == (record_of(notice, ledger)?.state is some(:sent))
+  claim (result is :unknown(_)) == (record_of(notice, ledger)?.state is some(:started | :uncertain))
+  claim if result is :due(customer, to) {
+    notice.owner == :customer(customer)
+      and not ledger.may_have_gone(customer)
+      and notice.contact is some(contact)
+      and contact.mailbox() == to
+  }
+
+  :customer(customer) = notice.owner else return :no_address("it isn't in the customers file")
+  contact = notice.contact else panic("each customer came from a row of the customers file")
+
+  if ledger.records.get(customer) is some(record) {
+    match record.state {
+      :sent => return :sent
+      :started | :uncertain => return :unknown(record)
+      :address_refused if record.address == contact.email =>
+        return :no_address("{record.address} was refused: {record.detail}")
+      :address_refused | :released => {}
+    }
+  }
+
+  if contact.email.is_empty() { return :no_address("no address is on file") }
+  to = contact.mailbox() else return :no_address("\"{contact.email}\" isn't an email address")
+  :due(customer, to)
+}
+
+spec fn record_of(notice: Notice, ledger: Ledger) -> Record? {
+  if notice.owner is :customer(customer) { ledger.records.get(customer) } else { none }
+}
+
+// Each list has an entry, in words, for each notice that stands that way.
+pub data Report {
+  sent: Int = 0,
+  unknown: List<Text> = [],
+  no_address: List<Text> = [],
+  due: List<Text> = [],
+}
+
+pub fn Report.of(day: time.Date, notices: [Notice], ledger: Ledger, run: Run) -> Report {
+  var report = Report {}
+  for notice in notices {
+    who = notice.addressee()
+    match standing(notice, ledger) {
+      :sent => report.sent += 1
+      :unknown(record) => report.unknown.push(with_checks("{who}: {doubt(day, record)}", notice))
+      :no_address(why) => report.no_address.push(with_checks("{who}: {why}", notice))
+      :due(customer, _) => report.due.push("{who}: {run.setbacks.get(customer) else "not tried"}")
+    }
+  }
+
+  report
+}
+
+// Gives what a person needs to find the notice in the relay's log.
+fn doubt(day: time.Date, record: Record) -> Text {
+  why = if record.state is :started { "a run ended while sending it" } else { record.detail }
+  id = record_folder.notice_id(day, record.customer)
+  "{why}\n    To {record.address} at {record.at}, message {id}"
+}
+
+fn with_checks(heading: Str, notice: Notice) -> Text {
+  "{heading}\n    {notice.checks.map(check_line).join("\n    ")}"
+}
+
+fn check_line(check: Check) -> Text {
+  number = if check.number.is_empty() { "" } else { "check {check.number}, " }
+  amounts = "{dollars(check.amount)}, fee {dollars(check.fee)}"
+  "Account {check.account}, {number}{amounts}: {check.reason.words}"
+}
+
+pub fn Report.text(self, day: time.Date, run: Run) -> Text {
+  var text = "Notices for {day}: {run.sent} sent now, {@sent - run.sent} sent earlier.\n"
+  text += section("Fate unknown, for a person to check. These won't be sent again", @unknown)
+  text += section("Customers without an address", @no_address)
+  text += section("Not sent yet", @due)
+  text
+    + if @due.is_empty() {
+      "\nNothing left to send."
+    } else {
+      "\n{@due.size.with_noun("notice", "notices")} left to send. Run the command again."
+    }
+}
+
+fn section(title: Str, entries: [Text]) -> Text {
+  if entries.is_empty() { "" } else { "\n{title}:\n  {entries.join("\n  ")}\n" }
+}
