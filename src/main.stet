@@ -13,6 +13,7 @@ import ./notices { Notice }
 import ./record_folder
 import ./relay { Relay, SmtpRelay }
 import ./report { Report }
+import ./reruns
 import ./returns
 
 // Tells each customer about a day's returned checks.
@@ -92,6 +93,8 @@ fn send_notices(options: Options, send: Send) -> u8 {
   // The folder holds the lock, so it has to last until the sending is over.
   folder = record_folder.open(send.records.path(), options.day)
   var ledger = Ledger.new(folder.load())
+  reruns.check_unchanged(day_notices, ledger)
+
   letters = due_letters(options, sender, day_notices, ledger)
   with Records = folder, Relay = SmtpRelay.new(send.relay, sender, not send.no_tls) {
     outcome = delivery.send_all(edit ledger, letters)
@@ -114,6 +117,7 @@ fn main() -> u8 {
     message = match e {
       Problem(problem) => problem.message
       record_folder.Unusable(problem) => "{problem}"
+      reruns.NoticeChanged(problem) => "{problem}"
       NotSaved(problem) => "{problem}"
       io.Error(error) => Text(error.unquoted())
     }

@@ -235,3 +235,48 @@ test "nothing goes without a records folder or a sender" {
     expect mail_counts() == (0, 0)
   })
 }
+
+// Leaves Ann's notice sent, and Bo listed without an address.
+fn send_to_ann_only() {
+  write_file("customers.csv", customers_csv.replace("bo@example.com", ""))
+  expect run_send().exit_code == 0 and mail_counts() == (1, 0)
+  write_file("customers.csv", customers_csv)
+}
+
+test "a rerun is refused if its files would change a notice that has gone" {
+  in_back_office(() => {
+    send_to_ann_only()
+    (file, contents) = each(
+      ("returns.csv", "{returns_csv}\n10002222,9,45.00,C,12.50"),
+      ("returns.csv", returns_csv.replace("12.50", "12.00")),
+      ("returns.csv", returns_csv.replace("\n10002222,9,45.00,C,12.50", "")),
+      ("customers.csv", customers_csv.replace("C1", "C9")),
+      ("customers.csv", customers_csv.replace("C2,Bo Díaz,bo@", "C1,Ann Lee,ann@")),
+    )
+    write_file(file, contents)
+
+    expect run_send() == stopped_by(
+      "customer C1's notice for this day has gone, or may have, and these files give them "
+        + "different checks. Check --day, and use the files that it was sent from"
+    )
+    expect mail_counts() == (1, 0)
+  })
+}
+
+test "a rerun may have its rows in another order, and corrections to notices that haven't gone" {
+  in_back_office(() => {
+    send_to_ann_only()
+    write_file(
+      "returns.csv",
+      """
+        account,check,amount,reason,fee
+        10002222,9,45,C,12.5
+        20001111,77,80.10,D,10.00
+        10001111,501,1200,A,25
+        """,
+    )
+
+    expect run_send() == all_sent(now: 1, earlier: 1)
+    expect mail_to("bo@example.com")[0].body.contains("Total fees: $10.00")
+  })
+}

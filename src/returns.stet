@@ -26,3 +26,10 @@ pub fn Check.describe(self) -> Text {
 }
 
 pub fn dollars(amount: Usd) -> Text { "${amount.text().with_commas()}" }
+
+// Puts checks in an order that doesn't depend on the file's, so that two lists can be compared.
+pub fn in_standard_order(checks: [Check]) -> List<Check> {
+  checks.sorted_by(
+    check => (check.account, check.number, check.amount, check.reason.code, check.fee)
+  )
+}
