@@ -280,3 +280,33 @@ test "a rerun may have its rows in another order, and corrections to notices tha
     expect mail_to("bo@example.com")[0].body.contains("Total fees: $10.00")
   })
 }
+
+test "one file isn't sent as two days', unless the operator says that the checks came back" {
+  in_back_office(() => {
+    expect run_send().exit_code == 0
+    next_day = send_command("2027-01-08")
+    expect run_command(next_day) == stopped_by(
+      "these returns were already run as 2027-01-07. Use that --day, or add "
+        + "--returned-again if the very same checks have come back"
+    )
+    expect mail_counts() == (1, 1)
+
+    expect run_command("{next_day} --returned-again").exit_code == 0
+    expect run_command(next_day).exit_code == 0
+    expect run_send() == all_sent(now: 0, earlier: 2)
+    expect mail_counts() == (2, 2)
+  })
+}
+
+test "each day's file gets its own notices, and any number of days may have none" {
+  in_back_office(() => {
+    expect run_send().exit_code == 0
+    write_file("returns.csv", returns_csv.replace("501", "502"))
+    expect run_command(send_command("2027-01-08")).exit_code == 0
+
+    write_file("returns.csv", "account,amount,reason,fee\n")
+    expect run_command(send_command("2027-01-09")).exit_code == 0
+    expect run_command(send_command("2027-01-10")).exit_code == 0
+    expect mail_counts() == (2, 2)
+  })
+}

@@ -5,11 +5,12 @@ import json
 import sha256
 import time
 import ./ledger { Record, Records }
+import ./returns { Check, in_standard_order }
 
 // While one of these exists, no other run can use the records.
-pub type DayFolder { path: Path, day: time.Date, lock: io.File }
+pub type DayFolder { root: Path, path: Path, day: time.Date, lock: io.File }
 
-pub type Unusable = missing | busy | damaged(file: Text, why: Text)
+pub type Unusable = missing | busy | damaged(file: Text, why: Text) | used_on(time.Date)
 
 pub Unusable is Shown {
   fn text(self) -> Text {
@@ -18,6 +19,8 @@ pub Unusable is Shown {
         "the records folder doesn't exist. Check its name, or make it if this is the first run"
       :busy => "another run is using the records. Try again when it has finished"
       :damaged(file, why) => "the record {file} is damaged: {why}"
+      :used_on(day) => "these returns were already run as {day}. Use that --day, or add "
+        + "--returned-again if the very same checks have come back"
     }
   }
 }
@@ -32,14 +35,29 @@ pub fn open(root: Path, day: time.Date) -> DayFolder {
 
   path: Path = "{root}/{day}"
   io.make_folders(path)
-  DayFolder { path, day, lock }
+  DayFolder { root, path, day, lock }
 }
 
 // Names a notice's record, and is also the start of its Message-ID. It's a hash because a
 // customer's id may have characters that neither allows.
-pub fn notice_id(day: time.Date, customer: Str) -> Text {
-  codec.hex(sha256.sha256("{day} {customer}")[..16])
+pub fn notice_id(day: time.Date, customer: Str) -> Text { short_hash("{day} {customer}") }
+
+// Marks these returns as this day's. The file has no date in it, so without this, yesterday's file
+// or a slip in --day would give its customers a second notice.
+pub fn DayFolder.register_returns(self, checks: [Check], is_returned_again: Bool) {
+  marker = "returns-{short_hash(json.encode(in_standard_order(checks)))}"
+  if checks.is_empty() or io.exists("{@path}/{marker}") { return }
+
+  if not is_returned_again {
+    for day in io.list_names(@root).filter_map(name => time.Date.read(name)) {
+      if io.exists("{@root}/{day}/{marker}") { fail Unusable.used_on(day) }
+    }
+  }
+
+  io.save("{@path}/{marker}", "")
 }
+
+fn short_hash(text: Str) -> Text { codec.hex(sha256.sha256(text)[..16]) }
 
 // A record that can't be read stops the run, since its notice may have been sent.
 pub fn DayFolder.load(self) -> List<Record> {

@@ -1,5 +1,6 @@
 // The morning's file of returned checks.
 import csv
+import json { Json }
 import ./cells { Id, Line }
 import ./reasons { Reason }
 
@@ -11,6 +12,7 @@ pub type Fee = Usd where it >= 0, "can't be negative"
 pub data Check { account: Id, number: Line = "", amount: Amount, reason: Reason, fee: Fee }
 
 pub Check is csv.Csv { number as "check" }
+pub Check is Json
 
 pub fn parse(text: Str) -> List<Check> {
   csv.decode<Check>(text, ',', csv.RecordOptions { allow_missing: ["check"], trim_cells: true })
