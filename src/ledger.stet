@@ -46,6 +46,15 @@ pub fn Ledger.may_have_gone(self, customer: Id) -> Bool {
   @records.get(customer) is some(record) and record.state.may_have_gone
 }
 
+// Lets this run try the addresses that were refused before.
+pub fn Ledger.forget_refusals(edit self) {
+  claim every customer: Id {
+    @may_have_gone(customer) == (old self).may_have_gone(customer)
+  }
+
+  @records.retain((_, record) => record.state is not :address_refused)
+}
+
 // A notice that's recorded as started, and still has to be recorded as having ended.
 pub unique type Started { record: Record } must finish
 

@@ -34,6 +34,7 @@ data Send {
   relay: settings.Peer,  // the union's mail relay
   records: cli.File,     // the folder that says what has been sent. Always use the same one
   no_tls: Bool,          // send in plain text, for a relay that has no STARTTLS
+  retry_refused: Bool,   // try again with the addresses that the relay has refused
   returned_again: Bool,  // these returns match another day's because the same checks came back
 }
 
@@ -96,6 +97,7 @@ fn send_notices(options: Options, send: Send) -> u8 {
   var ledger = Ledger.new(folder.load())
   reruns.check_unchanged(day_notices, ledger)
   folder.register_returns(day_notices.flat_map(notice => notice.checks), send.returned_again)
+  if send.retry_refused { ledger.forget_refusals() }
 
   letters = due_letters(options, sender, day_notices, ledger)
   with Records = folder, Relay = SmtpRelay.new(send.relay, sender, not send.no_tls) {

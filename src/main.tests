@@ -207,6 +207,18 @@ test "a refused address counts as no address, until it's corrected" {
   })
 }
 
+test "refused addresses can be tried again, in case the fault was the relay's" {
+  in_back_office(() => {
+    command = send_command()
+    set_peer("relay", :status(550))
+    expect run_command(command).exit_code == 0
+
+    set_peer("relay", :ok)
+    expect run_command("{command} --retry-refused") == all_sent(now: 2, earlier: 0)
+    expect run_command("{command} --retry-refused") == all_sent(now: 0, earlier: 2)
+  })
+}
+
 test "changing an address after a notice has gone changes nothing" {
   in_back_office(() => {
     expect run_send().exit_code == 0
