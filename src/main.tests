@@ -1,7 +1,8 @@
 // These tests run the real main on a simulated machine.
+import tasks
 import server/scenarios {
-  Checkpoint, CommandResult, OutgoingCall, mail_relay_address, remove_file, run_command,
-  set_certificate_problem, set_peer, write_file,
+  Checkpoint, CommandResult, OutgoingCall, mail_relay_address, power_loss, remove_file, run_command,
+  set_certificate_problem, set_peer, start_command, wait, write_file,
 }
 
 with scenarios
@@ -320,5 +321,127 @@ test "each day's file gets its own notices, and any number of days may have none
     expect run_command(send_command("2027-01-09")).exit_code == 0
     expect run_command(send_command("2027-01-10")).exit_code == 0
     expect mail_counts() == (2, 2)
+  })
+}
+
+// Reruns the command as the operator would, and then checks what each customer has had.
+fn expect_one_notice_each() {
+  expect run_send().exit_code == 0
+  report = run_send().stdout
+  for (customer, address) in [("C1", "ann@example.com"), ("C2", "bo@example.com")] {
+    copies = mail_to(address).size
+    is_in_doubt = report.contains("To {address} at")
+    expect copies == 1 or (copies == 0 and is_in_doubt)
+    expect report.contains("Customer {customer}") == is_in_doubt
+  }
+}
+
+test "whatever fails, each customer gets one notice, or none and is listed for a person to check" {
+  in_back_office(() => {
+    command = send_command()
+    _ = simulate(() => run_command(command))
+    expect_one_notice_each()
+  })
+}
+
+test "a power cut after a run loses none of its records" {
+  in_back_office(() => {
+    expect run_send().exit_code == 0
+    power_loss()
+    expect run_send() == all_sent(now: 0, earlier: 2)
+  })
+}
+
+test "operators who run it at the same time send one notice each between them" {
+  in_back_office(() => {
+    command = send_command()
+    results = simulate(only: [], () => tasks.map_index(3, _ => run_command(command)))
+    busy = stopped_by("another run is using the records. Try again when it has finished")
+    expect results.all(result => result.exit_code == 0 or result == busy)
+    expect mail_counts() == (1, 1)
+  })
+}
+
+test "a second run is kept out while the first waits for the relay" {
+  in_back_office(() => {
+    command = send_command()
+    set_peer("relay", :slow(10s))
+    first = start_command(command)
+    wait(5s)
+    expect run_command(command).exit_code == 2
+    expect first.wait_for_exit(1m) == 0 and mail_counts() == (1, 1)
+  })
+}
+
+test "a run that's killed while it waits for the relay leaves that notice in doubt" {
+  in_back_office(() => {
+    command = send_command()
+    set_peer("relay", :stall)
+    _ = start_command(command)
+    wait(5s)
+    power_loss()
+
+    set_peer("relay", :ok)
+    expect run_send().stdout.contains("Customer C1, Ann Lee: a run ended while sending it")
+    expect mail_counts() == (1, 1)
+  })
+}
+
+// A small world for the model below. Each account is in the customers file once, or not at all.
+table Account | number: Str | row: Str                      | goes_to: Str {
+  checking    | "1001"      | "1001,C1,Ann,ann@example.com" | "ann@example.com"
+  savings     | "1002"      | "1002,C1,Ann,ann@example.com" | "ann@example.com"
+  namesake    | "2001"      | "2001,C2,Ann,bo@example.com"  | "bo@example.com"
+  no_email    | "3001"      | "3001,C3,Cy,"                 | "the list"
+  unlisted    | "4001"      | ""                            | "the list"
+}
+
+type RelayMood = willing | down | deferring | dropping
+
+test "every check ends up once, in its own customer's notice or in the list" (
+  accounts: List<Account>,
+  moods: [RelayMood; 2],
+) {
+  // Each check's number marks it wherever it's printed.
+  var rows = List<Text>()
+  for i, account in accounts { rows.push("{account.number},#{i}#,10.00,A,1.00") }
+
+  in_back_office(() => {
+    write_file("returns.csv", "account,check,amount,reason,fee\n{rows.join("\n")}")
+    write_file(
+      "customers.csv",
+      "account,customer,name,email\n{Account.all.map(a => Text(a.row)).join("\n")}",
+    )
+    command = send_command()
+    for mood in moods {
+      set_peer(
+        "relay",
+        match mood {
+          :willing => :ok
+          :down => :down
+          :deferring => :status(451)
+          :dropping => :drop
+        },
+        optional: true,
+      )
+      _ = run_command(command)
+    }
+
+    set_peer("relay", :ok)
+    last = run_command(command)
+    expect last.exit_code == 0 and last.stdout.ends_with("Nothing left to send.\n")
+
+    var places = Map<Text, Text>()
+    places["the list"] = last.stdout.cut_text("without an address:").1 else ""
+    for address in ["ann@example.com", "bo@example.com"] {
+      expect mail_to(address).size <= 1
+      places[address] = mail_to(address).map(mail => mail.body).join("")
+    }
+
+    for i, account in accounts {
+      for place, text in places {
+        expect text.count("#{i}#") == if place == account.goes_to { 1 } else { 0 }
+      }
+    }
   })
 }
