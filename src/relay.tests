@@ -13,11 +13,16 @@ table Point   | usual_reply: Str {
   end_of_body | "250 queued"
 }
 
-type Mishap = says(Text) | closes | resets | hangs
+type Mishap = says(Text) | resets_after(Text) | closes | resets | hangs
 
 fn steps_of(mishap: Mishap) -> List<Step> {
   match mishap {
     :says(reply) => [test_peers.send(1, "{reply}\r\n")]
+    :resets_after(reply) => [
+      test_peers.send(1, "{reply}\r\n"),
+      Step { action: :limit_reads(0, 1000) },
+      Step { after_ms: 1000, action: :reset },
+    ]
     :closes => [Step { action: :close }]
     :resets => [Step { action: :reset }]
     :hangs => []
@@ -99,6 +104,12 @@ test "an address is refused only by a lasting refusal of the recipient" {
   reply = each("450 mailbox busy", "530 sign in first", "554 5.7.1 relay access denied")
   expect converse(:recipient, :says(reply)).offer == :not_taken("the relay said {reply}")
   expect converse(:data, :says("554 no")).offer == :not_taken("the relay said 554 no")
+}
+
+test "a connection that drops partway through the body means that it wasn't taken" {
+  long_message = "a line\r\n".repeat(100_000)
+  expect converse(:data, :resets_after("354 go ahead"), long_message).body
+    == :not_taken("the relay dropped the connection")
 }
 
 test "after the body, a refusal means that it wasn't taken" {
