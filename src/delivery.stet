@@ -75,6 +75,10 @@ fn send_one(edit ledger: Ledger, letter: Letter) -> Attempt {
     record.customer == letter.customer and record.checks == letter.checks
   }
 
+  claim every other: Id {
+    other == letter.customer or ledger.records.get(other) == (old ledger).records.get(other)
+  }
+
   // A notice that's due does go, if the relay and the disk are willing.
   claim if succeeds and not (old ledger).may_have_gone(letter.customer) {
     Relay.offer called and (Relay.offer never returned :ready or Relay.send_body called)

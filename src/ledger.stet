@@ -12,6 +12,10 @@ pub table State   | may_have_gone: Bool {
   address_refused | false
 }
 
+claim every state: State {
+  state.may_have_gone == (state is :started | :sent | :uncertain)
+}
+
 pub data Record {
   customer: Id,
   address: Text,

@@ -16,6 +16,10 @@ import ./report { Report }
 import ./reruns
 import ./returns
 
+// The rules about sending are claims of send_one, so nothing may go around it.
+claim never uses Relay.send_body except [delivery.send_one]
+claim never uses Records.save except [delivery.send_one]
+
 // Tells each customer about a day's returned checks.
 data Options {
   command: Command,
