@@ -56,6 +56,8 @@ pub SmtpRelay is Relay {
   }
 
   fn send_body(edit self, message: Str) -> Relay.send_body {
+    claim Session.send_body returned result
+
     edit session = @session else panic("the body follows an offer")
     tasks.limit_waits(body_time_limit, () => session.send_body(message))
   }
