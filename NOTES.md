@@ -17,3 +17,25 @@
 5. A notice whose fate is unknown is listed for a person to check, and isn't sent again.
 6. Every returned check is in exactly one notice, or in the list of customers without an address.
 7. Nobody is told about another customer's checks.
+
+## Other rules
+- One bad row in either file stops the run before anything is sent. So does a customer with two
+  different names or addresses.
+- Accounts and customer ids are compared as text, so leading zeros and case count.
+- Two rows of returns that are alike are two checks.
+- A notice shows only the last four characters of an account. The operator's report shows all of it.
+- A customer is without an address if it's blank, isn't a plain ASCII email address, or was refused
+  for good by the relay. An account that isn't in the customers file is listed with them. A rerun
+  sends the notice once the file is corrected.
+- An address is refused for good by a 5xx reply to the recipient, other than 530 or a 5.7 status,
+  which are about the relay's policy. It's tried again only if it changes, or with `--retry-refused`.
+- After any other refusal, the notice is still left to send. If the relay will never take it, blank
+  the address to move it to the list of customers without one.
+- No command sends a notice of unknown fate again, and it doesn't count as left to send.
+- A run stops early if the relay fails before it's told a recipient, or a notice's fate becomes
+  unknown. After any other trouble with the relay, it goes on to the next notice.
+- The relay has 5 minutes to get ready for a body, and 10 to accept it.
+- A rerun is refused if its files would change which checks are in a notice that may have gone.
+  Other corrections are taken up.
+- Returns that match another day's exactly are refused, unless `--returned-again` is given.
+- A second run on the same records folder is refused while the first is going.
