@@ -4,6 +4,7 @@ import server/scenarios {
   Checkpoint, CommandResult, OutgoingCall, mail_relay_address, power_loss, remove_file, run_command,
   set_certificate_problem, set_peer, start_command, wait, write_file,
 }
+import ./scripted_relay { Fate, Mailroom, Script, relay_options }
 
 with scenarios
 
@@ -385,6 +386,101 @@ test "a run that's killed while it waits for the relay leaves that notice in dou
     expect run_send().stdout.contains("Customer C1, Ann Lee: a run ended while sending it")
     expect mail_counts() == (1, 1)
   })
+}
+
+fn with_scripted_relay(scene: fn()) {
+  scenarios.run(
+    main,
+    autostart: false,
+    files: [("returns.csv", returns_csv), ("customers.csv", customers_csv), ("records/lock", "")],
+    beside: () => scripted_relay.serve(),
+    scene,
+  )
+}
+
+fn send_to_scripted_relay() -> CommandResult {
+  run_command(
+    "send --day 2027-01-07 {inputs} --from office@union.example {relay_options} --records records"
+  )
+}
+
+fn fates_of(address: Str) -> List<Fate> {
+  Mailroom.arrivals_for(address).map(arrival => arrival.fate)
+}
+
+test "a notice whose body is refused is sent by the next run" {
+  refusal = each(Fate.deferred, :rejected)
+  with Mailroom = Script.new([refusal]) {
+    with_scripted_relay(() => {
+      expect send_to_scripted_relay() == CommandResult {
+        exit_code: 1,
+        stdout: """
+          Notices for 2027-01-07: 1 sent now, 0 sent earlier.
+
+          Not sent yet:
+            Customer C1, Ann Lee: the relay said {refusal.reply}
+
+          1 notice left to send. Run the command again.
+
+          """,
+      }
+
+      power_loss()
+      expect send_to_scripted_relay() == all_sent(now: 1, earlier: 1)
+      expect send_to_scripted_relay() == all_sent(now: 0, earlier: 2)
+      expect fates_of("ann@example.com") == [refusal, :accepted]
+      expect fates_of("bo@example.com") == [:accepted]
+    })
+  }
+}
+
+test "a notice whose body was refused goes with the corrections that were made since" {
+  with Mailroom = Script.new([:deferred]) {
+    with_scripted_relay(() => {
+      expect send_to_scripted_relay().exit_code == 1
+      write_file("returns.csv", returns_csv.replace("12.50", "10.00"))
+      write_file("customers.csv", customers_csv.replace("ann@", "lee@"))
+      expect send_to_scripted_relay() == all_sent(now: 1, earlier: 1)
+      expect fates_of("ann@example.com") == [:deferred]
+      expect Mailroom.arrivals_for("lee@example.com") is [arrival]
+        and arrival.message.contains("Total fees: $35.00")
+    })
+  }
+}
+
+// Reruns the command until it's done, and checks the last report against what the relay did.
+fn finish_with_no_notice_twice(max_runs: Int) -> Text {
+  for _ in 0..max_runs {
+    if send_to_scripted_relay().exit_code == 0 { break }
+  }
+
+  power_loss()
+  last = send_to_scripted_relay()
+  expect last.exit_code == 0 and last.stdout.contains(": 0 sent now")
+
+  for address in ["ann@example.com", "bo@example.com"] {
+    fates = fates_of(address)
+
+    // Only an outright refusal is ever followed by another copy.
+    expect fates.first_items(max(fates.size - 1, 0)).all(fate => fate is :deferred | :rejected)
+    expect fates.last() == :accepted or last.stdout.contains("To {address} at")
+  }
+
+  last.stdout
+}
+
+test "whatever the relay does with each body, just the unanswered ones are left in doubt" (
+  fates: [Fate; 4],
+) {
+  with Mailroom = Script.new(fates) {
+    with_scripted_relay(() => {
+      report = finish_with_no_notice_twice(max_runs: fates.size + 1)
+      for address in ["ann@example.com", "bo@example.com"] {
+        is_unanswered = fates_of(address).last() is some(:lost | :delivered_silently)
+        expect report.contains("To {address} at") == is_unanswered
+      }
+    })
+  }
 }
 
 // A small world for the model below. Each account is in the customers file once, or not at all.

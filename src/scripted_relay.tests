@@ -1,0 +1,78 @@
+// A mail relay for tests of the whole program. Unlike a scene's own, it can refuse a message after
+// reading the body.
+import net
+import streams
+import tasks
+
+pub const relay_options = "--relay 127.0.0.1:2525 --no-tls"
+
+// What the relay does with one message. An empty `reply` drops the connection.
+pub table Fate       | reply: Str            | is_delivered: Bool {
+  accepted           | "250 queued"          | true
+  deferred           | "451 try later"       | false
+  rejected           | "554 looks like spam" | false
+  lost               | ""                    | false
+  delivered_silently | ""                    | true
+}
+
+pub data Arrival { to: Text, message: Text, fate: Fate }
+
+pub shared port Mailroom = Script { receive, arrivals_for }
+
+// Gives each message the next of `fates`, and accepts all that come after those.
+pub type Script { fates: List<Fate>, arrivals: List<Arrival> = [] }
+
+pub fn Script.new(fates: [Fate]) -> Script { Script { fates } }
+
+pub fn Script.arrivals_for(self, address: Str) -> List<Arrival> {
+  @arrivals.filter(arrival => arrival.to == address)
+}
+
+pub fn Script.receive(edit self, to: Str, message: Str) -> Fate {
+  fate = @fates.get(@arrivals.size) else :accepted
+  @arrivals.push(Arrival { to, message, fate })
+  fate
+}
+
+pub fn serve() {
+  listener = net.listen("127.0.0.1", 2525) catch e { panic("couldn't listen: {e}") }
+  tasks.workers(
+    max_tasks: 8,
+    () => listener.next_client(),
+    client => {
+      converse(client) catch _ {}  // A test may kill the program at any point.
+    },
+  )
+}
+
+fn converse(client: net.Conn) {
+  var lines = streams.LineReader.new(1000), to = ""
+  client.add("220 relay\r\n")
+  while client.next_line(edit lines) {
+    command = lines.line().utf8_lossy()
+    if command == "QUIT" { return }
+    if command.strip_prefix("RCPT TO:") is some(path) { to = path.trim_chars(ascii_set("<>")) }
+
+    var reply: Str = "250 ok"
+    if command == "DATA" {
+      client.add("354 go ahead\r\n")
+      message = read_message(client, edit lines) else return
+      reply = Mailroom.receive(to, message).reply
+    }
+
+    if reply.is_empty() { return }
+    client.add("{reply}\r\n")
+  }
+}
+
+// Returns none if the connection closes before the final dot.
+fn read_message(client: net.Conn, edit lines: streams.LineReader) -> Text? {
+  var message = ""
+  while client.next_line(edit lines) {
+    line = lines.line().utf8_lossy()
+    if line == "." { return message }
+    message.add("{line}\n")
+  }
+
+  none
+}
