@@ -483,6 +483,15 @@ test "whatever the relay does with each body, just the unanswered ones are left 
   }
 }
 
+test "whatever fails as a refused notice is released and tried again, it doesn't go twice" {
+  with Mailroom = Script.new([:deferred]) {
+    with_scripted_relay(() => {
+      simulate(() => for _ in 0..2 { _ = send_to_scripted_relay() })
+      _ = finish_with_no_notice_twice(max_runs: 2)
+    })
+  }
+}
+
 // A small world for the model below. Each account is in the customers file once, or not at all.
 table Account | number: Str | row: Str                      | goes_to: Str {
   checking    | "1001"      | "1001,C1,Ann,ann@example.com" | "ann@example.com"

@@ -35,6 +35,10 @@ pub fn open(root: Path, day: time.Date) -> DayFolder {
 
   path: Path = "{root}/{day}"
   io.make_folders(path)
+
+  // A run that was killed may have left a record that a power cut would undo. This run could list
+  // that notice as never to be sent again, and a later one would send it.
+  io.sync(path)
   DayFolder { root, path, day, lock }
 }
 

@@ -50,3 +50,16 @@ test "an old copy of a record can't stand in for it" {
   io.save("records/2027-01-07/old.json", json.encode(record_of("C1", :released)))
   expect open("records", january(7)).load() fails Unusable.damaged("2027-01-07/old.json", _)
 }
+
+test "a record that a run has read survives a power cut, even if its writer was killed" {
+  save_on(january(7), record_of("C1", :released))
+
+  // This is a save that got as far as the rename, and never synced the folder.
+  io.save("records/2027-01-07/.new", json.encode(record_of("C1", :started)))
+  path: Path = "records/2027-01-07/{notice_id(january(7), "C1")}.json"
+  io.rename("records/2027-01-07/.new", path, durable: false)
+
+  expect open("records", january(7)).load() == [record_of("C1", :started)]
+  Disk.restart(each(0..10))
+  expect open("records", january(7)).load() == [record_of("C1", :started)]
+}
