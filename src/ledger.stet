@@ -41,12 +41,21 @@ pub NotSaved is Shown {
 }
 
 pub type Ledger { pub readonly records: Map<Id, Record> }
+  claim every customer, record in @records { record.customer == customer }
 
 pub fn Ledger.new(records: [Record]) -> Ledger {
-  Ledger { records: Map.of(records, record => (record.customer, record)) }
+  // No record is lost, and none is made up.
+  claim every record in records { result.records.get(record.customer) == record }
+  claim every _, record in result.records { records.has(record) }
+
+  by_customer = Map.of(records, record => (record.customer, record))
+  if by_customer.size != records.size { panic("a customer's record has only one file") }
+  Ledger { records: by_customer }
 }
 
 pub fn Ledger.may_have_gone(self, customer: Id) -> Bool {
+  claim result == (@records.get(customer)?.state is some(:started | :sent | :uncertain))
+
   @records.get(customer) is some(record) and record.state.may_have_gone
 }
 
@@ -54,6 +63,12 @@ pub fn Ledger.may_have_gone(self, customer: Id) -> Bool {
 pub fn Ledger.forget_refusals(edit self) {
   claim every customer: Id {
     @may_have_gone(customer) == (old self).may_have_gone(customer)
+  }
+
+  // The refusals go, and every other record stays as it was.
+  claim every customer: Id {
+    had = (old @records).get(customer)
+    @records.get(customer) == if had?.state is some(:address_refused) { none } else { had }
   }
 
   @records.retain((_, record) => record.state is not :address_refused)

@@ -27,13 +27,17 @@ pub Unusable is Shown {
 
 // This never makes `root`, or a slip in its name would send every notice again.
 pub fn open(root: Path, day: time.Date) -> DayFolder {
+  // Every run of a day gets the same folder, and only once it's locked and synced.
+  claim if succeeds { result.day == day and result.path == day_path(root, day) }
+  claim if succeeds { io.File.lock returned _ and io.sync(result.path) returned _ }
+
   if not io.exists(root) { fail Unusable.missing }
 
   // A lock on the folder itself might not keep out other machines that share it.
   lock = io.open_to_write("{root}/lock")
   lock.lock(wait: 0s) catch io.Error { reason: :busy, .. } { fail Unusable.busy }
 
-  path: Path = "{root}/{day}"
+  path = day_path(root, day)
   io.make_folders(path)
 
   // A run that was killed may have left a record that a power cut would undo. This run could list
@@ -41,6 +45,8 @@ pub fn open(root: Path, day: time.Date) -> DayFolder {
   io.sync(path)
   DayFolder { root, path, day, lock }
 }
+
+fn day_path(root: Path, day: time.Date) -> Path { "{root}/{day}" }
 
 // Names a notice's record, and is also the start of its Message-ID. It's a hash because a
 // customer's id may have characters that neither allows.
@@ -65,24 +71,76 @@ fn short_hash(text: Str) -> Text { codec.hex(sha256.sha256(text)[..16]) }
 
 // A record that can't be read stops the run, since its notice may have been sent.
 pub fn DayFolder.load(self) -> List<Record> {
-  io.list_names(@path)
-    .filter(name => name.ends_with(".json") and not name.starts_with("."))
-    .map(name => {
-      file = "{@day}/{name}"
-      contents = io.read("{@path}/{name}")
-      record = json.decode_saved<Record>(contents) catch e { fail Unusable.damaged(file, "{e}") }
-      if name != @file_name(record) { fail Unusable.damaged(file, "it isn't under its own name") }
-      record
-    })
+  // No record's file is passed over.
+  claim if succeeds {
+    any io.list_names(folder) returned names {
+      folder == @path and every name in names {
+        not is_record_name(name) or any record in result { @file_name(record.customer) == name }
+      }
+    }
+  }
+
+  // Each record is what its own file holds.
+  claim if succeeds {
+    every record in result { @was_read(record) }
+  }
+
+  names = io.list_names(@path)
+  var records = List<Record>()
+  for at, name in names {
+    invariant every done in names[..at] {
+      not is_record_name(done) or any record in records { @file_name(record.customer) == done }
+    }
+
+    if is_record_name(name) { records.push(@read_record(name)) }
+  }
+
+  records
 }
 
-fn DayFolder.file_name(self, record: Record) -> Text { "{notice_id(@day, record.customer)}.json" }
+spec fn DayFolder.was_read(self, record: Record) -> Bool {
+  any io.read(path, _) returned contents {
+    path == @path_of(@file_name(record.customer))
+      and json.decode_saved<Record>(contents) returns read
+      and read == record
+  }
+}
+
+fn DayFolder.read_record(self, name: Str) -> Record {
+  claim if succeeds { @file_name(result.customer) == name and @was_read(result) }
+
+  file = "{@day}/{name}"
+  contents = io.read(@path_of(name))
+  record = json.decode_saved<Record>(contents) catch e { fail Unusable.damaged(file, "{e}") }
+  if name != @file_name(record.customer) {
+    fail Unusable.damaged(file, "it isn't under its own name")
+  }
+
+  record
+}
+
+// A save that was cut off leaves a hidden file.
+fn is_record_name(name: Str) -> Bool { name.ends_with(".json") and not name.starts_with(".") }
+
+fn DayFolder.file_name(self, customer: Str) -> Text {
+  claim is_record_name(result)  // So `load` finds whatever `save` writes.
+
+  "{notice_id(@day, customer)}.json"
+}
+
+fn DayFolder.path_of(self, name: Str) -> Path { "{@path}/{name}" }
 
 pub DayFolder is Records {
   fn save(self, record: Record) -> Records.save {
+    // This record is saved durably, in the file that `load` takes for this customer's.
     claim if result is :saved { io.save returned _ }
+    claim before io.save(path, _, durable) {
+      durable and path == @path_of(@file_name(record.customer))
+    }
 
-    io.save("{@path}/{@file_name(record)}", "{json.encode(record)}\n") catch e {
+    claim before io.save(_, contents, _) { json.means_as_saved(contents, record) }
+
+    io.save(@path_of(@file_name(record.customer)), "{json.encode(record)}\n") catch e {
       return :failed(e.unquoted())
     }
 

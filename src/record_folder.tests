@@ -1,6 +1,6 @@
 import system { FakeDisk }
 import ./cells { Id }
-import ./ledger { State }
+import ./ledger { Ledger, State }
 import ./returns { Check }
 
 with Fs, Disk, FileInfo, FileControl = FakeDisk.new()
@@ -62,4 +62,12 @@ test "a record that a run has read survives a power cut, even if its writer was 
   expect open("records", january(7)).load() == [record_of("C1", :started)]
   Disk.restart(each(0..10))
   expect open("records", january(7)).load() == [record_of("C1", :started)]
+}
+
+test "any records are read back as they were last saved" (records: List<Record>) {
+  io.make_folders("records")
+  for record in records { save_on(january(7), record) }
+
+  loaded = open("records", january(7)).load()
+  expect Ledger.new(loaded).records == Map.of(records, record => (record.customer, record))
 }
