@@ -1,6 +1,6 @@
 // Checks that a rerun's files agree with the notices that have already gone.
 import ./cells { Id }
-import ./ledger { Ledger }
+import ./ledger { Ledger, Record }
 import ./notices { Notice }
 import ./returns { in_standard_order }
 
@@ -16,21 +16,33 @@ pub NoticeChanged is Shown {
 // A customer can't get a second notice. So a check that was added to theirs would be in none, and
 // one that was moved to another customer would be in two.
 pub fn check_unchanged(notices: [Notice], ledger: Ledger) {
-  claim if succeeds {
-    every customer, record in ledger.records {
-      if record.state.may_have_gone {
-        any notice in notices {
-          notice.owner == :customer(customer) and is_permutation(notice.checks, record.checks)
-        }
-      }
-    }
+  proved require notices.all_distinct(notice => notice.owner)
+
+  // It refuses just the reruns that would change a notice, and says whose.
+  claim succeeds == every _, record in ledger.records { is_unchanged(record, notices) }
+  claim if fails NoticeChanged { customer } {
+    ledger.records.get(customer) is some(record) and not is_unchanged(record, notices)
   }
 
   checks_by_owner = Map.of(notices, notice => (notice.owner, in_standard_order(notice.checks)))
   for customer, record in ledger.records {
+    prove every notice in notices {
+      is_permutation(notice.checks, record.checks)
+        == (in_standard_order(notice.checks) == in_standard_order(record.checks))
+    } by {
+      returns.has_one_standard_order(notice.checks, record.checks)
+    }
+
     if record.state.may_have_gone
         and checks_by_owner.get(:customer(customer)) != in_standard_order(record.checks) {
       fail NoticeChanged { customer }
     }
+  }
+}
+
+// The notices give this customer the checks that they may have been told about, in any order.
+pub spec fn is_unchanged(record: Record, notices: [Notice]) -> Bool {
+  not record.state.may_have_gone or any notice in notices {
+    notice.owner == :customer(record.customer) and is_permutation(notice.checks, record.checks)
   }
 }

@@ -35,3 +35,8 @@ pub fn in_standard_order(checks: [Check]) -> List<Check> {
     check => (check.account, check.number, check.amount, check.reason.code, check.fee)
   )
 }
+
+// Two lists compare equal in that order exactly when they have the same checks.
+pub proof fn has_one_standard_order(a: [Check], b: [Check]) {
+  claim is_permutation(a, b) == (in_standard_order(a) == in_standard_order(b))
+}
