@@ -7,8 +7,9 @@ import system
 import time
 import ./cells { Id }
 import ./customers
-import ./delivery { Letter }
+import ./delivery
 import ./ledger { Ledger, NotSaved, Records }
+import ./letters { Letterhead, due_letters }
 import ./notices { Notice }
 import ./record_folder
 import ./relay { Relay, SmtpRelay }
@@ -67,30 +68,6 @@ fn preview(options: Options) -> u8 {
   0
 }
 
-fn due_letters(
-  options: Options,
-  sender: smtp.Address,
-  day_notices: [Notice],
-  ledger: Ledger,
-) -> List<Letter> {
-  day_notices.filter_map(notice => {
-    :due(customer, to) = report.standing(notice, ledger) else return none
-    mail = smtp.Mail {
-      sender: smtp.Mailbox { name: options.union_name, address: sender },
-      to: [to],
-      subject: "Returned check notice for {options.day}",
-      text: notice.text(options.day, options.union_name),
-    }
-
-    var message = ""
-    mail.write(Clock.now(), record_folder.notice_id(options.day, customer), edit message) catch _ {
-      panic("names have no control characters")
-    }
-
-    Letter { customer, to: to.address, checks: notice.checks, message }
-  })
-}
-
 fn send_notices(options: Options, send: Send) -> u8 {
   sender = smtp.Address.parse(send.sender)
     else fail Problem { message: "--from isn't an email address" }
@@ -103,7 +80,14 @@ fn send_notices(options: Options, send: Send) -> u8 {
   folder.register_returns(day_notices.flat_map(notice => notice.checks), send.returned_again)
   if send.retry_refused { ledger.forget_refusals() }
 
-  letters = due_letters(options, sender, day_notices, ledger)
+  head = Letterhead {
+    day: options.day,
+    union_name: options.union_name,
+    sender,
+    written_at: Clock.now(),
+  }
+
+  letters = due_letters(day_notices, ledger, head)
   with Records = folder, Relay = SmtpRelay.new(send.relay, sender, not send.no_tls) {
     outcome = delivery.send_all(edit ledger, letters)
     summary = Report.of(options.day, day_notices, ledger, outcome)

@@ -18,6 +18,8 @@ pub type Standing =
 pub fn standing(notice: Notice, ledger: Ledger) -> Standing {
   claim (result is :sent) == (record_of(notice, ledger)?.state is some(:sent))
   claim (result is :unknown(_)) == (record_of(notice, ledger)?.state is some(:started | :uncertain))
+  claim (result is :no_address(_)) == is_without_address(notice, ledger)
+  claim (result is :due(_, _)) == is_due(notice, ledger)
   claim if result is :due(customer, to) {
     notice.owner == :customer(customer)
       and not ledger.may_have_gone(customer)
@@ -45,6 +47,28 @@ pub fn standing(notice: Notice, ledger: Ledger) -> Standing {
 
 spec fn record_of(notice: Notice, ledger: Ledger) -> Record? {
   if notice.owner is :customer(customer) { ledger.records.get(customer) } else { none }
+}
+
+spec fn may_have_gone(notice: Notice, ledger: Ledger) -> Bool {
+  record_of(notice, ledger)?.state is some(:started | :sent | :uncertain)
+}
+
+// The customers file gives an email address, and the relay hasn't refused that very one.
+spec fn has_address(notice: Notice, ledger: Ledger) -> Bool {
+  notice.owner is :customer(_)
+    and notice.contact is some(contact)
+    and smtp.Address.parse(contact.email) is not none
+    and not (record_of(notice, ledger) is some(record)
+      and record.state is :address_refused
+      and record.address == contact.email)
+}
+
+pub spec fn is_due(notice: Notice, ledger: Ledger) -> Bool {
+  not may_have_gone(notice, ledger) and has_address(notice, ledger)
+}
+
+spec fn is_without_address(notice: Notice, ledger: Ledger) -> Bool {
+  not may_have_gone(notice, ledger) and not has_address(notice, ledger)
 }
 
 // Each list has an entry, in words, for each notice that stands that way.
