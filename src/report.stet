@@ -16,8 +16,8 @@ pub type Standing =
 
 // The record comes first, so that editing an address can't change what has already happened.
 pub fn standing(notice: Notice, ledger: Ledger) -> Standing {
-  claim (result is :sent) == (record_of(notice, ledger)?.state is some(:sent))
-  claim (result is :unknown(_)) == (record_of(notice, ledger)?.state is some(:started | :uncertain))
+  claim (result is :sent) == is_sent(notice, ledger)
+  claim (result is :unknown(_)) == is_in_doubt(notice, ledger)
   claim (result is :no_address(_)) == is_without_address(notice, ledger)
   claim (result is :due(_, _)) == is_due(notice, ledger)
   claim if result is :due(customer, to) {
@@ -49,8 +49,16 @@ spec fn record_of(notice: Notice, ledger: Ledger) -> Record? {
   if notice.owner is :customer(customer) { ledger.records.get(customer) } else { none }
 }
 
+spec fn is_sent(notice: Notice, ledger: Ledger) -> Bool {
+  record_of(notice, ledger)?.state is some(:sent)
+}
+
+spec fn is_in_doubt(notice: Notice, ledger: Ledger) -> Bool {
+  record_of(notice, ledger)?.state is some(:started | :uncertain)
+}
+
 spec fn may_have_gone(notice: Notice, ledger: Ledger) -> Bool {
-  record_of(notice, ledger)?.state is some(:started | :sent | :uncertain)
+  is_sent(notice, ledger) or is_in_doubt(notice, ledger)
 }
 
 // The customers file gives an email address, and the relay hasn't refused that very one.
@@ -71,28 +79,46 @@ spec fn is_without_address(notice: Notice, ledger: Ledger) -> Bool {
   not may_have_gone(notice, ledger) and not has_address(notice, ledger)
 }
 
-// Each list has an entry, in words, for each notice that stands that way.
+// A notice that isn't known to have been sent, and the reason in words.
+pub data Entry { notice: Notice, why: Text }
+
 pub data Report {
   sent: Int = 0,
-  unknown: List<Text> = [],
-  no_address: List<Text> = [],
-  due: List<Text> = [],
+  unknown: List<Entry> = [],
+  no_address: List<Entry> = [],
+  due: List<Entry> = [],
 }
 
 pub fn Report.of(day: time.Date, notices: [Notice], ledger: Ledger, run: Run) -> Report {
+  // Each list has just the notices that stand that way, whole and once each.
+  claim result.sent == notices.count(notice => is_sent(notice, ledger))
+  claim notices_in(result.unknown) == notices.filter(notice => is_in_doubt(notice, ledger))
+  claim notices_in(result.no_address)
+    == notices.filter(notice => is_without_address(notice, ledger))
+  claim notices_in(result.due) == notices.filter(notice => is_due(notice, ledger))
+
+  // No notice falls between the lists, or is in two.
+  claim result.sent + result.unknown.size + result.no_address.size + result.due.size == notices.size
+  claim every notice in notices {
+    is_sent(notice, ledger)
+      or notices_in(result.unknown + result.no_address + result.due).has(notice)
+  }
+
   var report = Report {}
   for notice in notices {
-    who = notice.addressee()
     match standing(notice, ledger) {
       :sent => report.sent += 1
-      :unknown(record) => report.unknown.push(with_checks("{who}: {doubt(day, record)}", notice))
-      :no_address(why) => report.no_address.push(with_checks("{who}: {why}", notice))
-      :due(customer, _) => report.due.push("{who}: {run.setbacks.get(customer) else "not tried"}")
+      :unknown(record) => report.unknown.push(Entry { notice, why: doubt(day, record) })
+      :no_address(why) => report.no_address.push(Entry { notice, why })
+      :due(customer, _) =>
+        report.due.push(Entry { notice, why: run.setbacks.get(customer) else "not tried" })
     }
   }
 
   report
 }
+
+spec fn notices_in(entries: [Entry]) -> [Notice] { entries.map(entry => entry.notice) }
 
 // Gives what a person needs to find the notice in the relay's log.
 fn doubt(day: time.Date, record: Record) -> Text {
@@ -101,8 +127,10 @@ fn doubt(day: time.Date, record: Record) -> Text {
   "{why}\n    To {record.address} at {record.at}, message {id}"
 }
 
-fn with_checks(heading: Str, notice: Notice) -> Text {
-  "{heading}\n    {notice.checks.map(check_line).join("\n    ")}"
+fn heading(entry: Entry) -> Text { "{entry.notice.addressee()}: {entry.why}" }
+
+fn with_checks(entry: Entry) -> Text {
+  "{heading(entry)}\n    {entry.notice.checks.map(check_line).join("\n    ")}"
 }
 
 fn check_line(check: Check) -> Text {
@@ -112,10 +140,19 @@ fn check_line(check: Check) -> Text {
 }
 
 pub fn Report.text(self, day: time.Date, run: Run) -> Text {
+  claim if @due.is_empty() {
+    result.ends_with("\nNothing left to send.")
+  } else {
+    result.ends_with(" left to send. Run the command again.")
+  }
+
   var text = "Notices for {day}: {run.sent} sent now, {@sent - run.sent} sent earlier.\n"
-  text += section("Fate unknown, for a person to check. These won't be sent again", @unknown)
-  text += section("Customers without an address", @no_address)
-  text += section("Not sent yet", @due)
+  text += section(
+    "Fate unknown, for a person to check. These won't be sent again",
+    @unknown.map(with_checks),
+  )
+  text += section("Customers without an address", @no_address.map(with_checks))
+  text += section("Not sent yet", @due.map(heading))
   text
     + if @due.is_empty() {
       "\nNothing left to send."
