@@ -60,6 +60,9 @@ fn add_fees(checks: [Check]) -> Usd {
 }
 
 pub fn Notice.text(self, day: time.Date, union_name: Str) -> Text {
+  claim every check in @checks { result.contains(check.describe()) }
+  claim result.contains("Total fees: {dollars(@total_fees)}\n")
+
   name = if @contact is some(contact) and not contact.name.is_empty() {
     contact.name
   } else {

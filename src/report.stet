@@ -130,6 +130,9 @@ fn doubt(day: time.Date, record: Record) -> Text {
 fn heading(entry: Entry) -> Text { "{entry.notice.addressee()}: {entry.why}" }
 
 fn with_checks(entry: Entry) -> Text {
+  claim result.contains(heading(entry))
+  claim every check in entry.notice.checks { result.contains(check_line(check)) }
+
   "{heading(entry)}\n    {entry.notice.checks.map(check_line).join("\n    ")}"
 }
 
@@ -145,6 +148,10 @@ pub fn Report.text(self, day: time.Date, run: Run) -> Text {
   } else {
     result.ends_with(" left to send. Run the command again.")
   }
+
+  claim every entry in @unknown { result.contains(with_checks(entry)) }
+  claim every entry in @no_address { result.contains(with_checks(entry)) }
+  claim every entry in @due { result.contains(heading(entry)) }
 
   var text = "Notices for {day}: {run.sent} sent now, {@sent - run.sent} sent earlier.\n"
   text += section(
@@ -162,5 +169,7 @@ pub fn Report.text(self, day: time.Date, run: Run) -> Text {
 }
 
 fn section(title: Str, entries: [Text]) -> Text {
+  claim every entry in entries { result.contains(entry) }
+
   if entries.is_empty() { "" } else { "\n{title}:\n  {entries.join("\n  ")}\n" }
 }

@@ -20,6 +20,8 @@ pub fn parse(text: Str) -> List<Check> {
 
 // Describes the check in two lines. Mail isn't private, so they have only the end of the account.
 pub fn Check.describe(self) -> Text {
+  claim result.contains(@reason.words) and result.ends_with("Fee: {dollars(@fee)}")
+
   title = if @number.is_empty() { "A check" } else { "Check {@number}" }
   """
     {title} for {dollars(@amount)}, account ending in {@account.last_bytes(4)}
