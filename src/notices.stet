@@ -40,6 +40,9 @@ pub fn group(checks: [Check], directory: Directory) -> List<Notice> {
     }
   }
 
+  // It refuses only fees that are too large to add up.
+  claim if checks.sum(check => check.fee) <= Usd.units(Int.max_value()) { succeeds }
+
   checks.group_by(check => directory.owner(check.account)).entry_list().map(entry => Notice {
     owner: entry.key,
     contact: directory.contact(entry.key),
@@ -50,6 +53,7 @@ pub fn group(checks: [Check], directory: Directory) -> List<Notice> {
 
 fn add_fees(checks: [Check]) -> Usd {
   claim if succeeds { result == checks.sum(check => check.fee) }
+  claim succeeds == (checks.sum(check => check.fee) <= Usd.units(Int.max_value()))
 
   var total: Usd = 0
   for check in checks {
