@@ -1,7 +1,7 @@
 // Sends notices through the relay, and keeps the ledger in step with what the relay may have.
 import smtp
 import ./cells { Id }
-import ./ledger { Ending, Ledger, Records }
+import ./ledger { Ending, Ledger, Records, State }
 import ./relay { Relay }
 import ./returns { Check }
 
@@ -14,8 +14,63 @@ pub data Run { sent: Int = 0, setbacks: Map<Id, Text> = Map() }
 type Attempt = sent | settled | not_taken(Text) | unavailable(Text) | uncertain
 
 pub fn send_all(edit ledger: Ledger, letters: [Letter]) -> Run {
+  proved require letters.all_distinct(letter => letter.customer)
+
+  // No customer is tried twice in a run.
+  claim before send_one(_, letter) {
+    every send_one(_, earlier) returned _ { earlier.customer != letter.customer }
+  }
+
+  // Each body is a letter's own, goes to that letter's address, and is for a customer who had no
+  // notice.
+  claim before Relay.send_body(message) {
+    any letter in letters {
+      message == letter.message
+        and not (old ledger).may_have_gone(letter.customer)
+        and last Relay.offer(to) returned :ready
+        and to == letter.to
+        and last Records.save(record) returned :saved
+        and record.customer == letter.customer
+        and record.checks == letter.checks
+        and record.state is :started
+    }
+  }
+
+  // The record of a notice that may have gone is never replaced.
+  claim before Records.save(record) { not (old ledger).may_have_gone(record.customer) }
+  claim every customer: Id {
+    if (old ledger).may_have_gone(customer) {
+      ledger.records.get(customer) == (old ledger).records.get(customer)
+    }
+  }
+
+  // The ledger has nothing that wasn't saved.
+  claim every customer, kept in ledger.records {
+    (old ledger).records.get(customer) == kept
+      or any Records.save(record) returned :saved { record == kept }
+  }
+
+  claim if succeeds {
+    result.sent == Relay.send_body.calls.count(call => call.result is some(:accepted))
+  }
+
+  // Every letter is tried, unless the relay gives a reason to stop.
+  claim if succeeds {
+    last send_one returned :unavailable(_) | :uncertain
+      or every letter in letters { send_one(letter: letter) called }
+  }
+
   var run = Run {}
-  for letter in letters {
+  for at, letter in letters {
+    invariant every customer: Id {
+      if (old ledger).may_have_gone(customer) {
+        ledger.records.get(customer) == (old ledger).records.get(customer)
+      }
+    }
+
+    invariant every send_one(_, tried) returned _ { letters[..at].has(tried) }
+    invariant every done in letters[..at] { send_one(letter: done) called }
+
     attempt = send_one(edit ledger, letter)
     _ = Relay.hang_up()
     match attempt {
@@ -78,6 +133,34 @@ fn send_one(edit ledger: Ledger, letter: Letter) -> Attempt {
   claim every other: Id {
     other == letter.customer or ledger.records.get(other) == (old ledger).records.get(other)
   }
+
+  // The ledger, which the report is made from, has the last record that was saved.
+  claim if succeeds and Records.save called {
+    last Records.save(record) returned :saved and ledger.records.get(letter.customer) == record
+  }
+
+  claim ledger.records.get(letter.customer) == (old ledger).records.get(letter.customer)
+    or any Records.save(record) returned :saved { ledger.records.get(letter.customer) == record }
+
+  // That record says what the relay did.
+  claim if succeeds {
+    state = ledger.records.get(letter.customer)?.state
+    every Relay.send_body(_) returned answer {
+      state == match answer {
+        :accepted => State.sent
+        :not_taken(_) => :released
+        else => :uncertain
+      }
+    }
+  }
+
+  // Only the relay's refusal of the address moves a notice to the list of those without one.
+  claim before Records.save(record) {
+    record.address == letter.to.as_str()
+      and (record.state is not :address_refused or Relay.offer returned :address_refused(_))
+  }
+
+  claim if succeeds { (result is :sent) == Relay.send_body returned :accepted }
 
   // A notice that's due does go, if the relay and the disk are willing.
   claim if succeeds and not (old ledger).may_have_gone(letter.customer) {

@@ -1,4 +1,4 @@
-import ./ledger { NotSaved, Record, State }
+import ./ledger { NotSaved, Record }
 
 data WillingRelay {}
 

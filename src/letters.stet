@@ -22,11 +22,26 @@ pub fn due_letters(day_notices: [Notice], ledger: Ledger, head: Letterhead) -> L
   // Each notice that's due has one letter.
   claim result.map(letter => Owner.customer(letter.customer))
     == day_notices.filter(notice => is_due(notice, ledger)).map(notice => notice.owner)
+  claim if day_notices.all_distinct(notice => notice.owner) {
+    result.all_distinct(letter => letter.customer)
+  }
 
-  day_notices.filter_map(notice => {
+  letters = day_notices.filter_map(notice => {
     :due(customer, to) = report.standing(notice, ledger) else return none
     write_letter(notice, customer, to, head)
   })
+
+  // Without these steps, the last claim takes a long search.
+  spec due = day_notices.filter(notice => is_due(notice, ledger))
+  prove if day_notices.all_distinct(notice => notice.owner) {
+    due.all_distinct(notice => notice.owner)
+  }
+
+  prove letters.map(letter => Owner.customer(letter.customer)) == due.map(notice => notice.owner)
+  prove letters.size == due.size
+    and every i in 0..due.size { due[i].owner == :customer(letters[i].customer) }
+
+  letters
 }
 
 // Its customer, address, checks and text are all this notice's, and nobody is copied in.
