@@ -9,7 +9,7 @@ import ./cells { Id }
 import ./customers
 import ./delivery
 import ./ledger { Ledger, NotSaved, Records }
-import ./letters { Letterhead, due_letters }
+import ./letters { Letterhead, due_letters, is_letter_for }
 import ./notices { Notice }
 import ./record_folder
 import ./relay { Relay, SmtpRelay }
@@ -20,6 +20,16 @@ import ./returns
 // The rules about sending are claims of send_one, so nothing may go around it.
 claim never uses Relay.send_body except [delivery.send_one]
 claim never uses Records.save except [delivery.send_one]
+claim never uses delivery.send_one except [delivery.send_all]
+claim never uses delivery.send_all except [send_notices]
+
+// Nothing else may write, move or remove a record.
+claim never uses files except [
+  files.read,
+  Records.save,
+  record_folder.open,
+  record_folder.DayFolder.register_returns,
+]
 
 // Tells each customer about a day's returned checks.
 data Options {
@@ -56,11 +66,28 @@ fn parse_file<T: Owned, E: Shown>(file: cli.File, parse: fn(Str) -> T fails E) -
 }
 
 fn read_notices(options: Options) -> List<Notice> {
+  // The notices are grouped from the two files that the operator named.
+  claim if succeeds {
+    any io.read_text(customers_path, _) returned customers_text {
+      any io.read_text(returns_path, _) returned returns_text {
+        customers_path == options.customers.path()
+          and returns_path == options.returns.path()
+          and customers.parse(customers_text) returns directory
+          and returns.parse(returns_text) returns checks
+          and notices.group(checks, directory) returns grouped
+          and result == grouped
+      }
+    }
+  }
+
   directory = parse_file(options.customers, customers.parse)
   parse_file(options.returns, text => notices.group(returns.parse(text), directory))
 }
 
 fn preview(options: Options) -> u8 {
+  claim never uses network
+  claim never uses files except [files.read]
+
   for notice in read_notices(options) {
     Console.print("----- {notice.addressee()}\n{notice.text(options.day, options.union_name)}")
   }
@@ -69,6 +96,67 @@ fn preview(options: Options) -> u8 {
 }
 
 fn send_notices(options: Options, send: Send) -> u8 {
+  // A run has one set of notices, one folder and one round of sending.
+  claim read_notices.calls.size <= 1
+    and record_folder.open.calls.size <= 1
+    and delivery.send_all.calls.size <= 1
+  claim before record_folder.open(root, day) { root == send.records.path() and day == options.day }
+
+  // Every letter is made from one of the files' notices.
+  claim before delivery.send_all(_, letters) {
+    any read_notices(_) returned day_notices {
+      any due_letters(_, _, head) returned _ {
+        head.day == options.day and every letter in letters {
+          any notice in day_notices { is_letter_for(notice, letter, head) }
+        }
+      }
+    }
+  }
+
+  // Nobody whose saved record says that a notice may have gone gets a letter, or other checks.
+  claim before delivery.send_all(_, letters) {
+    any record_folder.DayFolder.load(_) returned saved {
+      every record in saved {
+        every letter in letters {
+          letter.customer != record.customer or not record.state.may_have_gone
+        }
+      }
+    }
+  }
+
+  claim before delivery.send_all(_, _) {
+    any record_folder.DayFolder.load(_) returned saved {
+      any read_notices(_) returned day_notices {
+        every record in saved { reruns.is_unchanged(record, day_notices) }
+      }
+    }
+  }
+
+  claim before delivery.send_all(_, _) {
+    any record_folder.DayFolder.register_returns(_, _, is_returned_again) returned _ {
+      is_returned_again == send.returned_again
+    }
+  }
+
+  // It exits with 0, and says that nothing is left, just when the sending has left no notice due.
+  claim if succeeds {
+    any read_notices(_) returned day_notices {
+      any delivery.send_all(ledger, _) returned _ {
+        result == if any notice in day_notices { report.is_due(notice, ledger) } { 1 } else { 0 }
+      }
+    }
+  }
+
+  claim if succeeds {
+    Console.print.calls.size == 1
+      and last Console.print(text) returned _
+      and (if result == 0 {
+        text.ends_with("\nNothing left to send.")
+      } else {
+        text.ends_with(" left to send. Run the command again.")
+      })
+  }
+
   sender = smtp.Address.parse(send.sender)
     else fail Problem { message: "--from isn't an email address" }
   day_notices = read_notices(options)
@@ -104,6 +192,10 @@ fn run(options: Options) -> u8 {
 }
 
 fn main() -> u8 {
+  claim delivery.send_all.calls.size <= 1
+  claim every send_notices(_, _) returned code { result == code }
+  claim if run failed { result == 2 }
+
   options = cli.read<Options>("notices") catch e { return cli.report(e) }
   run(options) catch e {
     message = match e {
