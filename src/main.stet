@@ -17,7 +17,9 @@ import ./report { Report }
 import ./reruns
 import ./returns
 
-// The rules about sending are claims of send_one, so nothing may go around it.
+// The rules about sending are claims of these functions, so nothing may go around them.
+claim never uses smtp.Client.write_data except [Relay.send_body]
+claim never uses smtp.Client.end_data except [Relay.send_body]
 claim never uses Relay.send_body except [delivery.send_one]
 claim never uses Records.save except [delivery.send_one]
 claim never uses delivery.send_one except [delivery.send_all]

@@ -37,6 +37,20 @@ pub fn SmtpRelay.new(peer: settings.Peer, sender: smtp.Address, uses_tls: Bool) 
 
 pub SmtpRelay is Relay {
   fn offer(edit self, to: smtp.Address) -> Relay.offer {
+    // The session that the body will use is a new one, for this address alone.
+    claim before smtp.Client.new(_, _, recipients, _) { recipients == [to] }
+    claim if result is :ready {
+      smtp.Client.read returned :send_body
+        and any Session.reach_body(reached, _) returned :ready {
+          @session is some(kept) and kept.client == reached.client
+        }
+    }
+
+    // Only a lasting refusal of the recipient says that the address is no good.
+    claim if result is :address_refused(_) {
+      @session is some(kept) and kept.client.refusals is [refusal] and refusal.code >= 500
+    }
+
     connection = net.connect(@peer.host, @peer.port) catch e {
       return :unavailable("couldn't connect to the relay: {e.reason}")
     }
@@ -57,6 +71,8 @@ pub SmtpRelay is Relay {
 
   fn send_body(edit self, message: Str) -> Relay.send_body {
     claim Session.send_body returned result
+    claim smtp.Client.write_data.calls.size == 1
+    claim before smtp.Client.write_data(_, body, _) { body == message.bytes }
 
     edit session = @session else panic("the body follows an offer")
     tasks.limit_waits(body_time_limit, () => session.send_body(message))
