@@ -30,6 +30,13 @@ pub fn open(root: Path, day: time.Date) -> DayFolder {
   // Every run of a day gets the same folder, and only once it's locked and synced.
   claim if succeeds { result.day == day and result.path == day_path(root, day) }
   claim if succeeds { io.File.lock returned _ and io.sync(result.path) returned _ }
+  claim never uses files except [
+    files.read,
+    io.open_to_write,
+    io.File.lock,
+    io.make_folders,
+    io.sync,
+  ]
 
   if not io.exists(root) { fail Unusable.missing }
 
@@ -55,8 +62,12 @@ pub fn notice_id(day: time.Date, customer: Str) -> Text { short_hash("{day} {cus
 // Marks these returns as this day's. The file has no date in it, so without this, yesterday's file
 // or a slip in --day would give its customers a second notice.
 pub fn DayFolder.register_returns(self, checks: [Check], is_returned_again: Bool) {
-  marker = "returns-{short_hash(json.encode(in_standard_order(checks)))}"
-  if checks.is_empty() or io.exists("{@path}/{marker}") { return }
+  // It changes no record.
+  claim never uses files except [files.read, io.save]
+  claim before io.save(path, _, _) { path == @path_of(marker_name(checks)) }
+
+  marker = marker_name(checks)
+  if checks.is_empty() or io.exists(@path_of(marker)) { return }
 
   if not is_returned_again {
     for day in io.list_names(@root).filter_map(name => time.Date.read(name)) {
@@ -64,7 +75,13 @@ pub fn DayFolder.register_returns(self, checks: [Check], is_returned_again: Bool
     }
   }
 
-  io.save("{@path}/{marker}", "")
+  io.save(@path_of(marker), "")
+}
+
+fn marker_name(checks: [Check]) -> Text {
+  claim not is_record_name(result)
+
+  "returns-{short_hash(json.encode(in_standard_order(checks)))}"
 }
 
 fn short_hash(text: Str) -> Text { codec.hex(sha256.sha256(text)[..16]) }

@@ -71,3 +71,24 @@ test "any records are read back as they were last saved" (records: List<Record>)
   loaded = open("records", january(7)).load()
   expect Ledger.new(loaded).records == Map.of(records, record => (record.customer, record))
 }
+
+// If this changed, a file that was run before an upgrade could be run again as another day's.
+expect marker_name(record_of("C1", :sent).checks) == "returns-0fbfa37e813227394d199070054321f6"
+
+test "returns are known as another day's in any order, and even after a power cut" {
+  first = Check { account: "01", amount: 80.10, reason: :closed_account, fee: 15 }
+  second = each(
+    Check { ..first, account: "02" },
+    Check { ..first, number: "7" },
+    Check { ..first, amount: 80.11 },
+    Check { ..first, reason: :forgery },
+    Check { ..first, fee: 0 },
+  )
+  io.make_folders("records")
+  open("records", january(7)).register_returns([first, second], false)
+  Disk.restart(each(0..10))
+
+  other_day = open("records", january(each(6, 8)))
+  expect other_day.register_returns([second, first], false) fails Unusable.used_on(january(7))
+  expect other_day.register_returns([first, first], false) succeeds
+}
