@@ -250,6 +250,19 @@ test "nothing goes without a records folder or a sender" {
   })
 }
 
+test "nothing goes while a record is damaged, since it may say that its notice has gone" {
+  in_back_office(() => {
+    send_to_ann_only()
+    file = "2027-01-07/{record_folder.notice_id(january_7(), "C1")}.json"
+    write_file("records/{file}", "")
+
+    result = run_send()
+    expect result.exit_code == 2 and result.stdout.is_empty()
+    expect result.stderr.starts_with("notices: the record {file} is damaged: ")
+    expect mail_counts() == (1, 0)
+  })
+}
+
 // Leaves Ann's notice sent, and Bo listed without an address.
 fn send_to_ann_only() {
   write_file("customers.csv", customers_csv.replace("bo@example.com", ""))

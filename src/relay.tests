@@ -131,3 +131,23 @@ test "nothing is said of the message if the relay doesn't offer TLS" {
 test "a relay that isn't listening is unavailable" {
   expect send_message("Hello", false).offer is :unavailable(_)
 }
+
+test "whatever code the relay answers with, only its acceptance of the body counts" {
+  at = each(Point.all)
+  code = each(100, 220, 221, 235, 250, 251, 334, 354, 421, 452, 500, 552, 600, 999)
+  conversation = converse(at, :says("{code} hm"))
+  if at is :end_of_body {
+    expect (conversation.body == :accepted) == (code is 250 | 251)  // 251 is "will forward".
+    expect (conversation.body is some(:not_taken(_))) == (400 <= code <= 599)
+  }
+
+  has_heard_body = conversation.heard.has("Hello")
+  expect has_heard_body == (conversation.body is not none)
+  if conversation.offer is :address_refused(_) { expect at is :recipient and 500 <= code <= 599 }
+}
+
+test "a reply that came before the body isn't taken for the answer to it" {
+  early = each("250 queued", "451 later", "554 no")
+  conversation = converse(:data, :says("354 go ahead\r\n{early}"))
+  expect conversation.body is none | some(:unknown(_))
+}
