@@ -10,6 +10,7 @@ pub type Notice {
   pub readonly total_fees: Usd,
 }
   claim @total_fees == @checks.sum(check => check.fee)
+  claim (@contact is none) == (@owner is :unlisted(_))
 
 pub data FeesTooLarge {}
 

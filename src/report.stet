@@ -16,6 +16,7 @@ pub type Standing =
 
 // The record comes first, so that editing an address can't change what has already happened.
 pub fn standing(notice: Notice, ledger: Ledger) -> Standing {
+  claim never panics
   claim (result is :sent) == is_sent(notice, ledger)
   claim (result is :unknown(_)) == is_in_doubt(notice, ledger)
   claim (result is :no_address(_)) == is_without_address(notice, ledger)
