@@ -115,6 +115,16 @@ fn send_notices(options: Options, send: Send) -> u8 {
     }
   }
 
+  // The sending starts from the saved records, less any refusals that the operator wants retried.
+  claim before delivery.send_all(ledger, _) {
+    any record_folder.DayFolder.load(_) returned saved {
+      (every _, record in ledger.records { saved.has(record) }) and every record in saved {
+        is_retried = send.retry_refused and record.state is :address_refused
+        ledger.records.get(record.customer) == if is_retried { none } else { some(record) }
+      }
+    }
+  }
+
   // Nobody whose saved record says that a notice may have gone gets a letter, or other checks.
   claim before delivery.send_all(_, letters) {
     any record_folder.DayFolder.load(_) returned saved {
@@ -134,9 +144,23 @@ fn send_notices(options: Options, send: Send) -> u8 {
     }
   }
 
+  // The returns have been compared with other days'.
   claim before delivery.send_all(_, _) {
     any record_folder.DayFolder.register_returns(_, _, is_returned_again) returned _ {
       is_returned_again == send.returned_again
+    }
+  }
+
+  // What's printed is the report on all of the notices, as the sending left them.
+  claim before Console.print(text) {
+    any read_notices(_) returned day_notices {
+      any delivery.send_all(ledger, _) returned _ {
+        any Report.of(_, listed, listed_by, _) returned summary {
+          listed == day_notices
+            and identical(listed_by, ledger)
+            and any Report.text(shown, _, _) returned words { shown == summary and words == text }
+        }
+      }
     }
   }
 
@@ -187,6 +211,8 @@ fn send_notices(options: Options, send: Send) -> u8 {
 }
 
 fn run(options: Options) -> u8 {
+  claim if succeeds and options.command is :send(_) { send_notices returned result }
+
   match options.command {
     :preview => preview(options)
     :send(send) => send_notices(options, send)
@@ -195,7 +221,7 @@ fn run(options: Options) -> u8 {
 
 fn main() -> u8 {
   claim delivery.send_all.calls.size <= 1
-  claim every send_notices(_, _) returned code { result == code }
+  claim every run(_) returned code { result == code }
   claim if run failed { result == 2 }
 
   options = cli.read<Options>("notices") catch e { return cli.report(e) }
