@@ -52,22 +52,52 @@ options, and NOTES.md has the rules for unusual cases.
 
 ## What's proved
 
-- A notice's fee total is the sum of its checks' fees. Printing them is only tested.
-- Every check is grouped into exactly one notice, which has only its owner's checks. Looking up an
-  account's owner, and turning each notice into an email or an entry in the report, are only tested.
+The proofs start from the rows of the two files, and end at the calls to the disk and to the SMTP
+client. They take Stet's own libraries as given.
+
+**Who is told what**
+- An account's owner, name and address are the ones in the customers file, and an account that
+  isn't there is nobody's. That file's rows are refused just when two contradict each other.
+- Every check is grouped into exactly one notice, which has only its owner's checks.
+- A notice's fee total is the sum of its checks' fees. Its text has that total, and each check's
+  reason and fee. That it has no other lines, and how an amount is spelled, are only tested.
+- Each notice that's due gets one email, whose address and text are that notice's own. The relay is
+  given that one recipient and that body, and the record has that notice's checks.
+
+**Nobody is told twice**
 - A body goes to the relay only after its notice has been recorded as started.
 - A notice is recorded as sent only after the SMTP client has read the relay's acceptance.
-- A notice that's recorded as started, sent or uncertain isn't sent, and one that was started is
-  released for another try only if its end never left, or the relay refused it. That records survive
-  a crash and are read back, and that two runs can't overlap, are only tested.
-- A rerun's files pass their check only if they give each notice that may have gone the same checks
-  as before.
+- A run tries each customer at most once. It doesn't send a notice that's recorded as started, sent
+  or uncertain, or replace that record. One that it started is released for another try only if its
+  end never left, or the relay refused it.
+- A record counts as saved only once it has been durably written, as JSON that means that record,
+  to its customer's file for that day. A run reads every such file before it sends, or else stops.
+  That the disk keeps them through a crash, that a file's name is the same from run to run and
+  differs between customers, and that two runs can't overlap, are only tested. That no customer has
+  two records is checked on every run.
+- A rerun's files pass their check if, and only if, they give each notice that may have gone the
+  same checks as before. Nothing is sent unless they pass.
+
+**What the operator is told**
+- Each notice is either counted as sent, or in exactly one of the report's three lists. The lists of
+  unknown fates and of customers without an address print every check of each notice. That nothing
+  is printed twice, or under the wrong heading, is only tested.
+- A notice is listed as without an address only if it can't have gone, and its account is unlisted,
+  its address isn't one, or the relay refused that very address. Telling such a refusal from other
+  5xx replies to the recipient is only tested.
+- A `send` that gets as far as its report says "Nothing left to send" and exits with 0 if no notice
+  is due. Otherwise it says to run again, and exits with 1.
 
 The compiler also checks that a started notice is always handed on to be recorded as sent, released
 or uncertain. If that record can't be written, the notice stays started, and is listed as unknown.
+It checks too that no other code sends a body or writes a record, and that `preview` sends and
+saves nothing.
 
 ## What's only tested
 
-Reading the files, the wording, the report, TLS, and refusing one file under two days. The tests
-kill the program, cut the power and fail the disk as it sends, run several copies at once, and run
-the built program against a relay that drops connections at every stage.
+Besides the above: reading the command line and the CSV, the wording and the reason codes, TLS,
+refusing one file under two days, and that a run gets to the end when the disk and the relay work.
+
+The tests kill the program, cut the power and fail the disk as it sends, and as it retries a body
+that the relay refused. They run several copies at once, try each kind of reply at each stage of
+SMTP, and run the built program against a relay that drops connections at every stage.
