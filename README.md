@@ -61,8 +61,8 @@ client. They take Stet's own libraries as given.
 - Every check is grouped into exactly one notice, which has only its owner's checks.
 - A notice's fee total is the sum of its checks' fees. Its text has that total, and each check's
   reason and fee. That it has no other lines, and how an amount is spelled, are only tested.
-- Each notice that's due gets one email, whose address and text are that notice's own. The relay is
-  given that one recipient and that body, and the record has that notice's checks.
+- One email is written for each notice that's due, with that notice's own address and text. When it
+  goes, the relay is given that one recipient and that body, and the record has that notice's checks.
 
 **Nobody is told twice**
 - A body goes to the relay only after its notice has been recorded as started.
