@@ -411,10 +411,8 @@ fn with_scripted_relay(scene: fn()) {
   )
 }
 
-fn send_to_scripted_relay() -> CommandResult {
-  run_command(
-    "send --day 2027-01-07 {inputs} --from office@union.example {relay_options} --records records"
-  )
+fn send_to_scripted_relay(sender: Str = "office@union.example") -> CommandResult {
+  run_command("send --day 2027-01-07 {inputs} --from {sender} {relay_options} --records records")
 }
 
 fn fates_of(address: Str) -> List<Fate> {
@@ -457,6 +455,28 @@ test "a notice whose body was refused goes with the corrections that were made s
       expect fates_of("ann@example.com") == [:deferred]
       expect Mailroom.arrivals_for("lee@example.com") is [arrival]
         and arrival.message.contains("Total fees: $35.00")
+    })
+  }
+}
+
+test "notices wait while the relay refuses their sender, and go once that's corrected" {
+  with Mailroom = Script.new([]) {
+    with_scripted_relay(() => {
+      expect send_to_scripted_relay(sender: "ofice@union.example") == CommandResult {
+        exit_code: 1,
+        stdout: """
+          Notices for 2027-01-07: 0 sent now, 0 sent earlier.
+
+          Not sent yet:
+            Customer C1, Ann Lee: the relay said 550 5.1.0 Sender address rejected
+            Customer C2, Bo Díaz: the relay said 550 5.1.0 Sender address rejected
+
+          2 notices left to send. Run the command again.
+
+          """,
+      }
+
+      expect send_to_scripted_relay() == all_sent(now: 2, earlier: 0)
     })
   }
 }

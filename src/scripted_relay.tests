@@ -45,15 +45,24 @@ pub fn serve() {
   )
 }
 
+const brackets = ascii_set("<>")
+
 fn converse(client: net.Conn) {
-  var lines = streams.LineReader.new(1000), to = ""
+  var lines = streams.LineReader.new(1000), sender = "", to = ""
   client.add("220 relay\r\n")
   while client.next_line(edit lines) {
     command = lines.line().utf8_lossy()
     if command == "QUIT" { return }
-    if command.strip_prefix("RCPT TO:") is some(path) { to = path.trim_chars(ascii_set("<>")) }
+    if command.strip_prefix("MAIL FROM:") is some(path) { sender = path.trim_chars(brackets) }
 
     var reply: Str = "250 ok"
+    if command.strip_prefix("RCPT TO:") is some(path) {
+      to = path.trim_chars(brackets)
+
+      // As Postfix does, it keeps a complaint about the sender until it's told a recipient.
+      if sender != "office@union.example" { reply = "550 5.1.0 Sender address rejected" }
+    }
+
     if command == "DATA" {
       client.add("354 go ahead\r\n")
       message = read_message(client, edit lines) else return
