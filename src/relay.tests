@@ -151,3 +151,46 @@ test "a reply that came before the body isn't taken for the answer to it" {
   conversation = converse(:data, :says("354 go ahead\r\n{early}"))
   expect conversation.body is none | some(:unknown(_))
 }
+
+// Real servers' replies to RCPT, and whether it's the customer's address that has to change.
+table Refusal    | reply: Str                                         | blames_address: Bool {
+  no_such_user   | "550 5.1.1 <ann@example.com>: User unknown"        | true
+  no_such_domain | "550 5.1.2 Recipient address rejected: No domain"  | true
+  misspelled     | "501 5.1.3 Bad recipient address syntax"           | true
+  moved          | "551 5.1.6 Recipient has moved"                    | true
+  takes_no_mail  | "556 5.1.10 Domain does not accept mail"           | true
+  disabled       | "550 5.2.1 Mailbox disabled"                       | true
+  over_quota     | "552 5.2.2 Mailbox full"                           | true
+  status_alone   | "550 5.1.1"                                        | true
+  no_status      | "550 No such user here"                            | true
+  not_allowed    | "553 Mailbox name not allowed"                     | true
+  not_yet        | "450 4.1.1 Recipient address rejected: unverified" | false
+  unknown_sender | "550 5.1.0 Sender address rejected: User unknown"  | false
+  bad_sender     | "501 5.1.7 Bad sender address syntax"              | false
+  sender_domain  | "553 5.1.8 Domain of sender address does not exist" | false
+  too_long       | "552 5.2.3 Message size exceeds fixed maximum"     | false
+  bad_greeting   | "504 5.5.2 Helo command rejected: need a full name" | false
+  no_relaying    | "550 5.7.1 Unable to relay"                        | false
+  no_login       | "530 Authentication required"                      | false
+  confused       | "503 Need MAIL command first"                      | false
+  failed         | "554 Transaction failed"                           | false
+}
+
+test "a refusal counts against the address just when the address is at fault" {
+  refusal = each(Refusal.all)
+  why = "the relay said {refusal.reply}"
+  expect converse(:recipient, :says(refusal.reply)).offer
+    == if refusal.blames_address { :address_refused(why) } else { :not_taken(why) }
+}
+
+type FailureCode = Int where 400 <= it <= 599
+
+// The middle number of a status says what it's about (RFC 3463). 1 is an address and 2 a mailbox,
+// and the rest are the mail system, the network, the protocol, the content and the relay's policy.
+test "no status about something other than an address or a mailbox counts against one" (
+  code: FailureCode,
+  detail: u8,
+) {
+  reply = "{code} {code / 100}.{each(0, 3, 4, 5, 6, 7)}.{detail} no"
+  expect converse(:recipient, :says(reply)).offer == :not_taken("the relay said {reply}")
+}
