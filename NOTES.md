@@ -27,8 +27,9 @@
 - A customer is without an address if it's blank, isn't a plain ASCII email address, or was refused
   for good by the relay. An account that isn't in the customers file is listed with them. A rerun
   sends the notice once the file is corrected.
-- An address is refused for good by a 5xx reply to the recipient, other than 530 or a 5.7 status,
-  which are about the relay's policy. It's tried again only if it changes, or with `--retry-refused`.
+- An address is refused for good by a 5xx reply to the recipient whose status blames that address
+  or its mailbox: 5.1.1 to 5.1.4, 5.1.6, 5.1.10, 5.2.1 or 5.2.2. If the reply has no status, its code
+  has to be 550, 551 or 553. The address is tried again only if it changes, or with `--retry-refused`.
 - After any other refusal, the notice is still left to send. If the relay will never take it, blank
   the address to move it to the list of customers without one.
 - No command sends a notice of unknown fate again, and it doesn't count as left to send.

@@ -116,9 +116,15 @@ fn Session.offer_failed(self, why: Str) -> Relay.offer {
   :not_taken(why)
 }
 
-// A relay that won't serve this machine also says so in reply to RCPT, with 530 or a 5.7 status.
+// A relay also answers RCPT with its complaints about the sender, the greeting or this machine. So
+// only the replies that are meant for a bad recipient count (RFC 3463, or else RFC 5321, 4.2.2).
 fn is_about_address(refusal: smtp.Refusal) -> Bool {
-  refusal.code >= 500 and refusal.code != 530 and not refusal.text.starts_with("5.7.")
+  if refusal.code < 500 { return false }
+  if refusal.text.words().first() is some(status) and status.starts_with("5.") {
+    status is "5.1.1" | "5.1.2" | "5.1.3" | "5.1.4" | "5.1.6" | "5.1.10" | "5.2.1" | "5.2.2"
+  } else {
+    refusal.code is 550 | 551 | 553
+  }
 }
 
 fn Session.send_body(edit self, message: Str) -> Relay.send_body {
