@@ -43,12 +43,14 @@ fn send_message(message: Str, uses_tls: Bool) -> Conversation {
   }
 }
 
-// Sends a message to a relay that behaves well, except at one point.
+// Sends a message to a relay that behaves well, except at one point. It answers the commands that
+// came together all at once (RFC 2920), so if it breaks down at one, it has answered none.
 fn converse(
   at: Point,
   mishap: Mishap,
   message: Str = "Hello\r\n",
   uses_tls: Bool = false,
+  offers_pipelining: Bool = false,
 ) -> Conversation {
   var heard = List<Text>()
   outcome = with_peers(
@@ -56,13 +58,24 @@ fn converse(
     [test_peers.Server { port: 25 }],
     [],
     (event, received) => {
-      if event.kind is not :opened {
-        end = if heard.last() == "DATA" { "\r\n.\r\n" } else { "\r\n" }
-        heard.push((test_peers.read_until(edit received, end) else return []).utf8_lossy())
-      }
+      var steps = List<Step>()
+      loop {
+        if event.kind is not :opened {
+          end = if heard.last() == "DATA" { "\r\n.\r\n" } else { "\r\n" }
+          heard.push((test_peers.read_until(edit received, end) else return steps).utf8_lossy())
+        }
 
-      point = Point.all.get(heard.size) else return steps_of(:says("221 bye"))
-      steps_of(if point == at { mishap } else { :says(point.usual_reply) })
+        answer = match Point.all.get(heard.size) {
+          some(point) if point == at => mishap
+          some(:hello) if offers_pipelining => :says("250-relay\r\n250 PIPELINING")
+          some(point) => :says(point.usual_reply)
+          none => :says("221 bye")
+        }
+
+        if answer is :closes | :resets | :hangs { return steps_of(answer) }
+        steps += steps_of(answer)
+        if event.kind is :opened { return steps }
+      }
     },
     () => send_message(message, uses_tls),
   )
@@ -96,6 +109,11 @@ test "trouble before the recipient is named means that the relay is unavailable"
 
 test "trouble after that, and before the body, is only this message's" {
   expect converse(each(Point.recipient, :data), any_trouble()).offer is :not_taken(_)
+}
+
+test "a relay that pipelines and drops the connection at one recipient isn't unavailable" {
+  expect converse(:recipient, :closes, offers_pipelining: true).offer
+    == :not_taken("the relay dropped the connection")
 }
 
 test "an address is refused only by a lasting refusal of the recipient" {
