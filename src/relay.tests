@@ -52,12 +52,14 @@ fn converse(
   uses_tls: Bool = false,
   offers_pipelining: Bool = false,
 ) -> Conversation {
-  var heard = List<Text>()
+  var heard = List<Text>(), has_broken_down = false
   outcome = with_peers(
     1h,
     [test_peers.Server { port: 25 }],
     [],
     (event, received) => {
+      if has_broken_down { return [] }
+
       var steps = List<Step>()
       loop {
         if event.kind is not :opened {
@@ -72,7 +74,9 @@ fn converse(
           none => :says("221 bye")
         }
 
-        if answer is :closes | :resets | :hangs { return steps_of(answer) }
+        has_broken_down = answer is :closes | :resets | :hangs
+        if has_broken_down { return steps_of(answer) }
+
         steps += steps_of(answer)
         if event.kind is :opened { return steps }
       }
@@ -114,6 +118,21 @@ test "trouble after that, and before the body, is only this message's" {
 test "a relay that pipelines and drops the connection at one recipient isn't unavailable" {
   expect converse(:recipient, :closes, offers_pipelining: true).offer
     == :not_taken("the relay dropped the connection")
+}
+
+test "the relay is unavailable just when it fails before it's told the recipient" {
+  at = each(Point.greeting, :hello, :sender, :recipient, :data)
+  conversation = converse(at, any_trouble(), offers_pipelining: each(false, true))
+  is_told = conversation.heard.has("RCPT TO:<ann@example.com>")
+  expect (conversation.offer is :unavailable(_)) == (not is_told)
+}
+
+test "pipelining changes nothing that the operator is told, whatever goes wrong" {
+  at = each(Point.all)
+  mishap = if each(false, true) { any_trouble() } else { :says(each("250 ok", "550 5.1.1 no")) }
+  plain = converse(at, mishap)
+  pipelined = converse(at, mishap, offers_pipelining: true)
+  expect pipelined.offer == plain.offer and pipelined.body == plain.body
 }
 
 test "an address is refused only by a lasting refusal of the recipient" {
