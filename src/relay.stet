@@ -55,9 +55,12 @@ pub SmtpRelay is Relay {
       return :unavailable("couldn't connect to the relay: {e.reason}")
     }
 
+    // Pipelining would hide whether a dropped connection came before the recipient or after it.
+    options = smtp.Options { start_tls: @start_tls, disable_pipelining: true }
+
     // We don't know this machine's name, so we greet the relay with the sender's domain.
     domain = @sender.as_str().cut_last('@').1 else panic("an address has a domain")
-    client = smtp.Client.new(domain, @sender, [to], smtp.Options { start_tls: @start_tls })
+    client = smtp.Client.new(domain, @sender, [to], options)
       else return :unavailable("{domain}, in the sender's address, isn't a host name")
 
     var session = Session { connection, client }
