@@ -13,11 +13,12 @@ table Point   | usual_reply: Str {
   end_of_body | "250 queued"
 }
 
-type Mishap = says(Text) | resets_after(Text) | closes | resets | hangs
+type Mishap = says(Text) | says_then(Text, Mishap) | resets_after(Text) | closes | resets | hangs
 
 fn steps_of(mishap: Mishap) -> List<Step> {
   match mishap {
     :says(reply) => [test_peers.send(1, "{reply}\r\n")]
+    :says_then(reply, next) => steps_of(:says(reply)) + steps_of(next)
     :resets_after(reply) => [
       test_peers.send(1, "{reply}\r\n"),
       Step { action: :limit_reads(0, 1000) },
@@ -37,7 +38,11 @@ fn send_message(message: Str, uses_tls: Bool) -> Conversation {
   to = smtp.Address.parse("ann@example.com") else panic("that's an address")
   with Relay = SmtpRelay.new(peer, sender, uses_tls) {
     var conversation = Conversation { offer: Relay.offer(to) }
-    if conversation.offer is :ready { conversation.body = Relay.send_body(message) }
+    if conversation.offer is :ready {
+      _ = tasks.sleep(50ms)  // This is when the notice is recorded as started.
+      conversation.body = Relay.send_body(message)
+    }
+
     _ = Relay.hang_up()
     conversation
   }
@@ -141,6 +146,11 @@ test "an address is refused only by a lasting refusal of the recipient" {
   reply = each("450 mailbox busy", "530 sign in first", "554 5.7.1 relay access denied")
   expect converse(:recipient, :says(reply)).offer == :not_taken("the relay said {reply}")
   expect converse(:data, :says("554 no")).offer == :not_taken("the relay said 554 no")
+}
+
+test "a connection that the relay closed before the body left means that it wasn't taken" {
+  expect converse(:data, :says_then("354 go ahead", :closes)).body
+    == :not_taken("the relay dropped the connection")
 }
 
 test "a connection that drops partway through the body means that it wasn't taken" {
