@@ -153,6 +153,18 @@ test "a connection that the relay closed before the body left means that it wasn
     == :not_taken("the relay dropped the connection")
 }
 
+test "a message isn't finished, or left in doubt, once the relay has done anything but wait for it" {
+  mishap = each(
+    Mishap.closes,
+    :resets,
+    :says(each("250 queued", "451 later", "554 no", "what?")),
+    :says_then("421 closing", each(Mishap.closes, :resets)),
+  )
+  conversation = converse(:data, :says_then("354 go ahead", mishap))
+  expect conversation.body is some(:not_taken(_))
+  expect conversation.heard.last() == "DATA"
+}
+
 test "a connection that drops partway through the body means that it wasn't taken" {
   long_message = "a line\r\n".repeat(100_000)
   expect converse(:data, :resets_after("354 go ahead"), long_message).body
