@@ -32,6 +32,8 @@
   has to be 550, 551 or 553. The address is tried again only if it changes, or with `--retry-refused`.
 - After any other refusal, the notice is still left to send. If the relay will never take it, blank
   the address to move it to the list of customers without one.
+- If the relay is seen to hang up or speak before a body's end has left, the notice is still left to
+  send. A connection that drops after that leaves its fate unknown.
 - No command sends a notice of unknown fate again, and it doesn't count as left to send.
 - A run stops early if the relay fails before it's told a recipient, or a notice's fate becomes
   unknown. After any other trouble with the relay, it goes on to the next notice.

@@ -141,6 +141,9 @@ fn Session.send_body(edit self, message: Str) -> Relay.send_body {
   if not @client.write_data(message, edit @unsent) { panic("the relay is ready for the body") }
   @flush() catch e { return :not_taken(e.why) }
 
+  // Writing to a dropped connection can succeed, and this is the last chance to avoid a doubt.
+  @check_still_waiting() catch e { return :not_taken(e.why) }
+
   _ = @client.end_data(edit @unsent)
   step = @next_step() catch e { return :unknown(e.why) }
   match step {
@@ -149,6 +152,22 @@ fn Session.send_body(edit self, message: Str) -> Relay.send_body {
     :failed(failure) => :unknown(@describe(failure))
     :need_input | :start_tls | :sign_in | :send_body | :partly_sent =>
       panic("no such step follows the body of a message with one recipient")
+  }
+}
+
+// Fails if the relay has hung up or spoken since it asked for the body.
+fn Session.check_still_waiting(edit self) {
+  received = tasks.limit_waits(1ms, () => @connection.next()) catch e {
+    if e.cause is :timed_out { return }
+    fail lost(e)
+  }
+
+  reply = received else fail Broken { why: "the relay dropped the connection" }
+  fail Broken {
+    why: match @client.read(reply, edit @unsent) {
+      :failed(failure) => @describe(failure)
+      else => "the relay spoke out of turn"
+    },
   }
 }
 

@@ -18,7 +18,8 @@ type Mishap = says(Text) | says_then(Text, Mishap) | resets_after(Text) | closes
 fn steps_of(mishap: Mishap) -> List<Step> {
   match mishap {
     :says(reply) => [test_peers.send(1, "{reply}\r\n")]
-    :says_then(reply, next) => steps_of(:says(reply)) + steps_of(next)
+    :says_then(reply, next) =>
+      steps_of(:says(reply)) + steps_of(next).map(step => Step { ..step, after_ms: 10 })
     :resets_after(reply) => [
       test_peers.send(1, "{reply}\r\n"),
       Step { action: :limit_reads(0, 1000) },
