@@ -8,6 +8,22 @@
 - **Who is told about a joint account?** A check may be in only one notice, so each account has to
   be listed under one customer.
 - **Does the relay need a login?** We assume that it knows the back office's machine, and don't sign in.
+- **Do the relay's refusals have a status, such as 5.1.1?** Without one, "550 relay not permitted"
+  looks like "550 no such user". The customers are then listed as without an address, with the
+  relay's words, and the run exits with 0. `--retry-refused` sends their notices once it's mended.
+- **How can a day's file be told from another's?** It has no date, so we trust `--day`, and refuse
+  only an exact repeat. A corrected file that's run under a new day gives everyone in it a second
+  notice. We could refuse any customer's repeated checks, but that would also stop a check that was
+  presented again and came back.
+- **May a wrong `--day` be taken back if nothing went?** Today it can't. The right day then needs
+  `--returned-again`, and running the wrong day after that sends every notice again.
+- **Does the bank's file have a count or a total to check?** Without one, a file that was cut short
+  can pass. Its missing checks are in no notice or list, and a last fee of 25.00 can be sent as 2.
+- **What if an unlisted account turns out to belong to a customer whose notice has gone?** They can't
+  have a second notice, so the corrected customers file is refused for that day. The check stays in
+  the list, and the other notices go only with that account left out of the file.
+- **May two customers share an email address?** We send each their own notice there. So a stand-in
+  address that's on file for many customers would get all of their notices.
 
 ## Rules that must always hold
 1. The fee total in a notice equals the sum of the fees on its lines.
@@ -26,7 +42,7 @@
 - A notice shows only the last four characters of an account. The operator's report shows all of it.
 - A customer is without an address if it's blank, isn't a plain ASCII email address, or was refused
   for good by the relay. An account that isn't in the customers file is listed with them. A rerun
-  sends the notice once the file is corrected.
+  sends the notice once the file is corrected, unless that customer's has already gone.
 - An address is refused for good by a 5xx reply to the recipient whose status blames that address
   or its mailbox: 5.1.1 to 5.1.4, 5.1.6, 5.1.10, 5.2.1 or 5.2.2. If the reply has no status, its code
   has to be 550, 551 or 553. The address is tried again only if it changes, or with `--retry-refused`.

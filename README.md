@@ -44,7 +44,8 @@ Repeat the command until it says that nothing is left:
 
 A notice whose fate is unknown is listed too, with the time and message id to look for in the
 relay's log. The exit code is 0 if nothing is left to send, 1 if something is, and 2 if a bad input,
-another run or a disk error stopped it.
+another run or a disk error stopped it. It's 101 if the report couldn't be written, and a rerun
+prints it again.
 
 The relay has to offer STARTTLS, unless you pass `--no-tls`. If its certificate is from the union's
 own authority, name that authority's PEM file in `SSL_CERT_FILE`. `send --help` has the other
@@ -80,8 +81,9 @@ client. They take Stet's own libraries as given.
 
 **What the operator is told**
 - Each notice is either counted as sent, or in exactly one of the report's three lists. The lists of
-  unknown fates and of customers without an address print every check of each notice. That nothing
-  is printed twice, or under the wrong heading, is only tested.
+  unknown fates and of customers without an address print every check of each notice. What a
+  check's line says, the printed counts, and that nothing is printed twice or under the wrong
+  heading, are only tested.
 - A notice is listed as without an address only if it can't have gone, and its account is unlisted,
   its address isn't one, or the relay refused that very address. Telling such a refusal from other
   5xx replies to the recipient is only tested.
@@ -96,8 +98,10 @@ saves nothing.
 ## What's only tested
 
 Besides the above: reading the command line and the CSV, the wording and the reason codes, TLS,
-refusing one file under two days, and that a run gets to the end when the disk and the relay work.
+refusing one file under two days, which troubles with the relay stop a run early, noticing that it
+hung up before a body's end, and that a run gets to the end when the disk and the relay work.
 
 The tests kill the program, cut the power and fail the disk as it sends, and as it retries a body
 that the relay refused. They run several copies at once, try each kind of reply at each stage of
-SMTP, and run the built program against a relay that drops connections at every stage.
+SMTP, with and without pipelining, and run the built program against a relay that drops connections
+in place of each reply.
