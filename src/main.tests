@@ -308,20 +308,57 @@ test "a rerun may have its rows in another order, and corrections to notices tha
   })
 }
 
+fn refused_as_repeat_of(day: Str) -> CommandResult {
+  stopped_by(
+    "these returns were already run as {day}. Use that --day, or add "
+      + "--returned-again if the very same checks have come back"
+  )
+}
+
 test "one file isn't sent as two days', unless the operator says that the checks came back" {
   in_back_office(() => {
     expect run_send().exit_code == 0
     next_day = send_command("2027-01-08")
-    expect run_command(next_day) == stopped_by(
-      "these returns were already run as 2027-01-07. Use that --day, or add "
-        + "--returned-again if the very same checks have come back"
-    )
+    expect run_command(next_day) == refused_as_repeat_of("2027-01-07")
     expect mail_counts() == (1, 1)
 
     expect run_command("{next_day} --returned-again").exit_code == 0
     expect run_command(next_day).exit_code == 0
     expect run_send() == all_sent(now: 0, earlier: 2)
     expect mail_counts() == (2, 2)
+  })
+}
+
+test "a corrected file isn't sent as another day's" {
+  in_back_office(() => {
+    expect run_command(send_command("2027-01-06")).exit_code == 0
+    write_file("returns.csv", returns_csv.replace("15.00", "20.00"))
+    expect run_send() == refused_as_repeat_of("2027-01-06")
+    expect mail_counts() == (1, 1)
+  })
+}
+
+// Runs the 7th's file as the 6th's, and nothing goes.
+fn try_wrong_day_with_relay_down() {
+  command = send_command("2027-01-06")
+  set_peer("relay", :down)
+  expect run_command(command).exit_code == 1
+  set_peer("relay", :ok)
+}
+
+test "a wrong day on which nothing went doesn't hold up the right one" {
+  in_back_office(() => {
+    try_wrong_day_with_relay_down()
+    expect run_send() == all_sent(now: 2, earlier: 0)
+  })
+}
+
+test "a wrong day on which nothing went can't be rerun once the right one's notices have gone" {
+  in_back_office(() => {
+    try_wrong_day_with_relay_down()
+    expect run_command("{send_command()} --returned-again") == all_sent(now: 2, earlier: 0)
+    expect run_command(send_command("2027-01-06")) == refused_as_repeat_of("2027-01-07")
+    expect mail_counts() == (1, 1)
   })
 }
 
