@@ -573,6 +573,19 @@ table Account | number: Str | row: Str                      | goes_to: Str {
 
 type RelayMood = willing | down | deferring | dropping
 
+fn set_relay(mood: RelayMood) {
+  set_peer(
+    "relay",
+    match mood {
+      :willing => :ok
+      :down => :down
+      :deferring => :status(451)
+      :dropping => :drop
+    },
+    optional: true,
+  )
+}
+
 test "every check ends up once, in its own customer's notice or in the list" (
   accounts: List<Account>,
   moods: [RelayMood; 2],
@@ -589,16 +602,7 @@ test "every check ends up once, in its own customer's notice or in the list" (
     )
     command = send_command()
     for mood in moods {
-      set_peer(
-        "relay",
-        match mood {
-          :willing => :ok
-          :down => :down
-          :deferring => :status(451)
-          :dropping => :drop
-        },
-        optional: true,
-      )
+      set_relay(mood)
       _ = run_command(command)
     }
 
@@ -616,6 +620,91 @@ test "every check ends up once, in its own customer's notice or in the list" (
     for i, account in accounts {
       for place, text in places {
         expect text.count("#{i}#") == if place == account.goes_to { 1 } else { 0 }
+      }
+    }
+  })
+}
+
+// Files that have more or less in common. Accounts 10001111 and 10002222 are Ann's.
+table Variation | rows: Str {
+  original      | "10001111,1,10,A,5 10002222,2,10,A,5 20001111,3,10,A,5"
+  reordered     | "20001111,3,10,A,5 10002222,2,10,A,5 10001111,1,10,A,5"
+  bo_corrected  | "10001111,1,10,A,5 10002222,2,10,A,5 20001111,3,10,A,6"
+  all_corrected | "10001111,1,10,D,5 10002222,2,10,A,6 20001111,3,10,D,6"
+  one_amount    | "10001111,1,10,A,5 10002222,2,11,A,5 20001111,3,10,A,5"
+  only_ann      | "10001111,1,10,A,5 10002222,2,10,A,5"
+  mostly_new    | "10001111,1,10,A,5 10002222,4,10,A,5 20001111,2,10,A,5"
+  no_returns    | ""
+}
+
+// The 21st is 14 days after the 7th, and 15 after the 6th.
+type January = Int where it is 6 | 7 | 21
+
+type Option = plain | retry_refused | returned_again
+
+data Try { day: January, file: Variation, mood: RelayMood, option: Option }
+
+// A plain model of the rule on repeats. It goes by the mail that reached the relay.
+data History { runs: List<(Int, List<Text>)> = [], mail: List<Mailed> = [] }
+data Mailed { day: Int, address: Text, rows: List<Text> }
+
+fn rows_for(address: Str, rows: [Text]) -> List<Text> {
+  rows.filter(row => row.starts_with("1") == (address == "ann@example.com"))
+}
+
+fn History.rows_gone_on(self, day: Int) -> List<Text> {
+  @mail.filter(mail => mail.day == day).flat_map(mail => mail.rows)
+}
+
+fn History.has_sent_from(self, day: Int, rows: List<Text>) -> Bool {
+  @runs.has((day, rows)) and not @rows_gone_on(day).is_empty()
+}
+
+fn History.latest_repeated_day(self, day: Int, rows: List<Text>) -> Int? {
+  if @has_sent_from(day, rows) { return none }
+
+  without_reason_and_fee = rows.map(row => Text(row.cut_last(',').0.cut_last(',').0))
+  @mail.map(mail => mail.day).sorted().last_where(other => {
+    gone = @rows_gone_on(other)
+    in_file = gone.count(row => without_reason_and_fee.any(start => row.starts_with("{start},")))
+    is_mostly_in_file = (other - day).abs() <= 14 and in_file > gone.size - in_file
+    other != day and (@has_sent_from(other, rows) or is_mostly_in_file)
+  })
+}
+
+fn date_of(day: Int) -> Text { "2027-01-{day.zero_pad(2)}" }
+
+test "over any series of runs, just those that repeat another day's notices are refused for it" (
+  tries: [Try; 8],
+) {
+  in_back_office(() => {
+    var history = History {}
+    for Try { day, file, mood, option } in tries {
+      lines = ["account,check,amount,reason,fee"] + file.rows.words().list()
+      write_file("returns.csv", "{lines.join("\n")}\n")
+      command = send_command(date_of(day))
+      set_relay(mood)
+      start = scenarios.checkpoint()
+      flag = if option is :plain { "" } else { " --{option.name.replace("_", "-")}" }
+      result = run_command("{command}{flag}")
+
+      rows = file.rows.words().map(row => Text(row)).sorted()
+      had = history.mail.filter(mail => mail.day == day)
+      if had.any(mail => mail.rows != rows_for(mail.address, rows)) {
+        expect result.exit_code == 2 and result.stderr.contains("give them different checks")
+      } else if option is not :returned_again
+          and history.latest_repeated_day(day, rows) is some(other) {
+        expect result == refused_as_repeat_of(date_of(other))
+      } else {
+        expect result.exit_code == 0 or (result.exit_code == 1 and mood is not :willing)
+        history.runs.push((day, rows))
+      }
+
+      for address in ["ann@example.com", "bo@example.com"] {
+        for _ in start.outgoing_calls("MAIL {address}") {
+          expect result.exit_code != 2 and had.all(mail => mail.address != address)
+          history.mail.push(Mailed { day, address, rows: rows_for(address, rows) })
+        }
       }
     }
   })
