@@ -11,12 +11,10 @@
 - **Do the relay's refusals have a status, such as 5.1.1?** Without one, "550 relay not permitted"
   looks like "550 no such user". The customers are then listed as without an address, with the
   relay's words, and the run exits with 0. `--retry-refused` sends their notices once it's mended.
-- **How can a day's file be told from another's?** It has no date, so we trust `--day`, and refuse
-  only an exact repeat. A corrected file that's run under a new day gives everyone in it a second
-  notice. We could refuse any customer's repeated checks, but that would also stop a check that was
-  presented again and came back.
-- **May a wrong `--day` be taken back if nothing went?** Today it can't. The right day then needs
-  `--returned-again`, and running the wrong day after that sends every notice again.
+- **Should a file that was tried under a wrong day, and never sent, still match that day exactly?**
+  Say that the 7th's file is run as the 6th with the relay down, and then the 6th's own file is
+  sent. The 7th's is now refused as the 6th's, and needs `--returned-again`, since "exactly" takes
+  in every file that was run under a day. We could count only a file that the day's notices agree with.
 - **Does the bank's file have a count or a total to check?** Without one, a file that was cut short
   can pass. Its missing checks are in no notice or list, and a last fee of 25.00 can be sent as 2.
 - **What if an unlisted account turns out to belong to a customer whose notice has gone?** They can't
@@ -33,6 +31,8 @@
 5. A notice whose fate is unknown is listed for a person to check, and isn't sent again.
 6. Every returned check is in exactly one notice, or in the list of customers without an address.
 7. Nobody is told about another customer's checks.
+8. Returns that repeat another day's, as README.md defines it, mail nobody without `--returned-again`.
+9. A day on which no notice can have gone never holds up another day.
 
 ## Other rules
 - One bad row in either file stops the run before anything is sent. So does a customer with two
@@ -56,5 +56,7 @@
 - The relay has 5 minutes to get ready for a body, and 10 to accept it.
 - A rerun is refused if its files would change which checks are in a notice that may have gone.
   Other corrections are taken up.
-- Returns that match another day's exactly are refused, unless `--returned-again` is given.
+- A run that's refused as a repeat makes no difference to any later run.
+- Another day's record that can't be read stops the run, if the comparison needs it. A file with no
+  returns repeats nothing, so it needs none.
 - A second run on the same records folder is refused while the first is going.

@@ -51,6 +51,28 @@ The relay has to offer STARTTLS, unless you pass `--no-tls`. If its certificate 
 own authority, name that authority's PEM file in `SSL_CERT_FILE`. `send --help` has the other
 options, and NOTES.md has the rules for unusual cases.
 
+### Returns that repeat another day's
+
+The returns file has no date, so `send` compares it with each other day that has a notice that may
+have gone: one that's recorded as started, sent or uncertain. It refuses the file, with exit code 2
+and the latest such day, if either is true:
+- The file has exactly the same returns as one that was run under that day, however long ago.
+- That day is at most 14 days before or after `--day`, and the file has more than half of the checks
+  in its notices that may have gone. A check is known by its account, number and amount, whatever
+  its reason and fee.
+
+So if you gave the wrong `--day` and nothing went, just run the right one. If the same checks really
+have come back, pass `--returned-again`, and keep passing it until one of the day's notices has gone.
+
+These repeats still get through, and give their customers a second notice:
+- A file that has half or fewer of the other day's checks, even if it has nothing else. A check
+  whose account, number or amount was corrected counts as another check.
+- A file that differs at all, under a day that's more than 14 days off, as after a slip in the month.
+- A run with `--returned-again`.
+- A rerun of returns that were already run under this `--day`, once one of this day's notices may
+  have gone. It isn't compared again, whatever other days have sent since.
+- A run with another records folder.
+
 ## What's proved
 
 The proofs start from the rows of the two files, and end at the calls to the disk and to the SMTP

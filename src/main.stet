@@ -52,7 +52,7 @@ data Send {
   records: cli.File,     // the folder that says what has been sent. Always use the same one
   no_tls: Bool,          // send in plain text, for a relay that has no STARTTLS
   retry_refused: Bool,   // try again with the addresses that the relay has refused
-  returned_again: Bool,  // these returns match another day's because the same checks came back
+  returned_again: Bool,  // these returns repeat another day's because the same checks came back
 }
 
 Send is cli.Cli { sender as "--from ADDRESS", records as "--records FOLDER" }
@@ -146,7 +146,7 @@ fn send_notices(options: Options, send: Send) -> u8 {
 
   // The returns have been compared with other days'.
   claim before delivery.send_all(_, _) {
-    any record_folder.DayFolder.register_returns(_, _, is_returned_again) returned _ {
+    any record_folder.DayFolder.register_returns(_, _, _, is_returned_again) returned _ {
       is_returned_again == send.returned_again
     }
   }
@@ -189,9 +189,11 @@ fn send_notices(options: Options, send: Send) -> u8 {
 
   // The folder holds the lock, so it has to last until the sending is over.
   folder = record_folder.open(send.records.path(), options.day)
-  var ledger = Ledger.new(folder.load())
+  records = folder.load()
+  var ledger = Ledger.new(records)
   reruns.check_unchanged(day_notices, ledger)
-  folder.register_returns(day_notices.flat_map(notice => notice.checks), send.returned_again)
+  checks = day_notices.flat_map(notice => notice.checks)
+  folder.register_returns(checks, records, send.returned_again)
   if send.retry_refused { ledger.forget_refusals() }
 
   head = Letterhead {

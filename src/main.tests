@@ -365,7 +365,7 @@ test "a wrong day on which nothing went can't be rerun once the right one's noti
 test "each day's file gets its own notices, and any number of days may have none" {
   in_back_office(() => {
     expect run_send().exit_code == 0
-    write_file("returns.csv", returns_csv.replace("501", "502"))
+    write_file("returns.csv", returns_csv.replace("501", "502").replace(",77,", ",78,"))
     expect run_command(send_command("2027-01-08")).exit_code == 0
 
     write_file("returns.csv", "account,amount,reason,fee\n")

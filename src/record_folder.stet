@@ -5,6 +5,7 @@ import json
 import sha256
 import time
 import ./ledger { Record, Records }
+import ./repeats
 import ./returns { Check, in_standard_order }
 
 // While one of these exists, no other run can use the records.
@@ -59,23 +60,37 @@ fn day_path(root: Path, day: time.Date) -> Path { "{root}/{day}" }
 // customer's id may have characters that neither allows.
 pub fn notice_id(day: time.Date, customer: Str) -> Text { short_hash("{day} {customer}") }
 
-// Marks these returns as this day's. The file has no date in it, so without this, yesterday's file
-// or a slip in --day would give its customers a second notice.
-pub fn DayFolder.register_returns(self, checks: [Check], is_returned_again: Bool) {
+// Marks these returns as this day's, unless they repeat another day's. `saved` is what `load` gave.
+pub fn DayFolder.register_returns(self, checks: [Check], saved: [Record], is_returned_again: Bool) {
   // It changes no record.
   claim never uses files except [files.read, io.save]
-  claim before io.save(path, _, _) { path == @path_of(marker_name(checks)) }
+  claim before io.save(path, _, _) { path == path_in(@path, marker_name(checks)) }
 
+  if checks.is_empty() { return }
   marker = marker_name(checks)
-  if checks.is_empty() or io.exists(@path_of(marker)) { return }
+  is_marked = io.exists(path_in(@path, marker))
 
-  if not is_returned_again {
-    for day in io.list_names(@root).filter_map(name => time.Date.read(name)) {
-      if io.exists("{@root}/{day}/{marker}") { fail Unusable.used_on(day) }
-    }
+  // The marker alone isn't enough: until a notice goes, this may turn out to be the wrong day.
+  is_under_way = is_marked and repeats.any_may_have_gone(saved)
+  if not is_returned_again and not is_under_way { @check_other_days(checks, marker) }
+  if not is_marked { io.save(path_in(@path, marker), "") }
+}
+
+fn DayFolder.check_other_days(self, checks: [Check], marker: Str) {
+  days = io.list_names(@root).filter_map(name => time.Date.read(name)).sorted()
+  for day in reverse days {
+    if day != @day and @is_repeat_of(day, checks, marker) { fail Unusable.used_on(day) }
+  }
+}
+
+// This reads the other day's records only if the answer depends on them.
+fn DayFolder.is_repeat_of(self, day: time.Date, checks: [Check], marker: Str) -> Bool {
+  folder = day_path(@root, day)
+  if io.exists(path_in(folder, marker)) {
+    return repeats.any_may_have_gone(read_records(folder, day))
   }
 
-  io.save(@path_of(marker), "")
+  repeats.are_near(day, @day) and repeats.has_most_of(checks, read_records(folder, day))
 }
 
 fn marker_name(checks: [Check]) -> Text {
@@ -86,50 +101,55 @@ fn marker_name(checks: [Check]) -> Text {
 
 fn short_hash(text: Str) -> Text { codec.hex(sha256.sha256(text)[..16]) }
 
-// A record that can't be read stops the run, since its notice may have been sent.
 pub fn DayFolder.load(self) -> List<Record> {
-  // No record's file is passed over.
-  claim if succeeds {
-    any io.list_names(folder) returned names {
-      folder == @path and every name in names {
-        not is_record_name(name) or any record in result { @file_name(record.customer) == name }
-      }
-    }
-  }
+  claim if succeeds { were_all_read(@path, @day, result) }
 
-  // Each record is what its own file holds.
-  claim if succeeds {
-    every record in result { @was_read(record) }
-  }
+  read_records(@path, @day)
+}
 
-  names = io.list_names(@path)
+// A record that can't be read stops the run, since its notice may have been sent.
+fn read_records(folder: Path, day: time.Date) -> List<Record> {
+  claim if succeeds { were_all_read(folder, day, result) }
+
+  names = io.list_names(folder)
   var records = List<Record>()
   for at, name in names {
     invariant every done in names[..at] {
-      not is_record_name(done) or any record in records { @file_name(record.customer) == done }
+      not is_record_name(done) or any record in records { file_name(day, record.customer) == done }
     }
 
-    if is_record_name(name) { records.push(@read_record(name)) }
+    if is_record_name(name) { records.push(read_record(folder, day, name)) }
   }
 
   records
 }
 
-spec fn DayFolder.was_read(self, record: Record) -> Bool {
+// No record's file is passed over, and each record is what its own file holds.
+spec fn were_all_read(folder: Path, day: time.Date, records: [Record]) -> Bool {
+  (any io.list_names(listed) returned names {
+    listed == folder and every name in names {
+      not is_record_name(name) or any record in records { file_name(day, record.customer) == name }
+    }
+  }) and every record in records { was_read(folder, day, record) }
+}
+
+spec fn was_read(folder: Path, day: time.Date, record: Record) -> Bool {
   any io.read(path, _) returned contents {
-    path == @path_of(@file_name(record.customer))
+    path == path_in(folder, file_name(day, record.customer))
       and json.decode_saved<Record>(contents) returns read
       and read == record
   }
 }
 
-fn DayFolder.read_record(self, name: Str) -> Record {
-  claim if succeeds { @file_name(result.customer) == name and @was_read(result) }
+fn read_record(folder: Path, day: time.Date, name: Str) -> Record {
+  claim if succeeds {
+    file_name(day, result.customer) == name and was_read(folder, day, result)
+  }
 
-  file = "{@day}/{name}"
-  contents = io.read(@path_of(name))
+  file = "{day}/{name}"
+  contents = io.read(path_in(folder, name))
   record = json.decode_saved<Record>(contents) catch e { fail Unusable.damaged(file, "{e}") }
-  if name != @file_name(record.customer) {
+  if name != file_name(day, record.customer) {
     fail Unusable.damaged(file, "it isn't under its own name")
   }
 
@@ -139,25 +159,25 @@ fn DayFolder.read_record(self, name: Str) -> Record {
 // A save that was cut off leaves a hidden file.
 fn is_record_name(name: Str) -> Bool { name.ends_with(".json") and not name.starts_with(".") }
 
-fn DayFolder.file_name(self, customer: Str) -> Text {
+fn file_name(day: time.Date, customer: Str) -> Text {
   claim is_record_name(result)  // So `load` finds whatever `save` writes.
 
-  "{notice_id(@day, customer)}.json"
+  "{notice_id(day, customer)}.json"
 }
 
-fn DayFolder.path_of(self, name: Str) -> Path { "{@path}/{name}" }
+fn path_in(folder: Path, name: Str) -> Path { "{folder}/{name}" }
 
 pub DayFolder is Records {
   fn save(self, record: Record) -> Records.save {
     // This record is saved durably, in the file that `load` takes for this customer's.
     claim if result is :saved { io.save returned _ }
     claim before io.save(path, _, durable) {
-      durable and path == @path_of(@file_name(record.customer))
+      durable and path == path_in(@path, file_name(@day, record.customer))
     }
 
     claim before io.save(_, contents, _) { json.means_as_saved(contents, record) }
 
-    io.save(@path_of(@file_name(record.customer)), "{json.encode(record)}\n") catch e {
+    io.save(path_in(@path, file_name(@day, record.customer)), "{json.encode(record)}\n") catch e {
       return :failed(e.unquoted())
     }
 

@@ -1,0 +1,27 @@
+// Decides whether a file of returns repeats another day's. The file has no date in it, so nothing
+// else stops yesterday's file, or a slip in --day, from giving its customers a second notice.
+import time
+import ./cells { Id, Line }
+import ./ledger { Record }
+import ./returns { Amount, Check }
+
+const max_days_apart = 14
+
+// Days that are further apart are compared only for an exact match.
+pub fn are_near(a: time.Date, b: time.Date) -> Bool {
+  (a.day_number() - b.day_number()).abs() <= max_days_apart
+}
+
+pub fn any_may_have_gone(records: [Record]) -> Bool {
+  records.any(record => record.state.may_have_gone)
+}
+
+// Whether the file has more than half of the checks in these records' notices that may have gone.
+pub fn has_most_of(file: [Check], records: [Record]) -> Bool {
+  in_file = Set.of(file.map(identity))
+  told = records.filter(record => record.state.may_have_gone).flat_map(record => record.checks)
+  2 * told.count(check => in_file.has(identity(check))) > told.size
+}
+
+// A check is the same one after its reason or its fee has been corrected.
+fn identity(check: Check) -> (Id, Line, Amount) { (check.account, check.number, check.amount) }
