@@ -101,6 +101,16 @@ client. They take Stet's own libraries as given.
 - A rerun's files pass their check if, and only if, they give each notice that may have gone the
   same checks as before. Nothing is sent unless they pass.
 
+**No day's returns go out under another day**
+- Nothing is sent until the returns have been compared with every other day in the records folder,
+  by the rule above, unless they're empty, `--returned-again` is given, or they've been run under
+  this day and one of its notices may have gone. The records that the rule needs are all read, or
+  else the run stops.
+- Returns are refused as a repeat only for another day that meets the rule, so never for one on which
+  no notice can have gone. A run that's refused doesn't mark them as its day's.
+- Recognizing exactly the same returns by a file's name in a day's folder, and that a refusal names
+  the latest day, are only tested.
+
 **What the operator is told**
 - Each notice is either counted as sent, or in exactly one of the report's three lists. The lists of
   unknown fates and of customers without an address print every check of each notice. What a
@@ -120,8 +130,8 @@ saves nothing.
 ## What's only tested
 
 Besides the above: reading the command line and the CSV, the wording and the reason codes, TLS,
-refusing one file under two days, which troubles with the relay stop a run early, noticing that it
-hung up before a body's end, and that a run gets to the end when the disk and the relay work.
+which troubles with the relay stop a run early, noticing that it hung up before a body's end, and
+that a run gets to the end when the disk and the relay work.
 
 The tests kill the program, cut the power and fail the disk as it sends, and as it retries a body
 that the relay refused. They run several copies at once, try each kind of reply at each stage of

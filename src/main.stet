@@ -144,10 +144,14 @@ fn send_notices(options: Options, send: Send) -> u8 {
     }
   }
 
-  // The returns have been compared with other days'.
+  // All of the returns have been compared with other days', given this day's own records.
   claim before delivery.send_all(_, _) {
-    any record_folder.DayFolder.register_returns(_, _, _, is_returned_again) returned _ {
+    any record_folder.DayFolder.register_returns(_, compared, saved, is_returned_again) returned _ {
       is_returned_again == send.returned_again
+        and record_folder.DayFolder.load returned saved
+        and any read_notices(_) returned day_notices {
+          compared == day_notices.flat_map(notice => notice.checks)
+        }
     }
   }
 

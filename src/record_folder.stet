@@ -66,6 +66,18 @@ pub fn DayFolder.register_returns(self, checks: [Check], saved: [Record], is_ret
   claim never uses files except [files.read, io.save]
   claim before io.save(path, _, _) { path == path_in(@path, marker_name(checks)) }
 
+  // The comparison is skipped only when told to, or for returns that this day has begun to send.
+  claim if succeeds and not checks.is_empty() and not is_returned_again {
+    (any DayFolder.check_other_days(_, compared, name) returned _ {
+      compared == checks and name == marker_name(checks)
+    })
+      or (repeats.any_may_have_gone(saved)
+        and io.exists(path_in(@path, marker_name(checks))) returned true)
+  }
+
+  // A run that's refused leaves no mark, and only the comparison refuses one.
+  claim if fails Unusable.used_on(_) { DayFolder.check_other_days failed and io.save never called }
+
   if checks.is_empty() { return }
   marker = marker_name(checks)
   is_marked = io.exists(path_in(@path, marker))
@@ -77,14 +89,58 @@ pub fn DayFolder.register_returns(self, checks: [Check], saved: [Record], is_ret
 }
 
 fn DayFolder.check_other_days(self, checks: [Check], marker: Str) {
+  // Every other day in the folder has been compared.
+  claim if succeeds {
+    any io.list_names(folder) returned names {
+      folder == @root and every name in names {
+        if time.Date.read(name) is some(day) and day != @day {
+          DayFolder.is_repeat_of(day: day, checks: checks, marker: marker) returned false
+        }
+      }
+    }
+  }
+
+  claim if fails Unusable.used_on(day) {
+    DayFolder.is_repeat_of(day: day, checks: checks, marker: marker) returned true
+  }
+
+  // A day on which no notice can have gone never holds up another.
+  claim if fails Unusable.used_on(day) {
+    day != @day and any read_records(folder, _) returned records {
+      folder == day_path(@root, day) and repeats.any_may_have_gone(records)
+    }
+  }
+
   days = io.list_names(@root).filter_map(name => time.Date.read(name)).sorted()
-  for day in reverse days {
+  for at, day in reverse days {
+    invariant every later in days[at..] {
+      later == @day
+        or DayFolder.is_repeat_of(day: later, checks: checks, marker: marker) returned false
+    }
+
     if day != @day and @is_repeat_of(day, checks, marker) { fail Unusable.used_on(day) }
   }
 }
 
 // This reads the other day's records only if the answer depends on them.
 fn DayFolder.is_repeat_of(self, day: time.Date, checks: [Check], marker: Str) -> Bool {
+  claim never fails Unusable.used_on(_)
+  claim if succeeds {
+    any io.exists(path) returned is_exact {
+      path == path_in(day_path(@root, day), marker)
+        and if is_exact or repeats.are_near(day, @day) {
+          any read_records(from, _) returned records {
+            from == day_path(@root, day)
+              and result
+                == (repeats.any_may_have_gone(records)
+                  and (is_exact or repeats.has_most_of(checks, records)))
+          }
+        } else {
+          not result
+        }
+    }
+  }
+
   folder = day_path(@root, day)
   if io.exists(path_in(folder, marker)) {
     return repeats.any_may_have_gone(read_records(folder, day))

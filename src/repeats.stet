@@ -9,18 +9,36 @@ const max_days_apart = 14
 
 // Days that are further apart are compared only for an exact match.
 pub fn are_near(a: time.Date, b: time.Date) -> Bool {
+  claim result == (b.day_number() - 14 <= a.day_number() <= b.day_number() + 14)
+
   (a.day_number() - b.day_number()).abs() <= max_days_apart
 }
 
 pub fn any_may_have_gone(records: [Record]) -> Bool {
+  claim result == any record in records { record.state is :started | :sent | :uncertain }
+
   records.any(record => record.state.may_have_gone)
 }
 
 // Whether the file has more than half of the checks in these records' notices that may have gone.
 pub fn has_most_of(file: [Check], records: [Record]) -> Bool {
+  spec gone = records
+    .filter(record => record.state is :started | :sent | :uncertain)
+    .flat_map(record => record.checks)
+  claim result == (gone.count(check => has_row_for(file, check)) > gone.size / 2)
+
+  // Notices that can't have gone never hold up a file.
+  claim if result { any_may_have_gone(records) }
+
   in_file = Set.of(file.map(identity))
   told = records.filter(record => record.state.may_have_gone).flat_map(record => record.checks)
   2 * told.count(check => in_file.has(identity(check))) > told.size
+}
+
+spec fn has_row_for(file: [Check], check: Check) -> Bool {
+  any row in file {
+    row.account == check.account and row.number == check.number and row.amount == check.amount
+  }
 }
 
 // A check is the same one after its reason or its fee has been corrected.
