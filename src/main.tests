@@ -375,6 +375,105 @@ test "each day's file gets its own notices, and any number of days may have none
   })
 }
 
+// These rows, and the records below, are as they were when an earlier release ran.
+const old_returns =
+  "account,check,amount,reason,fee\n10001111,501,1200.00,A,25.00\n" + "20001111,77,80.10,D,15.00\n"
+
+const old_marker = "returns-78b249cfa16efc78a9e0a1d679977bc1"
+
+const old_record_of_ann = `{"customer":"C1","address":"ann@example.com","checks":[{"account":`
+  + `"10001111","number":"501","amount":1200.00,"reason":"A","fee":25.00}],"state":"sent",`
+  + `"detail":"","at":"2027-01-07T08:00:00.123456Z"}`
+
+const old_record_of_bo = `{"customer":"C2","address":"bo@example.com","checks":[{"account":`
+  + `"20001111","number":"77","amount":80.10,"reason":"D","fee":15.00}],"state":"sent",`
+  + `"detail":"","at":"2027-01-07T08:00:00.123456Z"}`
+
+fn with_old_records(records: [(Text, Text)], scene: fn()) {
+  in_back_office(() => {
+    write_file("returns.csv", old_returns)
+    write_file(
+      "customers.csv",
+      "account,customer,name,email\n30001111,C3,Cy Park,cy@example.com\n"
+        + "20001111,C2,Bo Diaz,bo@example.com\n10001111,C1,Ann Lee,ann@example.com\n",
+    )
+    for (name, contents) in records { write_file("records/{name}", contents) }
+    scene()
+  })
+}
+
+fn send_with_relay_down(day: Str) -> CommandResult {
+  command = send_command(day)
+  set_peer("relay", :down, optional: true)
+  run_command(command)
+}
+
+// The report of a run that found the relay down, with Ann's notice the first of several.
+fn none_sent(day: Str, others: [Str]) -> CommandResult {
+  CommandResult {
+    exit_code: 1,
+    stdout: """
+      Notices for {day}: 0 sent now, 0 sent earlier.
+
+      Not sent yet:
+        Customer C1, Ann Lee: couldn't connect to the relay: connection refused
+      {others.map(other => "  Customer {other}: not tried\n").join("")}
+      {others.size + 1} notices left to send. Run the command again.
+
+      """,
+  }
+}
+
+test "an earlier release's records refuse most of their checks for 14 days, and never just half" {
+  records: List<(Text, Text)> = [
+    ("2027-01-06/042179e9f5726cc4bff74eafb5196c7f.json", old_record_of_ann),
+    ("2027-01-06/b4d6ebc025cb346e26b14d839fadf6ca.json", old_record_of_bo),
+    ("2027-01-06/{old_marker}", ""),
+  ]
+  with_old_records(records, () => {
+    write_file("returns.csv", "{old_returns.replace("15.00", "20.00")}30001111,9,40.00,A,25.00\n")
+    expect send_with_relay_down("2027-01-07") == refused_as_repeat_of("2027-01-06")
+    expect send_with_relay_down("2027-01-21")
+      == none_sent("2027-01-21", ["C2, Bo Diaz", "C3, Cy Park"])
+
+    write_file(
+      "returns.csv",
+      old_returns.replace("20001111,77,80.10,D,15", "30001111,9,40.00,A,25"),
+    )
+    expect send_with_relay_down("2027-01-07") == none_sent("2027-01-07", ["C3, Cy Park"])
+  })
+}
+
+test "a wrong day in an earlier release's records can be taken back, and not rerun" {
+  with_old_records([("2027-01-06/{old_marker}", "")], () => {
+    expect send_with_relay_down("2027-01-07") == none_sent("2027-01-07", ["C2, Bo Diaz"])
+
+    write_file("records/2027-01-07/d3d0b75c0ae546a27ab04f7a08643e28.json", old_record_of_ann)
+    write_file("records/2027-01-07/9f20eb05ddb7ceaae6f846148d325ed4.json", old_record_of_bo)
+    expect send_with_relay_down("2027-01-06") == refused_as_repeat_of("2027-01-07")
+  })
+}
+
+test "whatever fails as a file is sent, a corrected one under another day mails nobody twice" {
+  in_back_office(() => {
+    command = send_command("2027-01-06")
+    _ = simulate(() => run_command(command))
+    write_file("returns.csv", returns_csv.replace("15.00", "20.00"))
+    result = run_send()
+    expect result == all_sent(now: 2, earlier: 0) or result == refused_as_repeat_of("2027-01-06")
+    expect mail_counts().0 <= 1 and mail_counts().1 <= 1
+  })
+}
+
+test "operators who run one file under different days at the same time send one notice each" {
+  in_back_office(() => {
+    commands = ["2027-01-06", "2027-01-07", "2027-01-08"].map(day => send_command(day))
+    results = simulate(only: [], () => tasks.map_index(3, i => run_command(commands[i])))
+    expect results.map(result => result.exit_code).sorted() == [0, 2, 2]
+    expect mail_counts() == (1, 1)
+  })
+}
+
 // Reruns the command as the operator would, and then checks what each customer has had.
 fn expect_one_notice_each() {
   expect run_send().exit_code == 0
