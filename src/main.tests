@@ -13,6 +13,7 @@ const returns_csv = """
   10001111,501,1200.00,A,25.00
   20001111,77,80.10,D,15.00
   10002222,9,45.00,C,12.50
+
   """
 
 const customers_csv = """
@@ -20,6 +21,7 @@ const customers_csv = """
   10001111,C1,Ann Lee,ann@example.com
   10002222,C1,Ann Lee,ann@example.com
   20001111,C2,Bo Díaz,bo@example.com
+
   """
 
 const notice_to_ann = """
@@ -89,11 +91,11 @@ test "a preview prints each customer's notice" {
 
 test "a file that's missing or damaged is named" {
   in_back_office(() => {
-    write_file("returns.csv", "{returns_csv}\n10001111,502,ten,A,25.00")
+    write_file("returns.csv", "{returns_csv}10001111,502,ten,A,25.00\n")
     expect run_preview() == stopped_by(
       "returns.csv: amount: must be a number with at most 2 decimal places, on line 5"
     )
-    write_file("customers.csv", "{customers_csv}\n10001111,C3,Cy,")
+    write_file("customers.csv", "{customers_csv}10001111,C3,Cy,\n")
     expect run_preview()
       == stopped_by("customers.csv: account 10001111 is listed under two customers")
     remove_file("customers.csv")
@@ -168,6 +170,7 @@ test "customers without an address are listed with their checks, until they have
         account,customer,name,email
         10001111,C1,Ann Lee,
         20001111,C2,Bo Díaz,bo at example.com
+
         """,
     )
     expect run_send() == CommandResult {
@@ -274,7 +277,7 @@ test "a rerun is refused if its files would change a notice that has gone" {
   in_back_office(() => {
     send_to_ann_only()
     (file, contents) = each(
-      ("returns.csv", "{returns_csv}\n10002222,9,45.00,C,12.50"),
+      ("returns.csv", "{returns_csv}10002222,9,45.00,C,12.50\n"),
       ("returns.csv", returns_csv.replace("12.50", "12.00")),
       ("returns.csv", returns_csv.replace("\n10002222,9,45.00,C,12.50", "")),
       ("customers.csv", customers_csv.replace("C1", "C9")),
@@ -300,6 +303,7 @@ test "a rerun may have its rows in another order, and corrections to notices tha
         10002222,9,45,C,12.5
         20001111,77,80.10,D,10.00
         10001111,501,1200,A,25
+
         """,
     )
 
@@ -691,13 +695,13 @@ test "every check ends up once, in its own customer's notice or in the list" (
 ) {
   // Each check's number marks it wherever it's printed.
   var rows = List<Text>()
-  for i, account in accounts { rows.push("{account.number},#{i}#,10.00,A,1.00") }
+  for i, account in accounts { rows.push("{account.number},#{i}#,10.00,A,1.00\n") }
 
   in_back_office(() => {
-    write_file("returns.csv", "account,check,amount,reason,fee\n{rows.join("\n")}")
+    write_file("returns.csv", "account,check,amount,reason,fee\n{rows.join("")}")
     write_file(
       "customers.csv",
-      "account,customer,name,email\n{Account.all.map(a => Text(a.row)).join("\n")}",
+      "account,customer,name,email\n{Account.all.map(a => Text(a.row)).join("\n")}\n",
     )
     command = send_command()
     for mood in moods {

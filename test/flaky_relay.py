@@ -87,9 +87,9 @@ def write_inputs():
 
     rng.shuffle(returns)
     with open("customers.csv", "w", encoding="utf-8") as file:
-        file.write("\n".join(["account,customer,name,email"] + accounts))
+        file.write("\n".join(["account,customer,name,email"] + accounts) + "\n")
     with open("returns.csv", "w", encoding="utf-8") as file:
-        file.write("\n".join(["account,check,amount,reason,fee"] + returns))
+        file.write("\n".join(["account,check,amount,reason,fee"] + returns) + "\n")
     return customers
 
 
