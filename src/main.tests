@@ -103,6 +103,26 @@ test "a file that's missing or damaged is named" {
   })
 }
 
+fn refused_as_cut_short(file: Str) -> CommandResult {
+  stopped_by(
+    "{file}: it doesn't end with a line break, so it may have been cut short. If it's whole, "
+      + "add a line break at its end"
+  )
+}
+
+test "a fee or an address that's cut short isn't used" {
+  in_back_office(() => {
+    (file, contents) = each(
+      ("returns.csv", returns_csv.cut_text("5.00\n10002222").0),  // The last fee is 1.
+      ("customers.csv", customers_csv.trim_suffix("m\n")),
+    )
+    write_file(file, contents)
+    expect run_preview() == refused_as_cut_short(file)
+    expect run_send() == refused_as_cut_short(file)
+    expect Checkpoint {}.outgoing_calls("MAIL").is_empty()
+  })
+}
+
 test "each customer gets one notice, however often the command runs" {
   in_back_office(() => {
     expect run_send() == all_sent(now: 2, earlier: 0)
