@@ -123,6 +123,33 @@ test "a fee or an address that's cut short isn't used" {
   })
 }
 
+test "wherever either file is cut, it's refused unless its last line is finished" {
+  (file, contents) = each(("returns.csv", returns_csv), ("customers.csv", customers_csv))
+  whole = contents.replace("\n", each("\n", "\r\n")).into_bytes()
+  in_back_office(() => {
+    // This goes by bytes, so it also cuts a line break and a letter in two.
+    for size in 0..=whole.size {
+      write_file(file, whole[..size])
+      if whole[..size].last() == '\n' {
+        expect run_preview().exit_code == 0
+      } else {
+        expect run_preview() == refused_as_cut_short(file)
+        expect run_send() == refused_as_cut_short(file)
+      }
+    }
+
+    expect Checkpoint {}.outgoing_calls("MAIL").is_empty()
+  })
+}
+
+test "a whole file that isn't UTF-8 isn't said to be cut short" {
+  in_back_office(() => {
+    utf16 = returns_csv.bytes.flat_map(byte => [byte, 0])
+    write_file("returns.csv", concat([[0xff, 0xfe], utf16]))
+    expect run_preview() == stopped_by("returns.csv: it isn't UTF-8 text")
+  })
+}
+
 test "each customer gets one notice, however often the command runs" {
   in_back_office(() => {
     expect run_send() == all_sent(now: 2, earlier: 0)
