@@ -15,8 +15,6 @@
   Say that the 7th's file is run as the 6th with the relay down, and then the 6th's own file is
   sent. The 7th's is now refused as the 6th's, and needs `--returned-again`, since "exactly" takes
   in every file that was run under a day. We could count only a file that the day's notices agree with.
-- **Does the bank's file have a count or a total to check?** Without one, a file that was cut short
-  can pass. Its missing checks are in no notice or list, and a last fee of 25.00 can be sent as 2.
 - **What if an unlisted account turns out to belong to a customer whose notice has gone?** They can't
   have a second notice, so the corrected customers file is refused for that day. The check stays in
   the list, and the other notices go only with that account left out of the file.
@@ -33,6 +31,7 @@
 7. Nobody is told about another customer's checks.
 8. Returns that repeat another day's, as README.md defines it, mail nobody without `--returned-again`.
 9. A day on which no notice can have gone never holds up another day.
+10. No notice is written from a file whose last line is unfinished.
 
 ## Other rules
 - One bad row in either file stops the run before anything is sent. So does a customer with two

@@ -20,6 +20,10 @@ the day's returns. `reason` is the bank's letter code (src/reasons.stet), and `c
     10001111,C1,Ann Lee,ann@example.com
     20001111,C2,Bo Diaz,
 
+Each file has to end with a line break, or it's refused as one that may have been cut short. A cut
+between two rows can't be seen: checks after it are in no notice or list, and accounts after it count
+as not being in the customers file.
+
 To read the notices without sending them, or to print one for the post:
 
     out/main preview --day 2027-01-07 --returns returns.csv --customers customers.csv \
@@ -79,6 +83,7 @@ The proofs start from the rows of the two files, and end at the calls to the dis
 client. They take Stet's own libraries as given.
 
 **Who is told what**
+- Notices are made only from files that end with a line break.
 - An account's owner, name and address are the ones in the customers file, and an account that
   isn't there is nobody's. That file's rows are refused just when two contradict each other.
 - Every check is grouped into exactly one notice, which has only its owner's checks.

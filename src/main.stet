@@ -62,18 +62,38 @@ Options is cli.Cli { command as "COMMAND", union_name as "--union NAME" }
 // Something that stops the run, in words for the operator.
 data Problem { message: Text }
 
+// What's left of a fee or an address that was cut short can still be valid.
+fn read_whole_lines(file: cli.File) -> Text {
+  // The text is all that the file holds, and its last line is finished.
+  claim if succeeds {
+    result.ends_with("\n") and any io.read(path, _) returned contents {
+      path == file.path() and contents == result.bytes
+    }
+  }
+
+  contents = io.read(file.path())
+  if contents.utf8() is some(text) and text.ends_with("\n") { return text }
+
+  // A cut can fall inside a letter, and that doesn't mean that the file has another encoding.
+  if contents.trim_partial_char().utf8() is none { fail io.error(file.path(), :not_utf8) }
+  fail Problem {
+    message: "{file.text()}: it doesn't end with a line break, so it may have been cut short. "
+      + "If it's whole, add a line break at its end",
+  }
+}
+
 fn parse_file<T: Owned, E: Shown>(file: cli.File, parse: fn(Str) -> T fails E) -> T {
-  text = io.read_text(file.path())
+  text = read_whole_lines(file)
   parse(text) catch e { fail Problem { message: "{file.text()}: {e}" } }
 }
 
 fn read_notices(options: Options) -> List<Notice> {
   // The notices are grouped from the two files that the operator named.
   claim if succeeds {
-    any io.read_text(customers_path, _) returned customers_text {
-      any io.read_text(returns_path, _) returned returns_text {
-        customers_path == options.customers.path()
-          and returns_path == options.returns.path()
+    any read_whole_lines(customers_file) returned customers_text {
+      any read_whole_lines(returns_file) returned returns_text {
+        customers_file.path() == options.customers.path()
+          and returns_file.path() == options.returns.path()
           and customers.parse(customers_text) returns directory
           and returns.parse(returns_text) returns checks
           and notices.group(checks, directory) returns grouped
