@@ -668,6 +668,30 @@ test "notices wait while the relay refuses their sender, and go once that's corr
   }
 }
 
+test "notices wait while the relay serves nobody, and go once it's mended" {
+  with Mailroom = Script.new([]) {
+    with_scripted_relay(() => {
+      Mailroom.set_recipient_reply("550 relay not permitted")
+      expect send_to_scripted_relay() == CommandResult {
+        exit_code: 1,
+        stdout: """
+          Notices for 2027-01-07: 0 sent now, 0 sent earlier.
+
+          Not sent yet:
+            Customer C1, Ann Lee: the relay said 550 relay not permitted
+            Customer C2, Bo Díaz: the relay said 550 relay not permitted
+
+          2 notices left to send. Run the command again.
+
+          """,
+      }
+
+      Mailroom.set_recipient_reply("250 ok")
+      expect send_to_scripted_relay() == all_sent(now: 2, earlier: 0)
+    })
+  }
+}
+
 // Reruns the command until it's done, and checks the last report against what the relay did.
 fn finish_with_no_notice_twice(max_runs: Int) -> Text {
   for _ in 0..max_runs {

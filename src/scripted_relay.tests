@@ -17,15 +17,27 @@ pub table Fate       | reply: Str            | is_delivered: Bool {
 
 pub data Arrival { to: Text, message: Text, fate: Fate }
 
-pub shared port Mailroom = Script { receive, arrivals_for }
+pub shared port Mailroom = Script { answer_recipient, set_recipient_reply, receive, arrivals_for }
 
 // Gives each message the next of `fates`, and accepts all that come after those.
-pub type Script { fates: List<Fate>, arrivals: List<Arrival> = [] }
+pub type Script {
+  fates: List<Fate>,
+  arrivals: List<Arrival> = [],
+  recipient_reply: Text = "250 ok",
+}
 
 pub fn Script.new(fates: [Fate]) -> Script { Script { fates } }
 
 pub fn Script.arrivals_for(self, address: Str) -> List<Arrival> {
   @arrivals.filter(arrival => arrival.to == address)
+}
+
+pub fn Script.set_recipient_reply(edit self, reply: Str) { @recipient_reply = reply }
+
+pub fn Script.answer_recipient(self, sender: Str) -> Text {
+  // As Postfix does, it keeps a complaint about the sender until it's told a recipient.
+  if sender != "office@union.example" { return "550 5.1.0 Sender address rejected" }
+  @recipient_reply
 }
 
 pub fn Script.receive(edit self, to: Str, message: Str) -> Fate {
@@ -55,12 +67,10 @@ fn converse(client: net.Conn) {
     if command == "QUIT" { return }
     if command.strip_prefix("MAIL FROM:") is some(path) { sender = path.trim_chars(brackets) }
 
-    var reply: Str = "250 ok"
+    var reply = "250 ok"
     if command.strip_prefix("RCPT TO:") is some(path) {
       to = path.trim_chars(brackets)
-
-      // As Postfix does, it keeps a complaint about the sender until it's told a recipient.
-      if sender != "office@union.example" { reply = "550 5.1.0 Sender address rejected" }
+      reply = Mailroom.answer_recipient(sender)
     }
 
     if command == "DATA" {
