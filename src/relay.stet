@@ -46,9 +46,14 @@ pub SmtpRelay is Relay {
         }
     }
 
-    // Only a lasting refusal of the recipient says that the address is no good.
+    // Only a lasting refusal of the recipient, whose status is about an address or a mailbox, says
+    // that the address is no good.
     claim if result is :address_refused(_) {
-      @session is some(kept) and kept.client.refusals is [refusal] and refusal.code >= 500
+      @session is some(kept)
+        and kept.client.refusals is [refusal]
+        and refusal.code >= 500
+        and refusal.text.words().first() is some(status)
+        and (status.starts_with("5.1.") or status.starts_with("5.2."))
     }
 
     connection = net.connect(@peer.host, @peer.port) catch e {

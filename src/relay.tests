@@ -254,3 +254,9 @@ test "no status about something other than an address or a mailbox counts agains
   reply = "{code} {code / 100}.{each(0, 3, 4, 5, 6, 7)}.{detail} no"
   expect converse(:recipient, :says(reply)).offer == :not_taken("the relay said {reply}")
 }
+
+test "no refusal without a status counts against an address, whatever its code and words" {
+  words = each("relay not permitted", "No such user here", "see 5.1.1 of our terms")
+  reply = "{each(400..600)} {words}"
+  expect converse(:recipient, :says(reply)).offer == :not_taken("the relay said {reply}")
+}
