@@ -8,9 +8,6 @@
 - **Who is told about a joint account?** A check may be in only one notice, so each account has to
   be listed under one customer.
 - **Does the relay need a login?** We assume that it knows the back office's machine, and don't sign in.
-- **Do the relay's refusals have a status, such as 5.1.1?** Without one, "550 relay not permitted"
-  looks like "550 no such user". The customers are then listed as without an address, with the
-  relay's words, and the run exits with 0. `--retry-refused` sends their notices once it's mended.
 - **Should a file that was tried under a wrong day, and never sent, still match that day exactly?**
   Say that the 7th's file is run as the 6th with the relay down, and then the 6th's own file is
   sent. The 7th's is now refused as the 6th's, and needs `--returned-again`, since "exactly" takes
@@ -43,10 +40,12 @@
   for good by the relay. An account that isn't in the customers file is listed with them. A rerun
   sends the notice once the file is corrected, unless that customer's has already gone.
 - An address is refused for good by a 5xx reply to the recipient whose status blames that address
-  or its mailbox: 5.1.1 to 5.1.4, 5.1.6, 5.1.10, 5.2.1 or 5.2.2. If the reply has no status, its code
-  has to be 550, 551 or 553. The address is tried again only if it changes, or with `--retry-refused`.
-- After any other refusal, the notice is still left to send. If the relay will never take it, blank
-  the address to move it to the list of customers without one.
+  or its mailbox: 5.1.1 to 5.1.4, 5.1.6, 5.1.10, 5.2.1 or 5.2.2.
+- An address with a recorded refusal is tried again only if it changes, or with `--retry-refused`.
+  That option lasts for one run, so keep passing it until nothing is left to send.
+- After any other refusal, including every one with no status, the notice is still left to send,
+  with the relay's words. If the relay will never take it, blank the address to move it to the list
+  of customers without one.
 - If the relay is seen to hang up or speak before a body's end has left, the notice is still left to
   send. A connection that drops after that leaves its fate unknown.
 - No command sends a notice of unknown fate again, and it doesn't count as left to send.

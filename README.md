@@ -122,8 +122,9 @@ client. They take Stet's own libraries as given.
   check's line says, the printed counts, and that nothing is printed twice or under the wrong
   heading, are only tested.
 - A notice is listed as without an address only if it can't have gone, and its account is unlisted,
-  its address isn't one, or the relay refused that very address. Telling such a refusal from other
-  5xx replies to the recipient is only tested.
+  its address isn't one, or a refusal of that very address is recorded. One is recorded only for a
+  5xx reply to the recipient whose status starts with 5.1 or 5.2. Which of those statuses count is
+  only tested.
 - A `send` that gets as far as its report says "Nothing left to send" and exits with 0 if no notice
   is due. Otherwise it says to run again, and exits with 1.
 

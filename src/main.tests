@@ -243,32 +243,34 @@ test "customers without an address are listed with their checks, until they have
 }
 
 test "a refused address counts as no address, until it's corrected" {
-  in_back_office(() => {
-    command = send_command()
-    set_peer("relay", :status(550))
-    expect run_command(command).exit_code == 0
+  with Mailroom = Script.new([]) {
+    with_scripted_relay(() => {
+      Mailroom.set_recipient_reply("550 5.1.1 no such user")
+      expect send_to_scripted_relay().exit_code == 0
 
-    set_peer("relay", :ok)
-    write_file("customers.csv", customers_csv.replace("bo@", "diaz@"))
-    result = run_send()
-    expect result.exit_code == 0
-    expect result.stdout.contains(
-      "without an address:\n  Customer C1, Ann Lee: ann@example.com was refused: the relay said 550"
-    )
-    expect mail_to("diaz@example.com").size == 1
-  })
+      Mailroom.set_recipient_reply("250 ok")
+      write_file("customers.csv", customers_csv.replace("bo@", "diaz@"))
+      result = send_to_scripted_relay()
+      expect result.exit_code == 0
+      expect result.stdout.contains(
+        "without an address:\n  Customer C1, Ann Lee: ann@example.com was refused: the relay said 550"
+      )
+      expect fates_of("diaz@example.com") == [:accepted]
+    })
+  }
 }
 
 test "refused addresses can be tried again, in case the fault was the relay's" {
-  in_back_office(() => {
-    command = send_command()
-    set_peer("relay", :status(550))
-    expect run_command(command).exit_code == 0
+  with Mailroom = Script.new([]) {
+    with_scripted_relay(() => {
+      Mailroom.set_recipient_reply("550 5.1.1 no such user")
+      expect send_to_scripted_relay().exit_code == 0
 
-    set_peer("relay", :ok)
-    expect run_command("{command} --retry-refused") == all_sent(now: 2, earlier: 0)
-    expect run_command("{command} --retry-refused") == all_sent(now: 0, earlier: 2)
-  })
+      Mailroom.set_recipient_reply("250 ok")
+      expect send_to_scripted_relay(flags: "--retry-refused") == all_sent(now: 2, earlier: 0)
+      expect send_to_scripted_relay(flags: "--retry-refused") == all_sent(now: 0, earlier: 2)
+    })
+  }
 }
 
 test "changing an address after a notice has gone changes nothing" {
@@ -505,6 +507,19 @@ test "a wrong day in an earlier release's records can be taken back, and not rer
   })
 }
 
+test "a refusal with no status that an earlier release recorded stays until it's retried" {
+  refusal = old_record_of_ann.replace(
+    `"sent","detail":""`,
+    `"address_refused","detail":"the relay said 550 relay not permitted"`,
+  )
+  with_old_records([("2027-01-07/d3d0b75c0ae546a27ab04f7a08643e28.json", refusal)], () => {
+    result = run_send()
+    expect result.exit_code == 0 and result.stdout.contains("ann@example.com was refused")
+    expect mail_counts() == (0, 1)
+    expect run_command("{send_command()} --retry-refused") == all_sent(now: 1, earlier: 1)
+  })
+}
+
 test "whatever fails as a file is sent, a corrected one under another day mails nobody twice" {
   in_back_office(() => {
     command = send_command("2027-01-06")
@@ -598,8 +613,10 @@ fn with_scripted_relay(scene: fn()) {
   )
 }
 
-fn send_to_scripted_relay(sender: Str = "office@union.example") -> CommandResult {
-  run_command("send --day 2027-01-07 {inputs} --from {sender} {relay_options} --records records")
+fn send_to_scripted_relay(sender: Str = "office@union.example", flags: Str = "") -> CommandResult {
+  run_command(
+    "send --day 2027-01-07 {inputs} --from {sender} {relay_options} --records records {flags}"
+  )
 }
 
 fn fates_of(address: Str) -> List<Fate> {

@@ -125,14 +125,11 @@ fn Session.offer_failed(self, why: Str) -> Relay.offer {
 }
 
 // A relay also answers RCPT with its complaints about the sender, the greeting or this machine. So
-// only the replies that are meant for a bad recipient count (RFC 3463, or else RFC 5321, 4.2.2).
+// only the statuses that are meant for a bad recipient count (RFC 3463). The code alone can't tell.
 fn is_about_address(refusal: smtp.Refusal) -> Bool {
-  if refusal.code < 500 { return false }
-  if refusal.text.words().first() is some(status) and status.starts_with("5.") {
-    status is "5.1.1" | "5.1.2" | "5.1.3" | "5.1.4" | "5.1.6" | "5.1.10" | "5.2.1" | "5.2.2"
-  } else {
-    refusal.code is 550 | 551 | 553
-  }
+  refusal.code >= 500
+    and refusal.text.words().first() is some(status)
+    and status is "5.1.1" | "5.1.2" | "5.1.3" | "5.1.4" | "5.1.6" | "5.1.10" | "5.2.1" | "5.2.2"
 }
 
 fn Session.send_body(edit self, message: Str) -> Relay.send_body {

@@ -195,7 +195,7 @@ test "a relay that isn't listening is unavailable" {
 test "whatever code the relay answers with, only its acceptance of the body counts" {
   at = each(Point.all)
   code = each(100, 220, 221, 235, 250, 251, 334, 354, 421, 452, 500, 550, 552, 600, 999)
-  conversation = converse(at, :says("{code} hm"))
+  conversation = converse(at, :says("{code} {each("hm", "5.1.1 hm")}"))
   if at is :end_of_body {
     expect (conversation.body == :accepted) == (code is 250 | 251)  // 251 is "will forward".
     expect (conversation.body is some(:not_taken(_))) == (400 <= code <= 599)
@@ -212,7 +212,7 @@ test "a reply that came before the body isn't taken for the answer to it" {
   expect conversation.body is none | some(:unknown(_))
 }
 
-// Real servers' replies to RCPT, and whether it's the customer's address that has to change.
+// Real servers' replies to RCPT, and whether they show that the customer's address has to change.
 table Refusal    | reply: Str                                         | blames_address: Bool {
   no_such_user   | "550 5.1.1 <ann@example.com>: User unknown"        | true
   no_such_domain | "550 5.1.2 Recipient address rejected: No domain"  | true
@@ -222,8 +222,8 @@ table Refusal    | reply: Str                                         | blames_a
   disabled       | "550 5.2.1 Mailbox disabled"                       | true
   over_quota     | "552 5.2.2 Mailbox full"                           | true
   status_alone   | "550 5.1.1"                                        | true
-  no_status      | "550 No such user here"                            | true
-  not_allowed    | "553 Mailbox name not allowed"                     | true
+  no_status      | "550 No such user here"                            | false
+  not_allowed    | "553 Mailbox name not allowed"                     | false
   not_yet        | "450 4.1.1 Recipient address rejected: unverified" | false
   unknown_sender | "550 5.1.0 Sender address rejected: User unknown"  | false
   bad_sender     | "501 5.1.7 Bad sender address syntax"              | false
