@@ -119,14 +119,15 @@ client. They take Stet's own libraries as given.
 **What the operator is told**
 - Each notice is either counted as sent, or in exactly one of the report's three lists. The lists of
   unknown fates and of customers without an address print every check of each notice. What a
-  check's line says, the printed counts, and that nothing is printed twice or under the wrong
-  heading, are only tested.
+  check's line says, the printed counts of notices sent, and that nothing is printed twice or under
+  the wrong heading, are only tested.
 - A notice is listed as without an address only if it can't have gone, and its account is unlisted,
   its address isn't one, or a refusal of that very address is recorded. One is recorded only for a
   5xx reply to the recipient whose status starts with 5.1 or 5.2. Which of those statuses count is
   only tested.
 - A `send` that gets as far as its report says "Nothing left to send" and exits with 0 if no notice
-  is due. Otherwise it says to run again, and exits with 1.
+  is due. Otherwise it gives the number that are due, which leaves out those of unknown fate, says
+  to run again, and exits with 1.
 
 The compiler also checks that a started notice is always handed on to be recorded as sent, released
 or uncertain. If that record can't be written, the notice stays started, and is listed as unknown.

@@ -520,6 +520,36 @@ test "a refusal with no status that an earlier release recorded stays until it's
   })
 }
 
+test "a notice of unknown fate isn't counted as left to send" {
+  in_doubt = old_record_of_ann.replace(
+    `"sent","detail":""`,
+    `"uncertain","detail":"the relay dropped the connection"`,
+  )
+  records: List<(Text, Text)> = [
+    ("2027-01-07/d3d0b75c0ae546a27ab04f7a08643e28.json", in_doubt),
+    ("2027-01-07/{old_marker}", ""),
+  ]
+  with_old_records(records, () => {
+    expect send_with_relay_down("2027-01-07") == CommandResult {
+      exit_code: 1,
+      stdout: """
+        Notices for 2027-01-07: 0 sent now, 0 sent earlier.
+
+        Fate unknown, for a person to check. These won't be sent again:
+          Customer C1, Ann Lee: the relay dropped the connection
+            To ann@example.com at 2027-01-07T08:00:00.123456Z, message d3d0b75c0ae546a27ab04f7a08643e28
+            Account 10001111, check 501, $1,200.00, fee $25.00: There was not enough money in the account
+
+        Not sent yet:
+          Customer C2, Bo Diaz: couldn't connect to the relay: connection refused
+
+        1 notice left to send. Run the command again.
+
+        """,
+    }
+  })
+}
+
 test "whatever fails as a file is sent, a corrected one under another day mails nobody twice" {
   in_back_office(() => {
     command = send_command("2027-01-06")

@@ -147,7 +147,8 @@ pub fn Report.text(self, day: time.Date, run: Run) -> Text {
   claim if @due.is_empty() {
     result.ends_with("\nNothing left to send.")
   } else {
-    result.ends_with(" left to send. Run the command again.")
+    count = @due.size.with_noun("notice", "notices")
+    result.ends_with("\n{count} left to send. Run the command again.")
   }
 
   claim every entry in @unknown { result.contains(with_checks(entry)) }
