@@ -1,22 +1,10 @@
 # Notes
 
 ## Open questions
-- **What do the files look like?** SPEC.md gives no layout, and doesn't say where addresses come
-  from. We read two CSV files: the day's returns, and a list of whose each account is.
-- **Which reason codes does the bank use?** We take the letters A to Z of the check image standard,
-  X9.100-188. A file with any other code is refused, since a notice can't be corrected once it's sent.
-- **Who is told about a joint account?** A check may be in only one notice, so each account has to
-  be listed under one customer.
-- **Does the relay need a login?** We assume that it knows the back office's machine, and don't sign in.
 - **Should a file that was tried under a wrong day, and never sent, still match that day exactly?**
   Say that the 7th's file is run as the 6th with the relay down, and then the 6th's own file is
   sent. The 7th's is now refused as the 6th's, and needs `--returned-again`, since "exactly" takes
   in every file that was run under a day. We could count only a file that the day's notices agree with.
-- **What if an unlisted account turns out to belong to a customer whose notice has gone?** They can't
-  have a second notice, so the corrected customers file is refused for that day. The check stays in
-  the list, and the other notices go only with that account left out of the file.
-- **May two customers share an email address?** We send each their own notice there. So a stand-in
-  address that's on file for many customers would get all of their notices.
 
 ## Rules that must always hold
 1. The fee total in a notice equals the sum of the fees on its lines.
@@ -31,6 +19,11 @@
 10. No notice is written from a file whose last line is unfinished.
 
 ## Other rules
+- The inputs are two CSV files: the day's returns, and a list of whose each account is.
+- The reason codes are the letters A to Z of the check image standard, X9.100-188. A file with any
+  other code is refused.
+- Each account is listed under one customer, even a joint account.
+- Customers who share an email address each get their own notice there.
 - One bad row in either file stops the run before anything is sent. So does a customer with two
   different names or addresses.
 - Accounts and customer ids are compared as text, so leading zeros and case count.
@@ -51,9 +44,14 @@
 - No command sends a notice of unknown fate again, and it doesn't count as left to send.
 - A run stops early if the relay fails before it's told a recipient, or a notice's fate becomes
   unknown. After any other trouble with the relay, it goes on to the next notice.
+- The program doesn't sign in to the relay.
+- A reply of 251 or 252 after a body is acceptance, as 250 is.
+- The report's "Not sent yet" names customers, and doesn't list their checks.
 - The relay has 5 minutes to get ready for a body, and 10 to accept it.
 - A rerun is refused if its files would change which checks are in a notice that may have gone.
   Other corrections are taken up.
+- So an unlisted account can't be added to a notice that may have gone. Its checks stay in the list,
+  and that day's other notices go only with the account left out of the customers file.
 - A run that's refused as a repeat makes no difference to any later run.
 - Another day's record that can't be read stops the run, if the comparison needs it. A file with no
   returns repeats nothing, so it needs none.

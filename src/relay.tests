@@ -194,10 +194,10 @@ test "a relay that isn't listening is unavailable" {
 
 test "whatever code the relay answers with, only its acceptance of the body counts" {
   at = each(Point.all)
-  code = each(100, 220, 221, 235, 250, 251, 334, 354, 421, 452, 500, 550, 552, 600, 999)
+  code = each(100, 220, 221, 235, 250, 251, 252, 334, 354, 421, 452, 500, 550, 552, 600, 999)
   conversation = converse(at, :says("{code} {each("hm", "5.1.1 hm")}"))
   if at is :end_of_body {
-    expect (conversation.body == :accepted) == (code is 250 | 251)  // 251 is "will forward".
+    expect (conversation.body == :accepted) == (code is 250 | 251 | 252)
     expect (conversation.body is some(:not_taken(_))) == (400 <= code <= 599)
   }
 
