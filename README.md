@@ -113,8 +113,8 @@ client. They take Stet's own libraries as given.
   else the run stops.
 - Returns are refused as a repeat only for another day that meets the rule, so never for one on which
   no notice can have gone. A run that's refused doesn't mark them as its day's.
-- Recognizing exactly the same returns by a file's name in a day's folder, and that a refusal names
-  the latest day, are only tested.
+- Returns are known to have been run under a day by a marker in its folder. That a run leaves one,
+  that it matches just the same returns, and that a refusal names the latest day, are only tested.
 
 **What the operator is told**
 - Each notice is either counted as sent, or in exactly one of the report's three lists. The lists of
