@@ -4,7 +4,8 @@
 - **Should a file that was tried under a wrong day, and never sent, still match that day exactly?**
   Say that the 7th's file is run as the 6th with the relay down, and then the 6th's own file is
   sent. The 7th's is now refused as the 6th's, and needs `--returned-again`, since "exactly" takes
-  in every file that was run under a day. We could count only a file that the day's notices agree with.
+  in every file that was run under a day. We could count only a file that the day's notices agree
+  with.
 
 ## Rules that must always hold
 1. The fee total in a notice equals the sum of the fees on its lines.

@@ -428,6 +428,18 @@ test "each day's file gets its own notices, and any number of days may have none
   })
 }
 
+test "a file with no returns repeats nothing, even a day that one was tried on" {
+  in_back_office(() => {
+    for contents in ["account,amount,reason,fee\n", returns_csv] {
+      write_file("returns.csv", contents)
+      expect run_command(send_command("2027-01-06")).exit_code == 0
+    }
+
+    write_file("returns.csv", "account,amount,reason,fee\n")
+    expect run_send() == all_sent(now: 0, earlier: 0)
+  })
+}
+
 // These rows, and the records below, are as they were when an earlier release ran.
 const old_returns =
   "account,check,amount,reason,fee\n10001111,501,1200.00,A,25.00\n" + "20001111,77,80.10,D,15.00\n"
@@ -882,7 +894,7 @@ fn History.has_sent_from(self, day: Int, rows: List<Text>) -> Bool {
 }
 
 fn History.latest_repeated_day(self, day: Int, rows: List<Text>) -> Int? {
-  if @has_sent_from(day, rows) { return none }
+  if rows.is_empty() or @has_sent_from(day, rows) { return none }
 
   without_reason_and_fee = rows.map(row => Text(row.cut_last(',').0.cut_last(',').0))
   @mail.map(mail => mail.day).sorted().last_where(other => {
