@@ -1,23 +1,29 @@
 # Notes
 
 ## Open questions
-- **Should a file that was tried under a wrong day, and never sent, still match that day exactly?**
-  Say that the 7th's file is run as the 6th with the relay down, and then the 6th's own file is
-  sent. The 7th's is now refused as the 6th's, and needs `--returned-again`, since "exactly" takes
-  in every file that was run under a day. We could count only a file that the day's notices agree
-  with.
+- **Should a finding that was made by mistake be able to be taken back?** It can't be now. A notice
+  that's wrongly recorded as `arrived` or `handled` is gone from `open` for good, and a `lost` one
+  whose email turns up can only be closed as `handled`.
 
 ## Rules that must always hold
 1. The fee total in a notice equals the sum of the fees on its lines.
-2. No customer gets more than one notice for a day's file, however many times the command runs.
+2. No customer gets more than one notice for a day's file, however many times the commands run,
+   except for a letter in place of an email that a person has recorded as lost.
 3. A notice is recorded as started before its body leaves the machine.
 4. A notice is recorded as sent only after the relay accepts it.
-5. A notice whose fate is unknown is listed for a person to check, and isn't sent again.
+5. A notice whose fate is unknown is listed until a person settles it, and isn't emailed again.
 6. Every returned check is in exactly one notice, or in the list of customers without an address.
 7. Nobody is told about another customer's checks.
-8. Returns that repeat another day's, as README.md defines it, mail nobody without `--returned-again`.
+8. Returns that repeat another day's, as README.md defines it, aren't emailed, posted or recorded as
+   handled without `--returned-again`.
 9. A day on which no notice can have gone never holds up another day.
 10. No notice is written from a file whose last line is unfinished.
+11. A notice stays in `open` until it's sent, closed, or corrected out of its day's files.
+12. No notice is both emailed and posted, unless a person has recorded its email as lost.
+13. A letter is printed only after it's recorded as posted.
+14. A closed or lost notice counts as one that may have gone. It's never emailed, and no rerun changes
+    its checks or moves them to another notice.
+15. A file never repeats a day if it has none of the checks in that day's notices that may have gone.
 
 ## Other rules
 - The inputs are two CSV files: the day's returns, and a list of whose each account is.
@@ -32,11 +38,12 @@
 - A notice shows only the last four characters of an account. The operator's report shows all of it.
 - A customer is without an address if it's blank, isn't a plain ASCII email address, or was refused
   for good by the relay. An account that isn't in the customers file is listed with them. A rerun
-  sends the notice once the file is corrected, unless that customer's has already gone.
+  sends the notice once the file is corrected, unless that customer's may have gone.
 - An address is refused for good by a 5xx reply to the recipient whose status blames that address
   or its mailbox: 5.1.1 to 5.1.4, 5.1.6, 5.1.10, 5.2.1 or 5.2.2.
 - An address with a recorded refusal is tried again only if it changes, or with `--retry-refused`.
-  That option lasts for one run, so keep passing it until nothing is left to send.
+  That option lasts for one run, so keep passing it until nothing is left to send. To `open` and
+  `post`, the notice needs a letter until a retry gets as far as its body.
 - After any other refusal, including every one with no status, the notice is still left to send,
   with the relay's words. If the relay will never take it, blank the address to move it to the list
   of customers without one.
@@ -53,7 +60,15 @@
   Other corrections are taken up.
 - So an unlisted account can't be added to a notice that may have gone. Its checks stay in the list,
   and that day's other notices go only with the account left out of the customers file.
+- Likewise, once an unlisted account is handled, that day's reruns have to leave it unlisted.
 - A run that's refused as a repeat makes no difference to any later run.
 - Another day's record that can't be read stops the run, if the comparison needs it. A file with no
   returns repeats nothing, so it needs none.
-- A second run on the same records folder is refused while the first is going.
+- A second run of any command on the same records folder is refused while the first is going.
+- Posting isn't a finding, so `lost` can still be repeated once its letter is posted. A notice keeps
+  every finding, each with the name and time that it was first recorded with.
+- `arrived` and `lost` are never refused as a repeat. `post` is, even with `--reprint` or no letters.
+- A reprint has the name from the day's latest `send`, and the `--union` that it's given.
+- A damaged record on any day stops `open`, which then lists nothing. So do saved notices that are
+  damaged, or that disagree with their day's records, until that day's `send` is rerun.
+- A command refuses an option that it has no use for, such as `open --day`.
