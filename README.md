@@ -60,7 +60,8 @@ options, and NOTES.md has the rules for unusual cases.
 The returns file has no date, so `send` compares it with each other day that has a notice that may
 have gone: one that's recorded as started, sent or uncertain. It refuses the file, with exit code 2
 and the latest such day, if either is true:
-- The file has exactly the same returns as one that was run under that day, however long ago.
+- The file has exactly the same returns as one that was run under that day, however long ago, and at
+  least one of the checks in that day's notices that may have gone.
 - That day is at most 14 days before or after `--day`, and the file has more than half of the checks
   in its notices that may have gone. A check is known by its account, number and amount, whatever
   its reason and fee.

@@ -440,6 +440,22 @@ test "a file with no returns repeats nothing, even a day that one was tried on" 
   })
 }
 
+test "a file that was tried under a wrong day repeats it only if it shares a check with what went" {
+  (sixths_rows, is_repeat) = each(
+    ("10001111,1,10,A,5\n", false),
+    ("10001111,1,10,A,5\n10001111,2,10,A,5\n20001111,77,80.10,A,5\n", true),
+  )
+  in_back_office(() => {
+    try_wrong_day_with_relay_down()
+    write_file("returns.csv", "account,check,amount,reason,fee\n{sixths_rows}")
+    expect run_command(send_command("2027-01-06")).exit_code == 0
+
+    write_file("returns.csv", returns_csv)
+    expect run_send()
+      == if is_repeat { refused_as_repeat_of("2027-01-06") } else { all_sent(now: 2, earlier: 0) }
+  })
+}
+
 // These rows, and the records below, are as they were when an earlier release ran.
 const old_returns =
   "account,check,amount,reason,fee\n10001111,501,1200.00,A,25.00\n" + "20001111,77,80.10,D,15.00\n"
@@ -516,6 +532,33 @@ test "a wrong day in an earlier release's records can be taken back, and not rer
     write_file("records/2027-01-07/d3d0b75c0ae546a27ab04f7a08643e28.json", old_record_of_ann)
     write_file("records/2027-01-07/9f20eb05ddb7ceaae6f846148d325ed4.json", old_record_of_bo)
     expect send_with_relay_down("2027-01-06") == refused_as_repeat_of("2027-01-07")
+  })
+}
+
+test "a wrong day's marker in an earlier release's records doesn't hold up other checks" {
+  records: List<(Text, Text)> = [
+    ("2027-01-06/042179e9f5726cc4bff74eafb5196c7f.json", old_record_of_ann),
+    ("2027-01-06/returns-82160aea0d29c1b6763a8624af542c4d", ""),
+    ("2027-01-06/returns-d0f473b1c1e163a404e0b302f3eab7ec", ""),
+  ]
+  with_old_records(records, () => {
+    write_file("returns.csv", "account,check,amount,reason,fee\n30003333,9,40.00,A,25.00\n")
+    write_file(
+      "customers.csv",
+      "account,customer,name,email\n30003333,C10,Cy Park,cy@example.com\n",
+    )
+    expect send_with_relay_down("2027-01-07") == CommandResult {
+      exit_code: 1,
+      stdout: """
+        Notices for 2027-01-07: 0 sent now, 0 sent earlier.
+
+        Not sent yet:
+          Customer C10, Cy Park: couldn't connect to the relay: connection refused
+
+        1 notice left to send. Run the command again.
+
+        """,
+    }
   })
 }
 
@@ -867,6 +910,7 @@ table Variation | rows: Str {
   one_amount    | "10001111,1,10,A,5 10002222,2,11,A,5 20001111,3,10,A,5"
   only_ann      | "10001111,1,10,A,5 10002222,2,10,A,5"
   mostly_new    | "10001111,1,10,A,5 10002222,4,10,A,5 20001111,2,10,A,5"
+  all_new       | "10001111,5,10,A,5 20001111,6,10,A,5"
   no_returns    | ""
 }
 
@@ -901,7 +945,7 @@ fn History.latest_repeated_day(self, day: Int, rows: List<Text>) -> Int? {
     gone = @rows_gone_on(other)
     in_file = gone.count(row => without_reason_and_fee.any(start => row.starts_with("{start},")))
     is_mostly_in_file = (other - day).abs() <= 14 and in_file > gone.size - in_file
-    other != day and (@has_sent_from(other, rows) or is_mostly_in_file)
+    other != day and in_file > 0 and (@has_sent_from(other, rows) or is_mostly_in_file)
   })
 }
 

@@ -104,10 +104,12 @@ fn DayFolder.check_other_days(self, checks: [Check], marker: Str) {
     DayFolder.is_repeat_of(day: day, checks: checks, marker: marker) returned true
   }
 
-  // A day on which no notice can have gone never holds up another.
+  // A day holds up another only by a notice that may have gone, and has one of these checks.
   claim if fails Unusable.used_on(day) {
     day != @day and any read_records(folder, _) returned records {
-      folder == day_path(@root, day) and repeats.any_may_have_gone(records)
+      folder == day_path(@root, day)
+        and repeats.any_may_have_gone(records)
+        and repeats.has_any_of(checks, records)
     }
   }
 
@@ -132,7 +134,7 @@ fn DayFolder.is_repeat_of(self, day: time.Date, checks: [Check], marker: Str) ->
           any read_records(from, _) returned records {
             from == day_path(@root, day)
               and result
-                == (repeats.any_may_have_gone(records)
+                == (repeats.has_any_of(checks, records)
                   and (is_exact or repeats.has_most_of(checks, records)))
           }
         } else {
@@ -143,7 +145,7 @@ fn DayFolder.is_repeat_of(self, day: time.Date, checks: [Check], marker: Str) ->
 
   folder = day_path(@root, day)
   if io.exists(path_in(folder, marker)) {
-    return repeats.any_may_have_gone(read_records(folder, day))
+    return repeats.has_any_of(checks, read_records(folder, day))
   }
 
   repeats.are_near(day, @day) and repeats.has_most_of(checks, read_records(folder, day))

@@ -20,6 +20,18 @@ pub fn any_may_have_gone(records: [Record]) -> Bool {
   records.any(record => record.state.may_have_gone)
 }
 
+// Whether the file has any of the checks in these records' notices that may have gone.
+pub fn has_any_of(file: [Check], records: [Record]) -> Bool {
+  claim result == any record in records {
+    record.state.may_have_gone and any check in record.checks { has_row_for(file, check) }
+  }
+
+  in_file = Set.of(file.map(identity))
+  records.any(record => {
+    record.state.may_have_gone and record.checks.any(check => in_file.has(identity(check)))
+  })
+}
+
 // Whether the file has more than half of the checks in these records' notices that may have gone.
 pub fn has_most_of(file: [Check], records: [Record]) -> Bool {
   spec gone = records
@@ -27,8 +39,9 @@ pub fn has_most_of(file: [Check], records: [Record]) -> Bool {
     .flat_map(record => record.checks)
   claim result == (gone.count(check => has_row_for(file, check)) > gone.size / 2)
 
-  // Notices that can't have gone never hold up a file.
-  claim if result { any_may_have_gone(records) }
+  // Notices that can't have gone never hold up a file, and nor do those that share no check with
+  // it.
+  claim if result { any_may_have_gone(records) and has_any_of(file, records) }
 
   in_file = Set.of(file.map(identity))
   told = records.filter(record => record.state.may_have_gone).flat_map(record => record.checks)
