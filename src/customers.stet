@@ -6,6 +6,14 @@ import ./cells { Id, Line }
 // An account that isn't in the file stands for its unknown owner.
 pub type Owner = customer(Id) | unlisted(account: Id)
 
+// Names the owner in the middle of a sentence.
+pub fn Owner.in_words(self) -> Text {
+  match self {
+    :customer(id) => "customer {id}"
+    :unlisted(account) => "account {account}"
+  }
+}
+
 pub data Contact { name: Line, email: Line }
 
 pub type Directory { customer_by_account: Map<Id, Id> = Map(), contacts: Map<Id, Contact> = Map() }

@@ -1,12 +1,15 @@
 // Sends notices through the relay, and keeps the ledger in step with what the relay may have.
 import smtp
 import ./cells { Id }
+import ./customers { Owner }
 import ./ledger { Ending, Ledger, Records, State }
 import ./relay { Relay }
 import ./returns { Check }
 
 // A notice that's ready to go. `message` is the whole email, with its headers.
 pub data Letter { customer: Id, to: smtp.Address, checks: List<Check>, message: Text }
+
+pub fn Letter.owner(self) -> Owner { :customer(@customer) }
 
 // `setbacks` says why, for each notice that was tried and didn't go.
 pub data Run { sent: Int = 0, setbacks: Map<Id, Text> = Map() }
@@ -26,27 +29,27 @@ pub fn send_all(edit ledger: Ledger, letters: [Letter]) -> Run {
   claim before Relay.send_body(message) {
     any letter in letters {
       message == letter.message
-        and not (old ledger).may_have_gone(letter.customer)
+        and not (old ledger).may_have_gone(letter.owner())
         and last Relay.offer(to) returned :ready
         and to == letter.to
         and last Records.save(record) returned :saved
-        and record.customer == letter.customer
+        and record.owner() == letter.owner()
         and record.checks == letter.checks
         and record.state is :started
     }
   }
 
   // The record of a notice that may have gone is never replaced.
-  claim before Records.save(record) { not (old ledger).may_have_gone(record.customer) }
-  claim every customer: Id {
-    if (old ledger).may_have_gone(customer) {
-      ledger.records.get(customer) == (old ledger).records.get(customer)
+  claim before Records.save(record) { not (old ledger).may_have_gone(record.owner()) }
+  claim every owner: Owner {
+    if (old ledger).may_have_gone(owner) {
+      ledger.records.get(owner) == (old ledger).records.get(owner)
     }
   }
 
   // The ledger has nothing that wasn't saved.
-  claim every customer, kept in ledger.records {
-    (old ledger).records.get(customer) == kept
+  claim every owner, kept in ledger.records {
+    (old ledger).records.get(owner) == kept
       or any Records.save(record) returned :saved { record == kept }
   }
 
@@ -62,9 +65,9 @@ pub fn send_all(edit ledger: Ledger, letters: [Letter]) -> Run {
 
   var run = Run {}
   for at, letter in letters {
-    invariant every customer: Id {
-      if (old ledger).may_have_gone(customer) {
-        ledger.records.get(customer) == (old ledger).records.get(customer)
+    invariant every owner: Owner {
+      if (old ledger).may_have_gone(owner) {
+        ledger.records.get(owner) == (old ledger).records.get(owner)
       }
     }
 
@@ -94,7 +97,7 @@ pub fn send_all(edit ledger: Ledger, letters: [Letter]) -> Run {
 
 fn send_one(edit ledger: Ledger, letter: Letter) -> Attempt {
   // A notice that may have gone is left alone, and any other goes at most once.
-  claim if (old ledger).may_have_gone(letter.customer) {
+  claim if (old ledger).may_have_gone(letter.owner()) {
     Relay.send_body never called and Records.save never called
   }
 
@@ -122,29 +125,29 @@ fn send_one(edit ledger: Ledger, letter: Letter) -> Attempt {
   }
 
   claim every Relay.send_body(_) returned answer {
-    answer is :not_taken(_) or ledger.may_have_gone(letter.customer)
+    answer is :not_taken(_) or ledger.may_have_gone(letter.owner())
   }
 
   // Every record is this letter's own.
   claim before Records.save(record) {
-    record.customer == letter.customer and record.checks == letter.checks
+    record.owner() == letter.owner() and record.checks == letter.checks
   }
 
-  claim every other: Id {
-    other == letter.customer or ledger.records.get(other) == (old ledger).records.get(other)
+  claim every other: Owner {
+    other == letter.owner() or ledger.records.get(other) == (old ledger).records.get(other)
   }
 
   // The ledger, which the report is made from, has the last record that was saved.
   claim if succeeds and Records.save called {
-    last Records.save(record) returned :saved and ledger.records.get(letter.customer) == record
+    last Records.save(record) returned :saved and ledger.records.get(letter.owner()) == record
   }
 
-  claim ledger.records.get(letter.customer) == (old ledger).records.get(letter.customer)
-    or any Records.save(record) returned :saved { ledger.records.get(letter.customer) == record }
+  claim ledger.records.get(letter.owner()) == (old ledger).records.get(letter.owner())
+    or any Records.save(record) returned :saved { ledger.records.get(letter.owner()) == record }
 
   // That record says what the relay did.
   claim if succeeds {
-    state = ledger.records.get(letter.customer)?.state
+    state = ledger.records.get(letter.owner())?.state
     every Relay.send_body(_) returned answer {
       state == match answer {
         :accepted => State.sent
@@ -163,11 +166,11 @@ fn send_one(edit ledger: Ledger, letter: Letter) -> Attempt {
   claim if succeeds { (result is :sent) == Relay.send_body returned :accepted }
 
   // A notice that's due does go, if the relay and the disk are willing.
-  claim if succeeds and not (old ledger).may_have_gone(letter.customer) {
+  claim if succeeds and not (old ledger).may_have_gone(letter.owner()) {
     Relay.offer called and (Relay.offer never returned :ready or Relay.send_body called)
   }
 
-  if ledger.may_have_gone(letter.customer) { return :settled }
+  if ledger.may_have_gone(letter.owner()) { return :settled }
 
   address = letter.to.as_str()
   match Relay.offer(letter.to) {

@@ -33,13 +33,11 @@ test "a notice is recorded as started before its body goes, and as sent after it
   expect states_saved() == [:started, :sent, :started, :sent]
 
   expect before Relay.send_body(message) {
-    any Records.save(record) returned :saved {
-      record.customer == message and record.state is :started
-    }
+    any Records.save(record) returned :saved { record.id == message and record.state is :started }
   }
 
   expect before Records.save(record) {
-    record.state is not :sent or Relay.send_body(message: record.customer) returned :accepted
+    record.state is not :sent or Relay.send_body(message: record.id) returned :accepted
   }
 
   expect send_all(edit ledger, letters()) == Run {}
@@ -91,7 +89,12 @@ test "a refused address is recorded, and gets no body" {
 test "no body goes if its start can't be recorded" {
   var ledger = Ledger.new([])
   Records.save.answer_next(each(:failed("full"), :timed_out))
-  expect send_all(edit ledger, letters()) fails NotSaved { customer: "C1", state: :started, .. }
+  expect send_all(edit ledger, letters()) fails NotSaved {
+    owner: :customer("C1"),
+    state: :started,
+    ..,
+  }
+
   expect Relay.send_body never called
 }
 
@@ -99,7 +102,12 @@ test "a notice isn't sent again if its acceptance can't be recorded" {
   var ledger = Ledger.new([])
   Records.save.answer_next(:saved)
   Records.save.answer_next(:failed("full"))
-  expect send_all(edit ledger, letters()) fails NotSaved { customer: "C1", state: :sent, .. }
+  expect send_all(edit ledger, letters()) fails NotSaved {
+    owner: :customer("C1"),
+    state: :sent,
+    ..,
+  }
+
   expect send_all(edit ledger, letters()) == Run { sent: 1 }
   expect bodies_sent() == ["C1", "C2"]
 }

@@ -1,6 +1,7 @@
-// What has become of each customer's notice on one day. Every change is saved before it counts.
+// What has become of each notice of one day. Every change is saved before it counts.
 import json { Json }
 import ./cells { Id }
+import ./customers { Owner }
 import ./returns { Check }
 
 pub table State   | may_have_gone: Bool {
@@ -17,7 +18,8 @@ claim every state: State {
 }
 
 pub data Record {
-  customer: Id,
+  id: Id,  // The customer's id, or the number of an account that's unlisted.
+  is_unlisted: Bool = false,
   address: Text,
   checks: List<Check>,
   state: State,
@@ -25,50 +27,56 @@ pub data Record {
   at: Moment,
 }
 
-pub Record is Json { is_saved = true }
+pub Record is Json {
+  is_saved = true
+  omits_defaults = true
+  id as "customer"
+}
+
+pub fn Record.owner(self) -> Owner {
+  if @is_unlisted { :unlisted(@id) } else { :customer(@id) }
+}
 
 pub port Records {
-  // Replaces the customer's record. After `saved`, the new one survives a power cut.
+  // Replaces the notice's record. After `saved`, the new one survives a power cut.
   save(record: Record) keeps within forever -> saved | failed(Text)
 }
 
-pub data NotSaved { customer: Id, state: State, why: Text }
+pub data NotSaved { owner: Owner, state: State, why: Text }
 
 pub NotSaved is Shown {
   fn text(self) -> Text {
-    "couldn't record the notice to customer {@customer} as {@state.name}: {@why}"
+    "couldn't record the notice to {@owner.in_words()} as {@state.name}: {@why}"
   }
 }
 
-pub type Ledger { pub readonly records: Map<Id, Record> }
-  claim every customer, record in @records { record.customer == customer }
+pub type Ledger { pub readonly records: Map<Owner, Record> }
+  claim every owner, record in @records { record.owner() == owner }
 
 pub fn Ledger.new(records: [Record]) -> Ledger {
   // No record is lost, and none is made up.
-  claim every record in records { result.records.get(record.customer) == record }
+  claim every record in records { result.records.get(record.owner()) == record }
   claim every _, record in result.records { records.has(record) }
 
-  by_customer = Map.of(records, record => (record.customer, record))
-  if by_customer.size != records.size { panic("a customer's record has only one file") }
-  Ledger { records: by_customer }
+  by_owner = Map.of(records, record => (record.owner(), record))
+  if by_owner.size != records.size { panic("a notice's record has only one file") }
+  Ledger { records: by_owner }
 }
 
-pub fn Ledger.may_have_gone(self, customer: Id) -> Bool {
-  claim result == (@records.get(customer)?.state is some(:started | :sent | :uncertain))
+pub fn Ledger.may_have_gone(self, owner: Owner) -> Bool {
+  claim result == (@records.get(owner)?.state is some(:started | :sent | :uncertain))
 
-  @records.get(customer) is some(record) and record.state.may_have_gone
+  @records.get(owner) is some(record) and record.state.may_have_gone
 }
 
 // Lets this run try the addresses that were refused before.
 pub fn Ledger.forget_refusals(edit self) {
-  claim every customer: Id {
-    @may_have_gone(customer) == (old self).may_have_gone(customer)
-  }
+  claim every owner: Owner { @may_have_gone(owner) == (old self).may_have_gone(owner) }
 
   // The refusals go, and every other record stays as it was.
-  claim every customer: Id {
-    had = (old @records).get(customer)
-    @records.get(customer) == if had?.state is some(:address_refused) { none } else { had }
+  claim every owner: Owner {
+    had = (old @records).get(owner)
+    @records.get(owner) == if had?.state is some(:address_refused) { none } else { had }
   }
 
   @records.retain((_, record) => record.state is not :address_refused)
@@ -80,9 +88,9 @@ pub unique type Started { record: Record } must finish
 pub type Ending = sent | released(why: Text) | uncertain(why: Text)
 
 pub fn Ledger.start(edit self, customer: Id, address: Str, checks: [Check]) -> Started {
-  proved require not @may_have_gone(customer)
+  proved require not @may_have_gone(:customer(customer))
 
-  record = Record { customer, address, checks, state: :started, at: Clock.now() }
+  record = Record { id: customer, address, checks, state: :started, at: Clock.now() }
   @save(record)
   Started { record }
 }
@@ -104,20 +112,27 @@ pub fn Ledger.record_refused_address(
   checks: [Check],
   why: Str,
 ) {
-  proved require not @may_have_gone(customer)
+  proved require not @may_have_gone(:customer(customer))
 
-  @save(Record { customer, address, checks, state: :address_refused, detail: why, at: Clock.now() })
+  @save(Record {
+    id: customer,
+    address,
+    checks,
+    state: :address_refused,
+    detail: why,
+    at: Clock.now(),
+  })
 }
 
 fn Ledger.save(edit self, record: Record) {
   why: Text = match Records.save(record) {
     :saved => {
-      @records[record.customer] = record
+      @records[record.owner()] = record
       return
     }
     :failed(reason) => reason
     :timed_out | :canceled | :malformed => "the disk didn't answer"
   }
 
-  fail NotSaved { customer: record.customer, state: record.state, why }
+  fail NotSaved { owner: record.owner(), state: record.state, why }
 }

@@ -140,7 +140,7 @@ fn send_notices(options: Options, send: Send) -> u8 {
     any record_folder.DayFolder.load(_) returned saved {
       (every _, record in ledger.records { saved.has(record) }) and every record in saved {
         is_retried = send.retry_refused and record.state is :address_refused
-        ledger.records.get(record.customer) == if is_retried { none } else { some(record) }
+        ledger.records.get(record.owner()) == if is_retried { none } else { some(record) }
       }
     }
   }
@@ -150,7 +150,7 @@ fn send_notices(options: Options, send: Send) -> u8 {
     any record_folder.DayFolder.load(_) returned saved {
       every record in saved {
         every letter in letters {
-          letter.customer != record.customer or not record.state.may_have_gone
+          letter.owner() != record.owner() or not record.state.may_have_gone
         }
       }
     }

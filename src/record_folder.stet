@@ -4,6 +4,7 @@ import io
 import json
 import sha256
 import time
+import ./customers { Owner }
 import ./ledger { Record, Records }
 import ./repeats
 import ./returns { Check, in_standard_order }
@@ -173,7 +174,7 @@ fn read_records(folder: Path, day: time.Date) -> List<Record> {
   var records = List<Record>()
   for at, name in names {
     invariant every done in names[..at] {
-      not is_record_name(done) or any record in records { file_name(day, record.customer) == done }
+      not is_record_name(done) or any record in records { file_name(day, record.owner()) == done }
     }
 
     if is_record_name(name) { records.push(read_record(folder, day, name)) }
@@ -186,14 +187,14 @@ fn read_records(folder: Path, day: time.Date) -> List<Record> {
 spec fn were_all_read(folder: Path, day: time.Date, records: [Record]) -> Bool {
   (any io.list_names(listed) returned names {
     listed == folder and every name in names {
-      not is_record_name(name) or any record in records { file_name(day, record.customer) == name }
+      not is_record_name(name) or any record in records { file_name(day, record.owner()) == name }
     }
   }) and every record in records { was_read(folder, day, record) }
 }
 
 spec fn was_read(folder: Path, day: time.Date, record: Record) -> Bool {
   any io.read(path, _) returned contents {
-    path == path_in(folder, file_name(day, record.customer))
+    path == path_in(folder, file_name(day, record.owner()))
       and json.decode_saved<Record>(contents) returns read
       and read == record
   }
@@ -201,13 +202,13 @@ spec fn was_read(folder: Path, day: time.Date, record: Record) -> Bool {
 
 fn read_record(folder: Path, day: time.Date, name: Str) -> Record {
   claim if succeeds {
-    file_name(day, result.customer) == name and was_read(folder, day, result)
+    file_name(day, result.owner()) == name and was_read(folder, day, result)
   }
 
   file = "{day}/{name}"
   contents = io.read(path_in(folder, name))
   record = json.decode_saved<Record>(contents) catch e { fail Unusable.damaged(file, "{e}") }
-  if name != file_name(day, record.customer) {
+  if name != file_name(day, record.owner()) {
     fail Unusable.damaged(file, "it isn't under its own name")
   }
 
@@ -217,25 +218,28 @@ fn read_record(folder: Path, day: time.Date, name: Str) -> Record {
 // A save that was cut off leaves a hidden file.
 fn is_record_name(name: Str) -> Bool { name.ends_with(".json") and not name.starts_with(".") }
 
-fn file_name(day: time.Date, customer: Str) -> Text {
+fn file_name(day: time.Date, owner: Owner) -> Text {
   claim is_record_name(result)  // So `load` finds whatever `save` writes.
 
-  "{notice_id(day, customer)}.json"
+  match owner {
+    :customer(id) => "{notice_id(day, id)}.json"
+    :unlisted(account) => "account-{notice_id(day, account)}.json"
+  }
 }
 
 fn path_in(folder: Path, name: Str) -> Path { "{folder}/{name}" }
 
 pub DayFolder is Records {
   fn save(self, record: Record) -> Records.save {
-    // This record is saved durably, in the file that `load` takes for this customer's.
+    // This record is saved durably, in the file that `load` takes for this notice's.
     claim if result is :saved { io.save returned _ }
     claim before io.save(path, _, durable) {
-      durable and path == path_in(@path, file_name(@day, record.customer))
+      durable and path == path_in(@path, file_name(@day, record.owner()))
     }
 
     claim before io.save(_, contents, _) { json.means_as_saved(contents, record) }
 
-    io.save(path_in(@path, file_name(@day, record.customer)), "{json.encode(record)}\n") catch e {
+    io.save(path_in(@path, file_name(@day, record.owner())), "{json.encode(record)}\n") catch e {
       return :failed(e.unquoted())
     }
 

@@ -9,7 +9,7 @@ fn january(day: Int) -> time.Date { time.Date.of(2027, 1, day) else panic("that'
 
 fn record_of(customer: Id, state: State) -> Record {
   check = Check { account: "01", amount: 80.10, reason: :closed_account, fee: 15 }
-  Record { customer, address: "a@example.com", checks: [check], state, at: Moment.epoch() }
+  Record { id: customer, address: "a@example.com", checks: [check], state, at: Moment.epoch() }
 }
 
 fn save_on(day: time.Date, record: Record) {
@@ -24,6 +24,16 @@ test "a day has each customer's latest record, even after a power cut" {
   Disk.restart(each(0..10))
   expect open("records", january(7)).load() == [record_of(customer, :started)]
   expect open("records", january(8)).load() == []
+}
+
+test "an unlisted account's record is apart from that of a customer whose id is its number" {
+  customers = record_of("1001", :sent)
+  accounts = Record { ..customers, is_unlisted: true }
+  for record in [customers, accounts] { save_on(january(7), record) }
+
+  ledger = Ledger.new(open("records", january(7)).load())
+  expect ledger.records.get(:customer("1001")) == customers
+  expect ledger.records.get(:unlisted("1001")) == accounts
 }
 
 // If this changed, a rerun after an upgrade would refuse the morning's records.
@@ -69,7 +79,7 @@ test "any records are read back as they were last saved" (records: List<Record>)
   for record in records { save_on(january(7), record) }
 
   loaded = open("records", january(7)).load()
-  expect Ledger.new(loaded).records == Map.of(records, record => (record.customer, record))
+  expect Ledger.new(loaded).records == Map.of(records, record => (record.owner(), record))
 }
 
 // If this changed, a file that was run before an upgrade could be run again as another day's.

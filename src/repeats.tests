@@ -8,7 +8,7 @@ fn check_numbered(number: Line) -> Check {
 fn checks_of(numbers: Str) -> List<Check> { numbers.words().map(word => check_numbered(word)) }
 
 fn notice_of(checks: [Check], state: State = :sent) -> Record {
-  Record { customer: "C1", address: "a@example.com", checks, state, at: Moment.epoch() }
+  Record { id: "C1", address: "a@example.com", checks, state, at: Moment.epoch() }
 }
 
 fn has_most(file: Str, sent: Str, released: Str) -> Bool {

@@ -23,32 +23,29 @@ pub fn standing(notice: Notice, ledger: Ledger) -> Standing {
   claim (result is :due(_, _)) == is_due(notice, ledger)
   claim if result is :due(customer, to) {
     notice.owner == :customer(customer)
-      and not ledger.may_have_gone(customer)
+      and not ledger.may_have_gone(notice.owner)
       and notice.contact is some(contact)
       and contact.mailbox() == to
   }
 
-  :customer(customer) = notice.owner else return :no_address("it isn't in the customers file")
-  contact = notice.contact else panic("each customer came from a row of the customers file")
-
-  if ledger.records.get(customer) is some(record) {
+  if ledger.records.get(notice.owner) is some(record) {
     match record.state {
       :sent => return :sent
       :started | :uncertain => return :unknown(record)
-      :address_refused if record.address == contact.email =>
+      :address_refused if record.address == notice.contact?.email =>
         return :no_address("{record.address} was refused: {record.detail}")
       :address_refused | :released => {}
     }
   }
 
+  :customer(customer) = notice.owner else return :no_address("it isn't in the customers file")
+  contact = notice.contact else panic("each customer came from a row of the customers file")
   if contact.email.is_empty() { return :no_address("no address is on file") }
   to = contact.mailbox() else return :no_address("\"{contact.email}\" isn't an email address")
   :due(customer, to)
 }
 
-spec fn record_of(notice: Notice, ledger: Ledger) -> Record? {
-  if notice.owner is :customer(customer) { ledger.records.get(customer) } else { none }
-}
+spec fn record_of(notice: Notice, ledger: Ledger) -> Record? { ledger.records.get(notice.owner) }
 
 spec fn is_sent(notice: Notice, ledger: Ledger) -> Bool {
   record_of(notice, ledger)?.state is some(:sent)
@@ -124,7 +121,7 @@ spec fn notices_in(entries: [Entry]) -> [Notice] { entries.map(entry => entry.no
 // Gives what a person needs to find the notice in the relay's log.
 fn doubt(day: time.Date, record: Record) -> Text {
   why = if record.state is :started { "a run ended while sending it" } else { record.detail }
-  id = record_folder.notice_id(day, record.customer)
+  id = record_folder.notice_id(day, record.id)
   "{why}\n    To {record.address} at {record.at}, message {id}"
 }
 

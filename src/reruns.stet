@@ -1,14 +1,14 @@
 // Checks that a rerun's files agree with the notices that have already gone.
-import ./cells { Id }
+import ./customers { Owner }
 import ./ledger { Ledger, Record }
 import ./notices { Notice }
 import ./returns { in_standard_order }
 
-pub data NoticeChanged { customer: Id }
+pub data NoticeChanged { owner: Owner }
 
 pub NoticeChanged is Shown {
   fn text(self) -> Text {
-    "customer {@customer}'s notice for this day has gone, or may have, and these files give them "
+    "{@owner.in_words()}'s notice for this day has gone, or may have, and these files give them "
       + "different checks. Check --day, and use the files that it was sent from"
   }
 }
@@ -20,12 +20,12 @@ pub fn check_unchanged(notices: [Notice], ledger: Ledger) {
 
   // It refuses just the reruns that would change a notice, and says whose.
   claim succeeds == every _, record in ledger.records { is_unchanged(record, notices) }
-  claim if fails NoticeChanged { customer } {
-    ledger.records.get(customer) is some(record) and not is_unchanged(record, notices)
+  claim if fails NoticeChanged { owner } {
+    ledger.records.get(owner) is some(record) and not is_unchanged(record, notices)
   }
 
   checks_by_owner = Map.of(notices, notice => (notice.owner, in_standard_order(notice.checks)))
-  for customer, record in ledger.records {
+  for owner, record in ledger.records {
     prove every notice in notices {
       is_permutation(notice.checks, record.checks)
         == (in_standard_order(notice.checks) == in_standard_order(record.checks))
@@ -34,15 +34,15 @@ pub fn check_unchanged(notices: [Notice], ledger: Ledger) {
     }
 
     if record.state.may_have_gone
-        and checks_by_owner.get(:customer(customer)) != in_standard_order(record.checks) {
-      fail NoticeChanged { customer }
+        and checks_by_owner.get(owner) != in_standard_order(record.checks) {
+      fail NoticeChanged { owner }
     }
   }
 }
 
-// The notices give this customer the checks that they may have been told about, in any order.
+// The notices give this owner the checks that they may have been told about, in any order.
 pub spec fn is_unchanged(record: Record, notices: [Notice]) -> Bool {
   not record.state.may_have_gone or any notice in notices {
-    notice.owner == :customer(record.customer) and is_permutation(notice.checks, record.checks)
+    notice.owner == record.owner() and is_permutation(notice.checks, record.checks)
   }
 }
