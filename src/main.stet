@@ -24,6 +24,7 @@ claim never uses Relay.send_body except [delivery.send_one]
 claim never uses Records.save except [delivery.send_one]
 claim never uses delivery.send_one except [delivery.send_all]
 claim never uses delivery.send_all except [send_notices]
+claim never uses record_folder.DayFolder.save_notices except [send_notices]
 
 // Nothing else may write, move or remove a record.
 claim never uses files except [
@@ -31,6 +32,7 @@ claim never uses files except [
   Records.save,
   record_folder.open,
   record_folder.DayFolder.register_returns,
+  record_folder.DayFolder.save_notices,
 ]
 
 // Tells each customer about a day's returned checks.
@@ -175,6 +177,14 @@ fn send_notices(options: Options, send: Send) -> u8 {
     }
   }
 
+  // All of the notices are saved before any is mailed, and a run that's refused saves none.
+  claim before delivery.send_all(_, _) { record_folder.DayFolder.save_notices returned _ }
+  claim before record_folder.DayFolder.save_notices(_, saved) {
+    (any read_notices(_) returned day_notices { saved == day_notices })
+      and reruns.check_unchanged returned _
+      and record_folder.DayFolder.register_returns returned _
+  }
+
   // What's printed is the report on all of the notices, as the sending left them.
   claim before Console.print(text) {
     any read_notices(_) returned day_notices {
@@ -218,6 +228,7 @@ fn send_notices(options: Options, send: Send) -> u8 {
   reruns.check_unchanged(day_notices, ledger)
   checks = day_notices.flat_map(notice => notice.checks)
   folder.register_returns(checks, records, send.returned_again)
+  folder.save_notices(day_notices)
   if send.retry_refused { ledger.forget_refusals() }
 
   head = Letterhead {

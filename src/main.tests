@@ -361,6 +361,24 @@ test "a rerun may have its rows in another order, and corrections to notices tha
   })
 }
 
+test "a run saves its notices before it mails any, and one that's refused leaves them alone" {
+  in_back_office(() => {
+    command = send_command()
+    set_peer("relay", :stall)
+    _ = start_command(command)
+    wait(5s)
+    power_loss()
+    saved = scenarios.read_file("records/2027-01-07/notices")
+    expect saved is some(text) and text.contains("Ann Lee") and text.contains("Bo Díaz")
+
+    write_file("returns.csv", returns_csv.replace("12.50", "12.00"))
+    expect run_send().exit_code == 2
+    expect run_command(send_command("2027-01-08")) == refused_as_repeat_of("2027-01-07")
+    expect scenarios.read_file("records/2027-01-07/notices") == saved
+    expect scenarios.read_file("records/2027-01-08/notices") is none
+  })
+}
+
 fn refused_as_repeat_of(day: Str) -> CommandResult {
   stopped_by(
     "these returns were already run as {day}. Use that --day, or add "

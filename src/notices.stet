@@ -1,4 +1,5 @@
 // Groups a day's returns into one notice for each customer, and words the notices.
+import json { Json }
 import time
 import ./customers { Contact, Directory, Owner }
 import ./returns { Check, Usd, dollars }
@@ -11,6 +12,8 @@ pub type Notice {
 }
   claim @total_fees == @checks.sum(check => check.fee)
   claim (@contact is none) == (@owner is :unlisted(_))
+
+pub Notice is Json
 
 pub data FeesTooLarge {}
 

@@ -1,15 +1,19 @@
-// Keeps the ledger on disk: a folder for each day, with a JSON file for each notice.
+// Keeps the ledger on disk: a folder for each day, with a JSON file for each notice's record, and
+// one for the notices of the day's latest `send`.
 import codec
 import io
-import json
+import json { Json }
 import sha256
 import time
 import ./customers { Owner }
 import ./ledger { Record, Records }
+import ./notices { Notice }
 import ./repeats
 import ./returns { Check, in_standard_order }
 
-// While one of these exists, no other run can use the records.
+// While one of these or a DayFolder exists, no other run can use the records.
+pub type Folder { pub readonly root: Path, lock: io.File }
+
 pub type DayFolder { root: Path, path: Path, day: time.Date, lock: io.File }
 
 pub type Unusable = missing | busy | damaged(file: Text, why: Text) | used_on(time.Date)
@@ -28,6 +32,25 @@ pub Unusable is Shown {
 }
 
 // This never makes `root`, or a slip in its name would send every notice again.
+pub fn lock(root: Path) -> Folder {
+  claim if succeeds { result.root == root and io.File.lock returned _ }
+  claim never uses files except [files.read, io.open_to_write, io.File.lock]
+
+  if not io.exists(root) { fail Unusable.missing }
+
+  // A lock on the folder itself might not keep out other machines that share it.
+  file = io.open_to_write("{root}/lock")
+  file.lock(wait: 0s) catch io.Error { reason: :busy, .. } { fail Unusable.busy }
+  Folder { root, lock: file }
+}
+
+pub fn Folder.into_day(take self, day: time.Date) -> DayFolder {
+  claim result.day == day and result.root == @root and result.path == day_path(@root, day)
+
+  DayFolder { root: @root, path: day_path(@root, day), day, lock: take @lock }
+}
+
+// Locks the records, and makes the day's folder if it's new.
 pub fn open(root: Path, day: time.Date) -> DayFolder {
   // Every run of a day gets the same folder, and only once it's locked and synced.
   claim if succeeds { result.day == day and result.path == day_path(root, day) }
@@ -40,19 +63,13 @@ pub fn open(root: Path, day: time.Date) -> DayFolder {
     io.sync,
   ]
 
-  if not io.exists(root) { fail Unusable.missing }
-
-  // A lock on the folder itself might not keep out other machines that share it.
-  lock = io.open_to_write("{root}/lock")
-  lock.lock(wait: 0s) catch io.Error { reason: :busy, .. } { fail Unusable.busy }
-
-  path = day_path(root, day)
-  io.make_folders(path)
+  folder = lock(root).into_day(day)
+  io.make_folders(folder.path)
 
   // A run that was killed may have left a record that a power cut would undo. This run could list
   // that notice as never to be sent again, and a later one would send it.
-  io.sync(path)
-  DayFolder { root, path, day, lock }
+  io.sync(folder.path)
+  folder
 }
 
 fn day_path(root: Path, day: time.Date) -> Path { "{root}/{day}" }
@@ -245,4 +262,57 @@ pub DayFolder is Records {
 
     :saved
   }
+}
+
+data SavedNotices { notices: List<Notice> }
+
+SavedNotices is Json { is_saved = true }
+
+// It doesn't end in .json, or it would be taken for a record.
+pub const notices_name = "notices"
+
+// Replaces the day's saved notices.
+pub fn DayFolder.save_notices(self, notices: [Notice]) {
+  // They're saved durably, in the file that `load_notices` reads, and no record changes.
+  claim never uses files except [io.save]
+  claim if succeeds { io.save returned _ }
+  claim not is_record_name(notices_name)
+  claim before io.save(path, contents, durable) {
+    durable
+      and path == path_in(@path, notices_name)
+      and json.means_as_saved(contents, SavedNotices { notices })
+  }
+
+  io.save(path_in(@path, notices_name), "{json.encode(SavedNotices { notices })}\n")
+}
+
+// Returns none for a day that was never run, or was last run by a release that saved no notices.
+pub fn Folder.load_notices(self, day: time.Date) -> List<Notice>? {
+  claim if succeeds and result is some(notices) {
+    notices.all_distinct(notice => notice.owner) and any io.read(path, _) returned contents {
+      path == path_in(day_path(@root, day), notices_name)
+        and json.decode_saved<SavedNotices>(contents) returns saved
+        and saved.notices == notices
+    }
+  }
+
+  claim if succeeds and result is none {
+    any io.read(path, _) failed error {
+      path == path_in(day_path(@root, day), notices_name) and error.reason is :missing
+    }
+  }
+
+  file = "{day}/{notices_name}"
+  contents = io.read(
+    path_in(day_path(@root, day), notices_name)
+  ) catch io.Error { reason: :missing, .. } {
+    return none
+  }
+
+  saved = json.decode_saved<SavedNotices>(contents) catch e { fail Unusable.damaged(file, "{e}") }
+  if Set.of(saved.notices.map(notice => notice.owner)).size != saved.notices.size {
+    fail Unusable.damaged(file, "it has two notices for one customer or account")
+  }
+
+  saved.notices
 }

@@ -1,6 +1,8 @@
 import system { FakeDisk }
 import ./cells { Id }
+import ./customers
 import ./ledger { Ledger, State }
+import ./notices
 import ./returns { Check }
 
 with Fs, Disk, FileInfo, FileControl = FakeDisk.new()
@@ -167,4 +169,35 @@ test "another day's damaged record stops a run just when the comparison needs it
 
   expect register_on(january(day), []) succeeds
   expect open("records", january(day)).register_returns(checks, [], true) succeeds
+}
+
+fn notices_for(accounts: [Id]) -> List<Notice> {
+  check = record_of("C1", :sent).checks[0]
+  directory = customers.parse("account,customer,name,email\n01,C1,Zoë,zoe@example.com\n")
+  notices.group(accounts.map(account => Check { ..check, account }), directory)
+}
+
+test "a day has the notices that were saved last, even after a power cut" {
+  latest = notices_for(each([], ["01", "C1", "01"]))
+  io.make_folders("records")
+  for saved in [notices_for(["02"]), latest] { open("records", january(7)).save_notices(saved) }
+
+  Disk.restart(each(0..10))
+  expect lock("records").load_notices(january(7)) == latest
+  expect lock("records").load_notices(january(8)) is none
+  expect open("records", january(7)).load() == []
+}
+
+test "damaged notices aren't taken for none, or for what they say" {
+  notice = json.encode(notices_for(["01"])[0])
+  io.make_folders("records/2027-01-07")
+  io.save(
+    "records/2027-01-07/notices",
+    `{"notices":[` + each(
+      notice,
+      notice + "," + notice + "]}",
+      notice.replace(`"total_fees":15.00`, `"total_fees":16.00`) + "]}",
+    ),
+  )
+  expect lock("records").load_notices(january(7)) fails Unusable.damaged("2027-01-07/notices", _)
 }
