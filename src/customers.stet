@@ -6,6 +6,12 @@ import ./cells { Id, Line }
 // An account that isn't in the file stands for its unknown owner.
 pub type Owner = customer(Id) | unlisted(account: Id)
 
+pub fn Owner.id(self) -> Id {
+  match self {
+    :customer(id) | :unlisted(id) => id
+  }
+}
+
 // Names the owner in the middle of a sentence.
 pub fn Owner.in_words(self) -> Text {
   match self {

@@ -11,6 +11,7 @@ import ./delivery
 import ./ledger { Ledger, NotSaved, Records }
 import ./letters { Letterhead, due_letters, is_letter_for }
 import ./notices { Notice }
+import ./open_list
 import ./record_folder
 import ./relay { Relay, SmtpRelay }
 import ./report { Report }
@@ -30,6 +31,8 @@ claim never uses record_folder.DayFolder.save_notices except [send_notices]
 claim never uses files except [
   files.read,
   Records.save,
+  io.sync,
+  record_folder.lock,
   record_folder.open,
   record_folder.DayFolder.register_returns,
   record_folder.DayFolder.save_notices,
@@ -38,15 +41,20 @@ claim never uses files except [
 // Tells each customer about a day's returned checks.
 data Options {
   command: Command,
-  day: time.Date,       // the date of the returns file, such as 2027-01-07
-  returns: cli.File,    // the day's returned checks, as CSV
-  customers: cli.File,  // whose each account is, as CSV
-  union_name: Id,       // the credit union's name, which signs the notices
+  day: time.Date?,       // the date of the returns file, such as 2027-01-07 (for all but open)
+  returns: cli.File?,    // the day's returned checks, as CSV (for preview and send)
+  customers: cli.File?,  // whose each account is, as CSV (for preview and send)
+  union_name: Id?,       // the credit union's name, which signs the notices (for preview and send)
 }
+  where day is none or command is not :open(_), "open lists every day, and doesn't take --day",
+    (returns is none and customers is none) or command is :preview | :send(_),
+    "only preview and send take --returns or --customers",
+    union_name is none or command is :preview | :send(_), "only preview and send take --union"
 
 type Command =
   | preview     // print the notices, and send nothing
   | send(Send)  // send the notices that haven't gone yet
+  | open(Open)  // list every day's notices that are neither sent nor closed
 
 data Send {
   sender: Text,          // the address that the notices come from
@@ -57,12 +65,40 @@ data Send {
   returned_again: Bool,  // these returns repeat another day's because the same checks came back
 }
 
+data Open {
+  records: cli.File,  // the folder that send uses
+}
+
+Open is cli.Cli { records as "--records FOLDER" }
 Send is cli.Cli { sender as "--from ADDRESS", records as "--records FOLDER" }
 
 Options is cli.Cli { command as "COMMAND", union_name as "--union NAME" }
 
 // Something that stops the run, in words for the operator.
 data Problem { message: Text }
+
+// The shared options may come before the command, so cli can't tell which of them are required.
+fn missing(option: Str) -> Problem { Problem { message: "{option} is needed (see --help)" } }
+
+// What a day's notices are written from.
+data Inputs { day: time.Date, returns: cli.File, customers: cli.File, union_name: Id }
+
+fn Options.inputs(self) -> Inputs {
+  claim if succeeds {
+    @day == result.day
+      and @returns is some(returns_file)
+      and returns_file.path() == result.returns.path()
+      and @customers is some(customers_file)
+      and customers_file.path() == result.customers.path()
+  }
+
+  Inputs {
+    day: @day else fail missing("--day"),
+    returns: @returns else fail missing("--returns"),
+    customers: @customers else fail missing("--customers"),
+    union_name: @union_name else fail missing("--union"),
+  }
+}
 
 // What's left of a fee or an address that was cut short can still be valid.
 fn read_whole_lines(file: cli.File) -> Text {
@@ -89,13 +125,13 @@ fn parse_file<T: Owned, E: Shown>(file: cli.File, parse: fn(Str) -> T fails E) -
   parse(text) catch e { fail Problem { message: "{file.text()}: {e}" } }
 }
 
-fn read_notices(options: Options) -> List<Notice> {
+fn read_notices(inputs: Inputs) -> List<Notice> {
   // The notices are grouped from the two files that the operator named.
   claim if succeeds {
     any read_whole_lines(customers_file) returned customers_text {
       any read_whole_lines(returns_file) returned returns_text {
-        customers_file.path() == options.customers.path()
-          and returns_file.path() == options.returns.path()
+        customers_file.path() == inputs.customers.path()
+          and returns_file.path() == inputs.returns.path()
           and customers.parse(customers_text) returns directory
           and returns.parse(returns_text) returns checks
           and notices.group(checks, directory) returns grouped
@@ -104,33 +140,33 @@ fn read_notices(options: Options) -> List<Notice> {
     }
   }
 
-  directory = parse_file(options.customers, customers.parse)
-  parse_file(options.returns, text => notices.group(returns.parse(text), directory))
+  directory = parse_file(inputs.customers, customers.parse)
+  parse_file(inputs.returns, text => notices.group(returns.parse(text), directory))
 }
 
-fn preview(options: Options) -> u8 {
+fn preview(inputs: Inputs) -> u8 {
   claim never uses network
   claim never uses files except [files.read]
 
-  for notice in read_notices(options) {
-    Console.print("----- {notice.addressee()}\n{notice.text(options.day, options.union_name)}")
+  for notice in read_notices(inputs) {
+    Console.print("----- {notice.addressee()}\n{notice.text(inputs.day, inputs.union_name)}")
   }
 
   0
 }
 
-fn send_notices(options: Options, send: Send) -> u8 {
+fn send_notices(inputs: Inputs, send: Send) -> u8 {
   // A run has one set of notices, one folder and one round of sending.
   claim read_notices.calls.size <= 1
     and record_folder.open.calls.size <= 1
     and delivery.send_all.calls.size <= 1
-  claim before record_folder.open(root, day) { root == send.records.path() and day == options.day }
+  claim before record_folder.open(root, day) { root == send.records.path() and day == inputs.day }
 
   // Every letter is made from one of the files' notices.
   claim before delivery.send_all(_, letters) {
     any read_notices(_) returned day_notices {
       any due_letters(_, _, head) returned _ {
-        head.day == options.day and every letter in letters {
+        head.day == inputs.day and every letter in letters {
           any notice in day_notices { is_letter_for(notice, letter, head) }
         }
       }
@@ -219,10 +255,10 @@ fn send_notices(options: Options, send: Send) -> u8 {
 
   sender = smtp.Address.parse(send.sender)
     else fail Problem { message: "--from isn't an email address" }
-  day_notices = read_notices(options)
+  day_notices = read_notices(inputs)
 
   // The folder holds the lock, so it has to last until the sending is over.
-  folder = record_folder.open(send.records.path(), options.day)
+  folder = record_folder.open(send.records.path(), inputs.day)
   records = folder.load()
   var ledger = Ledger.new(records)
   reruns.check_unchanged(day_notices, ledger)
@@ -232,8 +268,8 @@ fn send_notices(options: Options, send: Send) -> u8 {
   if send.retry_refused { ledger.forget_refusals() }
 
   head = Letterhead {
-    day: options.day,
-    union_name: options.union_name,
+    day: inputs.day,
+    union_name: inputs.union_name,
     sender,
     written_at: Clock.now(),
   }
@@ -241,18 +277,20 @@ fn send_notices(options: Options, send: Send) -> u8 {
   letters = due_letters(day_notices, ledger, head)
   with Records = folder, Relay = SmtpRelay.new(send.relay, sender, not send.no_tls) {
     outcome = delivery.send_all(edit ledger, letters)
-    summary = Report.of(options.day, day_notices, ledger, outcome)
-    Console.print(summary.text(options.day, outcome))
+    summary = Report.of(inputs.day, day_notices, ledger, outcome)
+    Console.print(summary.text(inputs.day, outcome))
     if summary.due.is_empty() { 0 } else { 1 }
   }
 }
 
 fn run(options: Options) -> u8 {
   claim if succeeds and options.command is :send(_) { send_notices returned result }
+  claim if succeeds and options.command is :open(_) { open_list.run returned result }
 
   match options.command {
-    :preview => preview(options)
-    :send(send) => send_notices(options, send)
+    :preview => preview(options.inputs())
+    :send(send) => send_notices(options.inputs(), send)
+    :open(open) => open_list.run(open.records.path())
   }
 }
 

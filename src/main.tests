@@ -1004,3 +1004,185 @@ test "over any series of runs, just those that repeat another day's notices are 
     }
   })
 }
+
+test "the shared options may come before the command, and each command needs just its own" {
+  in_back_office(() => {
+    expect run_command("--day 2027-01-07 {inputs} preview") == run_preview()
+    expect run_command("preview {inputs}") == stopped_by("--day is needed (see --help)")
+    expect run_command(send_command().replace("--returns returns.csv", ""))
+      == stopped_by("--returns is needed (see --help)")
+    expect run_command("open --records records --day 2027-01-07")
+      == stopped_by("open lists every day, and doesn't take --day (see --help)")
+  })
+}
+
+fn run_open() -> CommandResult { run_command("open --records records") }
+
+fn nothing_open() -> CommandResult { CommandResult { stdout: "Nothing is open.\n" } }
+
+fn one_open(entry: Str) -> CommandResult {
+  CommandResult { exit_code: 1, stdout: "{entry}\n\n1 notice open.\n" }
+}
+
+const record_of_dee = `{"customer":"C9","address":"dee@example.com","checks":[{"account":`
+  + `"90009999","number":"300","amount":75.00,"reason":"A","fee":25.00}],"state":"uncertain",`
+  + `"detail":"the relay dropped the connection","at":"2027-01-06T08:00:00.123456Z"}`
+
+const dees_file = "records/2027-01-06/345a79bb7588408d48237d5c497c0c21.json"
+
+const mixed_customers = """
+  account,customer,name,email
+  10001111,C1,Ann Lee,ann@example.com
+  20002222,C2,Bo Diaz,
+  30003333,C10,Cy Park,cy@example.com
+  90009999,C9,Dee Fox,dee@example.com
+
+  """
+
+const mixed_returns = """
+  account,check,amount,reason,fee
+  10001111,501,1200.00,A,25.00
+  40004444,12,5.00,D,10.00
+  20002222,77,80.10,D,15.00
+  20002222,78,19.90,A,25.00
+  30003333,9,40.00,A,25.00
+
+  """
+
+// The 7th has a notice of each standing. The 6th has one in doubt, and no saved notices.
+fn with_each_standing(scene: fn()) {
+  in_back_office(() => {
+    write_file("returns.csv", mixed_returns)
+    write_file("customers.csv", mixed_customers)
+    write_file(dees_file, record_of_dee)
+    write_file("records/2027-01-06/returns-07199d0eaf0549d4cef37adc35a9182b", "")
+    write_file("records/2027-01-07/returns-1d3739da5d03ece6b466f8b756f234e2", "")
+    write_file(
+      "records/2027-01-07/d3d0b75c0ae546a27ab04f7a08643e28.json",
+      old_record_of_ann.replace(
+        `"sent","detail":""`,
+        `"uncertain","detail":"the relay dropped the connection"`,
+      ),
+    )
+    expect send_with_relay_down("2027-01-07") == CommandResult {
+      exit_code: 1,
+      stdout: """
+        Notices for 2027-01-07: 0 sent now, 0 sent earlier.
+
+        Fate unknown, for a person to check. These won't be sent again:
+          Customer C1, Ann Lee: the relay dropped the connection
+            To ann@example.com at 2027-01-07T08:00:00.123456Z, message d3d0b75c0ae546a27ab04f7a08643e28
+            Account 10001111, check 501, $1,200.00, fee $25.00: There was not enough money in the account
+
+        Customers without an address:
+          Account 40004444: it isn't in the customers file
+            Account 40004444, check 12, $5.00, fee $10.00: The account is closed
+          Customer C2, Bo Diaz: no address is on file
+            Account 20002222, check 77, $80.10, fee $15.00: The account is closed
+            Account 20002222, check 78, $19.90, fee $25.00: There was not enough money in the account
+
+        Not sent yet:
+          Customer C10, Cy Park: couldn't connect to the relay: connection refused
+
+        1 notice left to send. Run the command again.
+
+        """,
+    }
+
+    scene()
+  })
+}
+
+test "open lists every day's notices in order, and needs neither input file" {
+  with_each_standing(() => {
+    for file in ["returns.csv", "customers.csv"] { remove_file(file) }
+    expect run_open() == CommandResult {
+      exit_code: 1,
+      stdout: """
+        2027-01-06 Customer C9: fate unknown, 1 check, fees $25.00
+            To dee@example.com at 2027-01-06T08:00:00.123456Z, message 345a79bb7588408d48237d5c497c0c21
+        2027-01-07 Customer C1, Ann Lee: fate unknown, 1 check, fees $25.00
+            To ann@example.com at 2027-01-07T08:00:00.123456Z, message d3d0b75c0ae546a27ab04f7a08643e28
+        2027-01-07 Customer C10, Cy Park: not sent yet, 1 check, fees $25.00
+        2027-01-07 Customer C2, Bo Diaz: needs a letter, 2 checks, fees $40.00
+        2027-01-07 Account 40004444: not in the customers file, 1 check, fees $10.00
+
+        5 notices open.
+
+        """,
+    }
+  })
+}
+
+test "a notice is open until it's sent" {
+  in_back_office(() => {
+    expect run_open() == nothing_open()
+    send_to_ann_only()
+    expect run_open()
+      == one_open("2027-01-07 Customer C2, Bo Díaz: needs a letter, 1 check, fees $15.00")
+    expect run_send().exit_code == 0
+    expect run_open() == nothing_open()
+  })
+}
+
+test "a wrong day is cleared by its own returns or by none, whatever was tried on it" {
+  in_back_office(() => {
+    command = send_command("2027-01-06")
+    set_peer("relay", each(:down, :status(451)))
+    expect run_command(command).exit_code == 1
+    set_peer("relay", :ok)
+    expect run_send().exit_code == 0
+    expect run_open().stdout.ends_with("\n2 notices open.\n")
+
+    write_file("returns.csv", "account,amount,reason,fee\n{each("", "20001111,1,A,5\n")}")
+    expect run_command(command).exit_code == 0
+    expect run_open() == nothing_open()
+  })
+}
+
+test "a day with no saved notices is listed by its records" {
+  (state, standing) = each(
+    ("released", "not sent yet"),
+    ("address_refused", "needs a letter"),
+    ("started", "fate unknown"),
+  )
+  in_back_office(() => {
+    write_file(dees_file, record_of_dee.replace("uncertain", state))
+    result = run_open()
+    expect result.exit_code == 1 and result.stdout.ends_with("\n\n1 notice open.\n")
+    expect result.stdout.starts_with("2027-01-06 Customer C9: {standing}, 1 check, fees $25.00\n")
+
+    write_file(dees_file, record_of_dee.replace("uncertain", "sent"))
+    expect run_open() == nothing_open()
+  })
+}
+
+// Each would succeed on the day that `with_each_standing` sets up.
+const follow_ups: List<Text> = ["open"]
+
+test "no command follows up in a folder that's missing, busy or damaged" {
+  command = each(follow_ups)
+  with_each_standing(() => {
+    expect run_command("{command} --records recrods") == stopped_by(
+      "the records folder doesn't exist. Check its name, or make it if this is the first run"
+    )
+
+    sending = send_command()
+    set_peer("relay", :slow(10s))
+    first = start_command(sending)
+    wait(5s)
+    expect run_command("{command} --records records")
+      == stopped_by("another run is using the records. Try again when it has finished")
+    expect first.wait_for_exit(1m) == 0
+
+    (name, contents) = each(
+      ("d3d0b75c0ae546a27ab04f7a08643e28.json", ""),
+      ("notices", ""),
+      ("notices", `{"notices":[]}`),
+    )
+    write_file("records/2027-01-07/{name}", contents)
+    result = run_command("{command} --records records")
+    expect result.exit_code == 2 and result.stdout.is_empty()
+    expect result.stderr.starts_with("notices: the record 2027-01-07/{name} is damaged: ")
+  })
+}

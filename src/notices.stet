@@ -1,6 +1,7 @@
 // Groups a day's returns into one notice for each customer, and words the notices.
 import json { Json }
 import time
+import ./cells { Line }
 import ./customers { Contact, Directory, Owner }
 import ./returns { Check, Usd, dollars }
 
@@ -53,6 +54,12 @@ pub fn group(checks: [Check], directory: Directory) -> List<Notice> {
     checks: entry.value,
     total_fees: add_fees(entry.value),
   })
+}
+
+// Makes a notice from what a record says about it.
+pub fn Notice.without_name(owner: Owner, email: Line, checks: [Check]) -> Notice {
+  contact: Contact? = if owner is :customer(_) { Contact { name: "", email } } else { none }
+  Notice { owner, contact, checks, total_fees: add_fees(checks) }
 }
 
 fn add_fees(checks: [Check]) -> Usd {

@@ -183,6 +183,33 @@ pub fn DayFolder.load(self) -> List<Record> {
   read_records(@path, @day)
 }
 
+// Every day that has a folder, earliest first.
+pub fn Folder.days(self) -> List<time.Date> {
+  claim if succeeds {
+    any io.list_names(folder) returned names {
+      folder == @root and every name in names {
+        if time.Date.read(name) is some(day) { result.has(day) }
+      }
+    }
+  }
+
+  io.list_names(@root).filter_map(name => time.Date.read(name)).sorted()
+}
+
+// Reads a day's records without making its folder.
+pub fn Folder.load(self, day: time.Date) -> List<Record> {
+  claim if succeeds {
+    (io.exists(day_path(@root, day)) returned false and result.is_empty())
+      or (io.sync(day_path(@root, day)) returned _
+        and were_all_read(day_path(@root, day), day, result))
+  }
+
+  path = day_path(@root, day)
+  if not io.exists(path) { return [] }
+  io.sync(path)  // As in `open`, nothing may rest on a record that a power cut would undo.
+  read_records(path, day)
+}
+
 // A record that can't be read stops the run, since its notice may have been sent.
 fn read_records(folder: Path, day: time.Date) -> List<Record> {
   claim if succeeds { were_all_read(folder, day, result) }
@@ -235,7 +262,7 @@ fn read_record(folder: Path, day: time.Date, name: Str) -> Record {
 // A save that was cut off leaves a hidden file.
 fn is_record_name(name: Str) -> Bool { name.ends_with(".json") and not name.starts_with(".") }
 
-fn file_name(day: time.Date, owner: Owner) -> Text {
+pub fn file_name(day: time.Date, owner: Owner) -> Text {
   claim is_record_name(result)  // So `load` finds whatever `save` writes.
 
   match owner {

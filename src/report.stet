@@ -55,6 +55,8 @@ spec fn is_in_doubt(notice: Notice, ledger: Ledger) -> Bool {
   record_of(notice, ledger)?.state is some(:started | :uncertain)
 }
 
+pub spec fn is_open(notice: Notice, ledger: Ledger) -> Bool { not is_sent(notice, ledger) }
+
 spec fn may_have_gone(notice: Notice, ledger: Ledger) -> Bool {
   is_sent(notice, ledger) or is_in_doubt(notice, ledger)
 }
@@ -118,11 +120,14 @@ pub fn Report.of(day: time.Date, notices: [Notice], ledger: Ledger, run: Run) ->
 
 spec fn notices_in(entries: [Entry]) -> [Notice] { entries.map(entry => entry.notice) }
 
-// Gives what a person needs to find the notice in the relay's log.
 fn doubt(day: time.Date, record: Record) -> Text {
   why = if record.state is :started { "a run ended while sending it" } else { record.detail }
-  id = record_folder.notice_id(day, record.id)
-  "{why}\n    To {record.address} at {record.at}, message {id}"
+  "{why}\n    {log_clue(day, record)}"
+}
+
+// Gives what a person needs to find the notice in the relay's log.
+pub fn log_clue(day: time.Date, record: Record) -> Text {
+  "To {record.address} at {record.at}, message {record_folder.notice_id(day, record.id)}"
 }
 
 fn heading(entry: Entry) -> Text { "{entry.notice.addressee()}: {entry.why}" }
