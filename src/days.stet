@@ -3,13 +3,39 @@ import time
 import ./cells { Line }
 import ./ledger { Ledger, Record }
 import ./notices { Notice }
-import ./record_folder { Folder, Unusable }
+import ./record_folder { DayFolder, Folder, Unusable }
 import ./reruns
 
 // Without saved notices, `notices` has one for each record, with no name.
 pub data Day { date: time.Date, notices: List<Notice>, ledger: Ledger, has_saved_notices: Bool }
 
 pub fn Day.heading(self, notice: Notice) -> Text { "{@date} {notice.addressee()}" }
+
+pub data NoSavedNotices { date: time.Date }
+
+pub NoSavedNotices is Shown {
+  fn text(self) -> Text {
+    "{@date} has no saved notices. Run `send` for that day first"
+  }
+}
+
+// A notice that goes by hand can give its customer a second one, just as an email can.
+pub fn Day.check_as_rerun(self, folder: DayFolder, is_returned_again: Bool) {
+  // It's the comparison that `send` makes, of all the day's checks.
+  claim if succeeds { @has_saved_notices and DayFolder.register_returns returned _ }
+  claim if fails and @has_saved_notices { DayFolder.register_returns failed }
+  claim before DayFolder.register_returns(_, checks, records, is_forced) {
+    checks == @notices.flat_map(notice => notice.checks)
+      and records == @ledger.records.values()
+      and is_forced == is_returned_again
+  }
+
+  if not @has_saved_notices { fail NoSavedNotices { date: @date } }
+
+  // The `send` that saved these notices has left their marker, so this writes nothing.
+  checks = @notices.flat_map(notice => notice.checks)
+  folder.register_returns(checks, @ledger.records.values(), is_returned_again)
+}
 
 pub fn read(folder: Folder, date: time.Date) -> Day {
   // The ledger has just the day's records.

@@ -11,11 +11,24 @@ pub table State   | may_have_gone: Bool {
   uncertain       | true
   released        | false
   address_refused | false
+
+  // These are a person's findings.
+  arrived         | true
+  lost            | true
+  handled         | true
 }
 
 claim every state: State {
-  state.may_have_gone == (state is :started | :sent | :uncertain)
+  state.may_have_gone == (state is :started | :sent | :uncertain | :arrived | :lost | :handled)
 }
+
+pub table Finding | state: State {
+  arrived         | :arrived
+  lost            | :lost
+  handled         | :handled
+}
+
+pub data SignedFinding { finding: Finding, by: Id, at: Moment }
 
 pub data Record {
   id: Id,  // The customer's id, or the number of an account that's unlisted.
@@ -25,6 +38,7 @@ pub data Record {
   state: State,
   detail: Text = "",  // What went wrong, if anything did.
   at: Moment,
+  findings: List<SignedFinding> = [],  // The latest is last.
 }
 
 pub Record is Json {
@@ -64,7 +78,7 @@ pub fn Ledger.new(records: [Record]) -> Ledger {
 }
 
 pub fn Ledger.may_have_gone(self, owner: Owner) -> Bool {
-  claim result == (@records.get(owner)?.state is some(:started | :sent | :uncertain))
+  claim result == (@records.get(owner)?.state is not none | some(:released | :address_refused))
 
   @records.get(owner) is some(record) and record.state.may_have_gone
 }
@@ -122,6 +136,35 @@ pub fn Ledger.record_refused_address(
     detail: why,
     at: Clock.now(),
   })
+}
+
+pub fn Ledger.latest_finding(self, owner: Owner) -> Finding? {
+  @records.get(owner)?.findings.last()?.finding
+}
+
+pub fn Ledger.can_take(self, owner: Owner, finding: Finding) -> Bool {
+  state = @records.get(owner)?.state
+  match finding {
+    :arrived | :lost => state is some(:started | :uncertain)
+    :handled => not @may_have_gone(owner) or state is some(:lost)
+  }
+}
+
+pub fn Ledger.record_finding(edit self, owner: Owner, checks: [Check], finding: Finding, by: Id) {
+  proved require @can_take(owner, finding)
+
+  signed = SignedFinding { finding, by, at: Clock.now() }
+  record = @next_record(owner, checks, finding.state, signed.at)
+  @save(Record { ..record, findings: record.findings + [signed] })
+}
+
+// This keeps what's known about an email, and any findings. The checks may have been corrected
+// since an email that didn't go.
+fn Ledger.next_record(self, owner: Owner, checks: [Check], state: State, now: Moment) -> Record {
+  claim result.owner() == owner and result.checks == checks and result.state == state
+
+  if @records.get(owner) is some(had) { return Record { ..had, checks, state } }
+  Record { id: owner.id(), is_unlisted: owner is :unlisted(_), address: "", checks, state, at: now }
 }
 
 fn Ledger.save(edit self, record: Record) {

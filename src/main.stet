@@ -6,9 +6,9 @@ import smtp
 import system
 import time
 import ./cells { Id }
-import ./customers
+import ./customers { Owner }
 import ./delivery
-import ./ledger { Ledger, NotSaved, Records }
+import ./ledger { Finding, Ledger, NotSaved, Records }
 import ./letters { Letterhead, due_letters, is_letter_for }
 import ./notices { Notice }
 import ./open_list
@@ -17,12 +17,14 @@ import ./relay { Relay, SmtpRelay }
 import ./report { Report }
 import ./reruns
 import ./returns
+import ./settling
 
 // The rules about sending are claims of these functions, so nothing may go around them.
 claim never uses smtp.Client.write_data except [Relay.send_body]
 claim never uses smtp.Client.end_data except [Relay.send_body]
 claim never uses Relay.send_body except [delivery.send_one]
-claim never uses Records.save except [delivery.send_one]
+claim never uses Records.save except [delivery.send_one, settling.settle]
+claim never uses settling.settle except [settling.run]
 claim never uses delivery.send_one except [delivery.send_all]
 claim never uses delivery.send_all except [send_notices]
 claim never uses record_folder.DayFolder.save_notices except [send_notices]
@@ -52,9 +54,10 @@ data Options {
     union_name is none or command is :preview | :send(_), "only preview and send take --union"
 
 type Command =
-  | preview     // print the notices, and send nothing
-  | send(Send)  // send the notices that haven't gone yet
-  | open(Open)  // list every day's notices that are neither sent nor closed
+  | preview         // print the notices, and send nothing
+  | send(Send)      // send the notices that haven't gone yet
+  | open(Open)      // list every day's notices that are neither sent nor closed
+  | settle(Settle)  // record what a person has found out about a notice, or done about it
 
 data Send {
   sender: Text,          // the address that the notices come from
@@ -67,6 +70,23 @@ data Send {
 
 data Open {
   records: cli.File,  // the folder that send uses
+}
+
+data Settle {
+  customer: Id?,         // whose notice it is
+  account: Id?,          // in place of --customer, an account that isn't in the customers file
+  finding: Finding,      // arrived or lost if its fate is unknown, and otherwise handled
+  by: Id,                // whose finding it is
+  records: cli.File,     // the folder that send uses
+  returned_again: Bool,  // as for send
+}
+
+Settle is cli.Cli {
+  customer as "--customer ID",
+  account as "--account NUMBER",
+  finding as "--as FINDING",
+  by as "--by NAME",
+  records as "--records FOLDER"
 }
 
 Open is cli.Cli { records as "--records FOLDER" }
@@ -283,6 +303,16 @@ fn send_notices(inputs: Inputs, send: Send) -> u8 {
   }
 }
 
+fn Settle.request(self, date: time.Date) -> settling.Request {
+  owner: Owner = match (@customer, @account) {
+    (some(id), none) => :customer(id)
+    (none, some(account)) => :unlisted(account)
+    else => fail Problem { message: "settle takes either --customer or --account (see --help)" }
+  }
+
+  settling.Request { date, owner, finding: @finding, by: @by }
+}
+
 fn run(options: Options) -> u8 {
   claim if succeeds and options.command is :send(_) { send_notices returned result }
   claim if succeeds and options.command is :open(_) { open_list.run returned result }
@@ -291,6 +321,11 @@ fn run(options: Options) -> u8 {
     :preview => preview(options.inputs())
     :send(send) => send_notices(options.inputs(), send)
     :open(open) => open_list.run(open.records.path())
+    :settle(settle) => {
+      request = settle.request(options.day else fail missing("--day"))
+      settling.run(settle.records.path(), request, settle.returned_again)
+      0
+    }
   }
 }
 
@@ -305,6 +340,7 @@ fn main() -> u8 {
       Problem(problem) => problem.message
       record_folder.Unusable(problem) => "{problem}"
       reruns.NoticeChanged(problem) => "{problem}"
+      settling.Refused(problem) => "{problem}"
       NotSaved(problem) => "{problem}"
       io.Error(error) => Text(error.unquoted())
     }

@@ -1,4 +1,5 @@
 // These tests run the real main on a simulated machine.
+import json
 import tasks
 import server/scenarios {
   Checkpoint, CommandResult, OutgoingCall, mail_relay_address, power_loss, remove_file, run_command,
@@ -1158,7 +1159,7 @@ test "a day with no saved notices is listed by its records" {
 }
 
 // Each would succeed on the day that `with_each_standing` sets up.
-const follow_ups: List<Text> = ["open"]
+const follow_ups: List<Text> = ["open", "settle --day 2027-01-07 --customer C1 --as lost --by Jo"]
 
 test "no command follows up in a folder that's missing, busy or damaged" {
   command = each(follow_ups)
@@ -1184,5 +1185,158 @@ test "no command follows up in a folder that's missing, busy or damaged" {
     result = run_command("{command} --records records")
     expect result.exit_code == 2 and result.stdout.is_empty()
     expect result.stderr.starts_with("notices: the record 2027-01-07/{name} is damaged: ")
+  })
+}
+
+fn run_settle(whose: Str, finding: Str, day: Str = "2027-01-07", by: Str = "Jo") -> CommandResult {
+  run_command("settle --day {day} {whose} --as {finding} --by {by} --records records")
+}
+
+fn recorded(addressee: Str, finding: Str, day: Str = "2027-01-07") -> CommandResult {
+  CommandResult { stdout: "{day} {addressee}: recorded as {finding}.\n" }
+}
+
+fn anns_record() -> ledger.Record {
+  text = scenarios.read_file("records/2027-01-07/d3d0b75c0ae546a27ab04f7a08643e28.json")
+  json.decode_saved<ledger.Record>(text else "")
+}
+
+test "a notice that arrived is closed, and send leaves it out of its lists" {
+  with_each_standing(() => {
+    expect run_settle("--customer C1", "arrived") == recorded("Customer C1, Ann Lee", "arrived")
+    expect not run_open().stdout.contains("Ann Lee")
+
+    set_peer("relay", :ok)
+    report = run_send().stdout
+    expect report.starts_with("Notices for 2027-01-07: 1 sent now, 0 sent earlier, 1 closed.\n")
+    expect not report.contains("Ann Lee") and mail_to("ann@example.com").is_empty()
+  })
+}
+
+test "a lost notice needs a letter, and is never emailed again" {
+  with_each_standing(() => {
+    expect run_settle("--customer C1", "lost") == recorded("Customer C1, Ann Lee", "lost")
+    expect run_open().stdout.contains("C1, Ann Lee: needs a letter, 1 check, fees $25.00\n2027")
+
+    set_peer("relay", :ok)
+    write_file("customers.csv", mixed_customers.replace("ann@", each("ann@", "lee@")))
+    expect run_command("{send_command()} --retry-refused").stdout.starts_with("""
+      Notices for 2027-01-07: 1 sent now, 0 sent earlier.
+
+      Customers without an address:
+        Customer C1, Ann Lee: the email was lost
+          Account 10001111, check 501,
+      """)
+    expect Checkpoint {}.outgoing_calls("MAIL").size == 1 and mail_to("cy@example.com").size == 1
+  })
+}
+
+test "a notice keeps each finding with its name and time, and a repeat changes nothing" {
+  with_each_standing(() => {
+    expect run_settle("--customer C1", "lost").exit_code == 0
+    lost = anns_record()
+    wait(1h)
+    expect run_settle("--customer C1", "lost", by: "Al") == recorded("Customer C1, Ann Lee", "lost")
+    expect anns_record() == lost
+
+    expect run_settle("--customer C1", "handled", by: "Al").exit_code == 0
+    expect anns_record().findings is [first, second]
+      and (first.finding, first.by, second.finding, second.by) == (:lost, "Jo", :handled, "Al")
+      and 1h <= second.at - first.at < 61m
+    expect run_settle("--customer C1", "lost") == stopped_by(
+      "can't record customer C1's notice for 2027-01-07 as lost: it's already recorded as handled"
+    )
+  })
+}
+
+test "a finding that doesn't fit is refused, and says whose notice it is" {
+  with_each_standing(() => {
+    listed = run_open()
+    for (whose, finding, why) in [
+      ("customer C10", "arrived", "no email has gone, so its fate isn't unknown"),
+      ("customer C2", "lost", "no email has gone, so its fate isn't unknown"),
+      ("account 40004444", "lost", "no email has gone, so its fate isn't unknown"),
+      ("customer C1", "handled", "its fate is unknown. Record it as arrived or lost"),
+      ("customer C9", "arrived", "there's no such notice on record"),
+      ("customer 40004444", "handled", "there's no such notice on record"),
+      ("account 20002222", "handled", "there's no such notice on record"),
+    ] {
+      expect run_settle("--{whose}", finding)
+        == stopped_by("can't record {whose}'s notice for 2027-01-07 as {finding}: {why}")
+    }
+
+    for whose in ["", "--customer C2 --account 40004444"] {
+      expect run_settle(whose, "handled")
+        == stopped_by("settle takes either --customer or --account (see --help)")
+    }
+
+    expect run_open() == listed
+  })
+}
+
+test "a rerun can't change a handled notice's checks, or move them to another notice" {
+  with_each_standing(() => {
+    expect run_settle("--account 40004444", "handled") == recorded("Account 40004444", "handled")
+    expect run_settle("--customer C2", "handled").exit_code == 0
+
+    (file, contents, whose) = each(
+      ("customers.csv", "{mixed_customers}40004444,C4,Di,di@example.com\n", "account 40004444"),
+      ("returns.csv", mixed_returns.replace("D,10.00", "D,11.00"), "account 40004444"),
+      (
+        "customers.csv",
+        mixed_customers.replace("C2,Bo Diaz,", "C4,Di,di@example.com"),
+        "customer C2",
+      ),
+      ("returns.csv", mixed_returns.replace("20002222,78,19.90,A,25.00\n", ""), "customer C2"),
+    )
+    write_file(file, contents)
+    result = run_send()
+    expect result.exit_code == 2 and result.stderr.starts_with("notices: {whose}'s notice")
+  })
+}
+
+test "a notice is handled with its latest checks, and not those of an email that was refused" {
+  in_back_office(() => {
+    command = send_command()
+    set_peer("relay", :status(451))
+    expect run_command(command).exit_code == 1
+    write_file("returns.csv", returns_csv.replace("12.50", "10.00"))
+    expect send_with_relay_down("2027-01-07").exit_code == 1
+
+    expect run_settle("--customer C1", "handled").exit_code == 0
+    set_peer("relay", :ok)
+    expect run_send().stdout
+      == "Notices for 2027-01-07: 1 sent now, 0 sent earlier, 1 closed.\n\nNothing left to send.\n"
+  })
+}
+
+test "a day with no saved notices takes arrived and lost, and not handled" {
+  finding = each("arrived", "lost")
+  with_each_standing(() => {
+    expect run_settle("--customer C9", finding, "2027-01-06")
+      == recorded("Customer C9", finding, "2027-01-06")
+    expect run_open().stdout.contains("2027-01-06 Customer C9: needs a letter, 1 check")
+      == (finding == "lost")
+
+    for day in ["2027-01-06", "2027-01-05"] {
+      expect run_settle("--customer C9", "handled", day) == stopped_by(
+        "can't record customer C9's notice for {day} as handled: {day} has no saved notices. "
+          + "Run `send` for that day first"
+      )
+    }
+  })
+}
+
+test "handling a notice is refused as a repeat as a rerun is, and counts against other days" {
+  in_back_office(() => {
+    try_wrong_day_with_relay_down()
+    expect send_with_relay_down("2027-01-07").exit_code == 1
+    expect run_settle("--customer C2", "handled").exit_code == 0
+
+    expect run_command(send_command("2027-01-06")) == refused_as_repeat_of("2027-01-07")
+    expect run_settle("--customer C1", "handled", "2027-01-06")
+      == refused_as_repeat_of("2027-01-07")
+    expect run_settle("--customer C1 --returned-again", "handled", "2027-01-06").exit_code == 0
+    expect run_settle("--customer C2", "handled", "2027-01-06").exit_code == 0
   })
 }

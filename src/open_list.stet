@@ -64,7 +64,7 @@ fn entry_for(day: Day, notice: Notice) -> Text? {
 
   size = "{notice.checks.size.with_noun("check", "checks")}, fees {dollars(notice.total_fees)}"
   words = match report.standing(notice, day.ledger) {
-    :sent => return none
+    :sent | :closed => return none
     :unknown(record) => "fate unknown, {size}\n    {report.log_clue(day.date, record)}"
     :no_address(_) if notice.owner is :unlisted(_) => "not in the customers file, {size}"
     :no_address(_) => "needs a letter, {size}"

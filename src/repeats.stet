@@ -15,7 +15,7 @@ pub fn are_near(a: time.Date, b: time.Date) -> Bool {
 }
 
 pub fn any_may_have_gone(records: [Record]) -> Bool {
-  claim result == any record in records { record.state is :started | :sent | :uncertain }
+  claim result == any record in records { record.state is not :released | :address_refused }
 
   records.any(record => record.state.may_have_gone)
 }
@@ -35,7 +35,7 @@ pub fn has_any_of(file: [Check], records: [Record]) -> Bool {
 // Whether the file has more than half of the checks in these records' notices that may have gone.
 pub fn has_most_of(file: [Check], records: [Record]) -> Bool {
   spec gone = records
-    .filter(record => record.state is :started | :sent | :uncertain)
+    .filter(record => record.state is not :released | :address_refused)
     .flat_map(record => record.checks)
   claim result == (gone.count(check => has_row_for(file, check)) > gone.size / 2)
 

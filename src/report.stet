@@ -10,6 +10,7 @@ import ./returns { Check, dollars }
 
 pub type Standing =
   | sent
+  | closed
   | unknown(Record)
   | no_address(why: Text)
   | due(customer: Id, to: smtp.Mailbox)
@@ -18,6 +19,7 @@ pub type Standing =
 pub fn standing(notice: Notice, ledger: Ledger) -> Standing {
   claim never panics
   claim (result is :sent) == is_sent(notice, ledger)
+  claim (result is :closed) == is_closed(notice, ledger)
   claim (result is :unknown(_)) == is_in_doubt(notice, ledger)
   claim (result is :no_address(_)) == is_without_address(notice, ledger)
   claim (result is :due(_, _)) == is_due(notice, ledger)
@@ -31,6 +33,8 @@ pub fn standing(notice: Notice, ledger: Ledger) -> Standing {
   if ledger.records.get(notice.owner) is some(record) {
     match record.state {
       :sent => return :sent
+      :arrived | :handled => return :closed
+      :lost => return :no_address("the email was lost")
       :started | :uncertain => return :unknown(record)
       :address_refused if record.address == notice.contact?.email =>
         return :no_address("{record.address} was refused: {record.detail}")
@@ -51,14 +55,24 @@ spec fn is_sent(notice: Notice, ledger: Ledger) -> Bool {
   record_of(notice, ledger)?.state is some(:sent)
 }
 
-spec fn is_in_doubt(notice: Notice, ledger: Ledger) -> Bool {
+pub spec fn is_in_doubt(notice: Notice, ledger: Ledger) -> Bool {
   record_of(notice, ledger)?.state is some(:started | :uncertain)
 }
 
-pub spec fn is_open(notice: Notice, ledger: Ledger) -> Bool { not is_sent(notice, ledger) }
+spec fn is_closed(notice: Notice, ledger: Ledger) -> Bool {
+  record_of(notice, ledger)?.state is some(:arrived | :handled)
+}
+
+spec fn is_lost(notice: Notice, ledger: Ledger) -> Bool {
+  record_of(notice, ledger)?.state is some(:lost)
+}
+
+pub spec fn is_open(notice: Notice, ledger: Ledger) -> Bool {
+  not is_sent(notice, ledger) and not is_closed(notice, ledger)
+}
 
 spec fn may_have_gone(notice: Notice, ledger: Ledger) -> Bool {
-  is_sent(notice, ledger) or is_in_doubt(notice, ledger)
+  not is_open(notice, ledger) or is_in_doubt(notice, ledger) or is_lost(notice, ledger)
 }
 
 // The customers file gives an email address, and the relay hasn't refused that very one.
@@ -76,7 +90,7 @@ pub spec fn is_due(notice: Notice, ledger: Ledger) -> Bool {
 }
 
 spec fn is_without_address(notice: Notice, ledger: Ledger) -> Bool {
-  not may_have_gone(notice, ledger) and not has_address(notice, ledger)
+  is_lost(notice, ledger) or (not may_have_gone(notice, ledger) and not has_address(notice, ledger))
 }
 
 // A notice that isn't known to have been sent, and the reason in words.
@@ -84,6 +98,7 @@ pub data Entry { notice: Notice, why: Text }
 
 pub data Report {
   sent: Int = 0,
+  closed: Int = 0,
   unknown: List<Entry> = [],
   no_address: List<Entry> = [],
   due: List<Entry> = [],
@@ -92,15 +107,17 @@ pub data Report {
 pub fn Report.of(day: time.Date, notices: [Notice], ledger: Ledger, run: Run) -> Report {
   // Each list has just the notices that stand that way, whole and once each.
   claim result.sent == notices.count(notice => is_sent(notice, ledger))
+  claim result.closed == notices.count(notice => is_closed(notice, ledger))
   claim notices_in(result.unknown) == notices.filter(notice => is_in_doubt(notice, ledger))
   claim notices_in(result.no_address)
     == notices.filter(notice => is_without_address(notice, ledger))
   claim notices_in(result.due) == notices.filter(notice => is_due(notice, ledger))
 
   // No notice falls between the lists, or is in two.
-  claim result.sent + result.unknown.size + result.no_address.size + result.due.size == notices.size
+  claim result.sent + result.closed + result.unknown.size + result.no_address.size + result.due.size
+    == notices.size
   claim every notice in notices {
-    is_sent(notice, ledger)
+    not is_open(notice, ledger)
       or notices_in(result.unknown + result.no_address + result.due).has(notice)
   }
 
@@ -108,6 +125,7 @@ pub fn Report.of(day: time.Date, notices: [Notice], ledger: Ledger, run: Run) ->
   for notice in notices {
     match standing(notice, ledger) {
       :sent => report.sent += 1
+      :closed => report.closed += 1
       :unknown(record) => report.unknown.push(Entry { notice, why: doubt(day, record) })
       :no_address(why) => report.no_address.push(Entry { notice, why })
       :due(customer, _) =>
@@ -157,7 +175,8 @@ pub fn Report.text(self, day: time.Date, run: Run) -> Text {
   claim every entry in @no_address { result.contains(with_checks(entry)) }
   claim every entry in @due { result.contains(heading(entry)) }
 
-  var text = "Notices for {day}: {run.sent} sent now, {@sent - run.sent} sent earlier.\n"
+  closed = if @closed == 0 { "" } else { ", {@closed} closed" }
+  var text = "Notices for {day}: {run.sent} sent now, {@sent - run.sent} sent earlier{closed}.\n"
   text += section(
     "Fate unknown, for a person to check. These won't be sent again",
     @unknown.map(with_checks),

@@ -8,8 +8,12 @@ pub data NoticeChanged { owner: Owner }
 
 pub NoticeChanged is Shown {
   fn text(self) -> Text {
-    "{@owner.in_words()}'s notice for this day has gone, or may have, and these files give them "
-      + "different checks. Check --day, and use the files that it was sent from"
+    match @owner {
+      :customer(id) => "customer {id}'s notice for this day has gone, or may have, and these files "
+        + "give them different checks. Check --day, and use the files that it was sent from"
+      :unlisted(account) => "account {account}'s notice for this day was handled, and these files "
+        + "change or move its checks. Check --day, and leave the account out of the customers file"
+    }
   }
 }
 
