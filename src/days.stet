@@ -48,6 +48,8 @@ pub fn read(folder: Folder, date: time.Date) -> Day {
       }
   }
 
+  claim if succeeds { result.notices.all_distinct(notice => notice.owner) }
+
   // No saved notice is lost, and none is made up.
   claim if succeeds {
     any Folder.load_notices(_, day) returned saved {

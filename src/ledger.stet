@@ -11,6 +11,7 @@ pub table State   | may_have_gone: Bool {
   uncertain       | true
   released        | false
   address_refused | false
+  posted          | true
 
   // These are a person's findings.
   arrived         | true
@@ -19,7 +20,8 @@ pub table State   | may_have_gone: Bool {
 }
 
 claim every state: State {
-  state.may_have_gone == (state is :started | :sent | :uncertain | :arrived | :lost | :handled)
+  state.may_have_gone
+    == (state is :started | :sent | :uncertain | :posted | :arrived | :lost | :handled)
 }
 
 pub table Finding | state: State {
@@ -142,11 +144,14 @@ pub fn Ledger.latest_finding(self, owner: Owner) -> Finding? {
   @records.get(owner)?.findings.last()?.finding
 }
 
+pub fn Ledger.can_go_by_hand(self, owner: Owner) -> Bool {
+  not @may_have_gone(owner) or @records.get(owner)?.state is some(:lost)
+}
+
 pub fn Ledger.can_take(self, owner: Owner, finding: Finding) -> Bool {
-  state = @records.get(owner)?.state
   match finding {
-    :arrived | :lost => state is some(:started | :uncertain)
-    :handled => not @may_have_gone(owner) or state is some(:lost)
+    :arrived | :lost => @records.get(owner)?.state is some(:started | :uncertain)
+    :handled => @can_go_by_hand(owner)
   }
 }
 
@@ -156,6 +161,13 @@ pub fn Ledger.record_finding(edit self, owner: Owner, checks: [Check], finding: 
   signed = SignedFinding { finding, by, at: Clock.now() }
   record = @next_record(owner, checks, finding.state, signed.at)
   @save(Record { ..record, findings: record.findings + [signed] })
+}
+
+pub fn Ledger.record_posted(edit self, owner: Owner, checks: [Check]) {
+  proved require @can_go_by_hand(owner)
+
+  at = Clock.now()
+  @save(Record { ..@next_record(owner, checks, :posted, at), at })
 }
 
 // This keeps what's known about an email, and any findings. The checks may have been corrected

@@ -7,11 +7,13 @@ import system
 import time
 import ./cells { Id }
 import ./customers { Owner }
+import ./days
 import ./delivery
 import ./ledger { Finding, Ledger, NotSaved, Records }
 import ./letters { Letterhead, due_letters, is_letter_for }
 import ./notices { Notice }
 import ./open_list
+import ./posting
 import ./record_folder
 import ./relay { Relay, SmtpRelay }
 import ./report { Report }
@@ -23,7 +25,8 @@ import ./settling
 claim never uses smtp.Client.write_data except [Relay.send_body]
 claim never uses smtp.Client.end_data except [Relay.send_body]
 claim never uses Relay.send_body except [delivery.send_one]
-claim never uses Records.save except [delivery.send_one, settling.settle]
+claim never uses Records.save except [delivery.send_one, settling.settle, posting.print_letters]
+claim never uses posting.print_letters except [posting.run]
 claim never uses settling.settle except [settling.run]
 claim never uses delivery.send_one except [delivery.send_all]
 claim never uses delivery.send_all except [send_notices]
@@ -43,21 +46,23 @@ claim never uses files except [
 // Tells each customer about a day's returned checks.
 data Options {
   command: Command,
-  day: time.Date?,       // the date of the returns file, such as 2027-01-07 (for all but open)
-  returns: cli.File?,    // the day's returned checks, as CSV (for preview and send)
-  customers: cli.File?,  // whose each account is, as CSV (for preview and send)
-  union_name: Id?,       // the credit union's name, which signs the notices (for preview and send)
+  day: time.Date?,  // the date of the returns file, such as 2027-01-07 (all but open)
+  returns: cli.File?,  // the day's returned checks, as CSV (preview and send)
+  customers: cli.File?,  // whose each account is, as CSV (preview and send)
+  union_name: Id?,  // the credit union's name, which signs the notices (preview, send and post)
 }
   where day is none or command is not :open(_), "open lists every day, and doesn't take --day",
     (returns is none and customers is none) or command is :preview | :send(_),
     "only preview and send take --returns or --customers",
-    union_name is none or command is :preview | :send(_), "only preview and send take --union"
+    union_name is none or command is :preview | :send(_) | :post(_),
+    "only preview, send and post take --union"
 
 type Command =
   | preview         // print the notices, and send nothing
   | send(Send)      // send the notices that haven't gone yet
   | open(Open)      // list every day's notices that are neither sent nor closed
   | settle(Settle)  // record what a person has found out about a notice, or done about it
+  | post(Post)      // print the letters for customers without an address, and record them as posted
 
 data Send {
   sender: Text,          // the address that the notices come from
@@ -89,6 +94,13 @@ Settle is cli.Cli {
   records as "--records FOLDER"
 }
 
+data Post {
+  records: cli.File,     // the folder that send uses
+  reprint: Bool,         // print only the letters that are already posted, and change nothing
+  returned_again: Bool,  // as for send
+}
+
+Post is cli.Cli { records as "--records FOLDER" }
 Open is cli.Cli { records as "--records FOLDER" }
 Send is cli.Cli { sender as "--from ADDRESS", records as "--records FOLDER" }
 
@@ -169,7 +181,7 @@ fn preview(inputs: Inputs) -> u8 {
   claim never uses files except [files.read]
 
   for notice in read_notices(inputs) {
-    Console.print("----- {notice.addressee()}\n{notice.text(inputs.day, inputs.union_name)}")
+    Console.print(notice.printout(inputs.day, inputs.union_name))
   }
 
   0
@@ -326,6 +338,16 @@ fn run(options: Options) -> u8 {
       settling.run(settle.records.path(), request, settle.returned_again)
       0
     }
+    :post(post) => {
+      request = posting.Request {
+        date: options.day else fail missing("--day"),
+        union_name: options.union_name else fail missing("--union"),
+        is_reprint: post.reprint,
+      }
+
+      posting.run(post.records.path(), request, post.returned_again)
+      0
+    }
   }
 }
 
@@ -341,6 +363,7 @@ fn main() -> u8 {
       record_folder.Unusable(problem) => "{problem}"
       reruns.NoticeChanged(problem) => "{problem}"
       settling.Refused(problem) => "{problem}"
+      days.NoSavedNotices(problem) => "{problem}"
       NotSaved(problem) => "{problem}"
       io.Error(error) => Text(error.unquoted())
     }

@@ -1159,7 +1159,11 @@ test "a day with no saved notices is listed by its records" {
 }
 
 // Each would succeed on the day that `with_each_standing` sets up.
-const follow_ups: List<Text> = ["open", "settle --day 2027-01-07 --customer C1 --as lost --by Jo"]
+const follow_ups: List<Text> = [
+  "open",
+  "settle --day 2027-01-07 --customer C1 --as lost --by Jo",
+  "post --day 2027-01-07 --union Elm",
+]
 
 test "no command follows up in a folder that's missing, busy or damaged" {
   command = each(follow_ups)
@@ -1338,5 +1342,150 @@ test "handling a notice is refused as a repeat as a rerun is, and counts against
       == refused_as_repeat_of("2027-01-07")
     expect run_settle("--customer C1 --returned-again", "handled", "2027-01-06").exit_code == 0
     expect run_settle("--customer C2", "handled", "2027-01-06").exit_code == 0
+  })
+}
+
+fn post_command(day: Str = "2027-01-07") -> Text {
+  "post --day {day} --union 'Elm Credit Union' --records records"
+}
+
+fn run_post(flags: Str = "", day: Str = "2027-01-07") -> CommandResult {
+  run_command("{post_command(day)} {flags}")
+}
+
+fn no_letters() -> CommandResult { CommandResult { stdout: "No letters to post.\n" } }
+
+const letter_to_ann = """
+  ----- Customer C1, Ann Lee
+  Dear Ann Lee,
+
+  The following check was returned unpaid, as reported to us on 2027-01-07.
+
+  Check 501 for $1,200.00, account ending in 1111
+    There was not enough money in the account. Fee: $25.00
+
+  Total fees: $25.00
+
+  If you have any questions, please contact us.
+
+  Elm Credit Union
+
+
+  """
+
+const letter_to_bo = """
+  ----- Customer C2, Bo Diaz
+  Dear Bo Diaz,
+
+  The following 2 checks were returned unpaid, as reported to us on 2027-01-07.
+
+  Check 77 for $80.10, account ending in 2222
+    The account is closed. Fee: $15.00
+
+  Check 78 for $19.90, account ending in 2222
+    There was not enough money in the account. Fee: $25.00
+
+  Total fees: $40.00
+
+  If you have any questions, please contact us.
+
+  Elm Credit Union
+
+
+  """
+
+fn both_letters() -> CommandResult {
+  CommandResult { stdout: "{letter_to_ann}\u{c}\n{letter_to_bo}" }
+}
+
+test "posted and handled notices are closed, and a new address doesn't get them emailed" {
+  with_each_standing(() => {
+    expect run_settle("--customer C1", "lost") == recorded("Customer C1, Ann Lee", "lost")
+    expect run_post() == both_letters()
+    expect run_settle("--account 40004444", "handled") == recorded("Account 40004444", "handled")
+
+    write_file("customers.csv", mixed_customers.replace("Bo Diaz,", "Bo Diaz,bo@example.com"))
+    expect send_with_relay_down("2027-01-07") == CommandResult {
+      exit_code: 1,
+      stdout: """
+        Notices for 2027-01-07: 0 sent now, 0 sent earlier, 3 closed.
+
+        Not sent yet:
+          Customer C10, Cy Park: couldn't connect to the relay: connection refused
+
+        1 notice left to send. Run the command again.
+
+        """,
+    }
+
+    set_peer("relay", :ok)
+    expect run_command("{send_command()} --retry-refused").exit_code == 0
+    expect mail_counts() == (0, 0) and not run_open().stdout.contains("2027-01-07")
+  })
+}
+
+test "a letter is printed once, and after that only as a reprint" {
+  with_each_standing(() => {
+    listed = run_open()
+    expect run_post("--reprint") == no_letters() and run_open() == listed
+    expect run_post() == CommandResult { stdout: letter_to_bo }
+    expect run_post() == no_letters()
+
+    expect run_settle("--customer C1", "lost").exit_code == 0
+    expect run_post("--reprint") == CommandResult { stdout: letter_to_bo }
+    expect run_post() == CommandResult { stdout: letter_to_ann }
+    expect run_post("--reprint") == both_letters()
+  })
+}
+
+test "lost is still the latest finding once the letter is posted, and doesn't reopen it" {
+  with_each_standing(() => {
+    expect run_settle("--customer C1", "lost").exit_code == 0
+    expect run_post() == both_letters()
+    expect run_settle("--customer C1", "lost") == recorded("Customer C1, Ann Lee", "lost")
+    expect run_post() == no_letters()
+    expect run_settle("--customer C1", "handled") == stopped_by(
+      "can't record customer C1's notice for 2027-01-07 as handled: it's already recorded as posted"
+    )
+  })
+}
+
+test "a refused address gets a letter, which --retry-refused doesn't follow with an email" {
+  with Mailroom = Script.new([]) {
+    with_scripted_relay(() => {
+      Mailroom.set_recipient_reply("550 5.1.1 no such user")
+      expect send_to_scripted_relay().exit_code == 0
+      expect run_post().stdout.replace("\u{c}\n", "") == run_preview().stdout
+
+      Mailroom.set_recipient_reply("250 ok")
+      expect send_to_scripted_relay(flags: "--retry-refused").stdout
+        == "Notices for 2027-01-07: 0 sent now, 0 sent earlier, 2 closed.\n\nNothing left to send.\n"
+    })
+  }
+}
+
+test "a day with no saved notices is posted only after it's run" {
+  with_each_standing(() => {
+    expect run_settle("--customer C9", "lost", "2027-01-06").exit_code == 0
+    for day in ["2027-01-06", "2027-01-05"] {
+      expect run_post(each("", "--reprint"), day)
+        == stopped_by("{day} has no saved notices. Run `send` for that day first")
+    }
+
+    write_file("returns.csv", "account,check,amount,reason,fee\n90009999,300,75.00,A,25.00\n")
+    expect run_command(send_command("2027-01-06")).stdout.contains("Dee Fox: the email was lost")
+    expect run_post(day: "2027-01-06").stdout.starts_with("----- Customer C9, Dee Fox\n")
+  })
+}
+
+test "a wrong day's letters aren't posted once the right day's are" {
+  in_back_office(() => {
+    write_file("customers.csv", customers_csv.replace("bo@example.com", ""))
+    for day in ["2027-01-06", "2027-01-07"] { expect send_with_relay_down(day).exit_code == 1 }
+    expect run_post().stdout.contains("Dear Bo Díaz")
+
+    expect run_post(day: "2027-01-06") == refused_as_repeat_of("2027-01-07")
+    expect run_post("--returned-again", "2027-01-06").stdout.contains("Dear Bo Díaz")
+    expect run_post("--reprint", "2027-01-06").stdout.contains("Dear Bo Díaz")
   })
 }

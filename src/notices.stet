@@ -102,6 +102,13 @@ pub fn Notice.text(self, day: time.Date, union_name: Str) -> Text {
     """
 }
 
+// The notice as it's printed, under a line that says whose it is.
+pub fn Notice.printout(self, day: time.Date, union_name: Str) -> Text {
+  claim result.ends_with(@text(day, union_name))
+
+  "----- {@addressee()}\n{@text(day, union_name)}"
+}
+
 // Says whose notice this is, for the operator.
 pub fn Notice.addressee(self) -> Text {
   label = match @owner {

@@ -120,7 +120,7 @@ test "a day holds up another only if one of its notices may have gone" {
 
   (day, fee) = each((8, 15), (8, 20), (31, 15))
   checks = [Check { ..record.checks[0], fee: returns.Usd.units(fee * 100) }]
-  if record.state is :started | :sent | :uncertain | :arrived | :lost | :handled {
+  if record.state is :started | :sent | :uncertain | :posted | :arrived | :lost | :handled {
     expect register_on(january(day), checks) fails Unusable.used_on(january(7))
   } else {
     expect register_on(january(day), checks) succeeds

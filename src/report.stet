@@ -33,7 +33,7 @@ pub fn standing(notice: Notice, ledger: Ledger) -> Standing {
   if ledger.records.get(notice.owner) is some(record) {
     match record.state {
       :sent => return :sent
-      :arrived | :handled => return :closed
+      :posted | :arrived | :handled => return :closed
       :lost => return :no_address("the email was lost")
       :started | :uncertain => return :unknown(record)
       :address_refused if record.address == notice.contact?.email =>
@@ -60,7 +60,7 @@ pub spec fn is_in_doubt(notice: Notice, ledger: Ledger) -> Bool {
 }
 
 spec fn is_closed(notice: Notice, ledger: Ledger) -> Bool {
-  record_of(notice, ledger)?.state is some(:arrived | :handled)
+  record_of(notice, ledger)?.state is some(:posted | :arrived | :handled)
 }
 
 spec fn is_lost(notice: Notice, ledger: Ledger) -> Bool {
@@ -89,7 +89,7 @@ pub spec fn is_due(notice: Notice, ledger: Ledger) -> Bool {
   not may_have_gone(notice, ledger) and has_address(notice, ledger)
 }
 
-spec fn is_without_address(notice: Notice, ledger: Ledger) -> Bool {
+pub spec fn is_without_address(notice: Notice, ledger: Ledger) -> Bool {
   is_lost(notice, ledger) or (not may_have_gone(notice, ledger) and not has_address(notice, ledger))
 }
 
