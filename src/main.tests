@@ -1300,18 +1300,32 @@ test "a rerun can't change a handled notice's checks, or move them to another no
 }
 
 test "a notice is handled with its latest checks, and not those of an email that was refused" {
-  in_back_office(() => {
-    command = send_command()
-    set_peer("relay", :status(451))
-    expect run_command(command).exit_code == 1
-    write_file("returns.csv", returns_csv.replace("12.50", "10.00"))
-    expect send_with_relay_down("2027-01-07").exit_code == 1
+  with Mailroom = Script.new([:deferred]) {
+    with_scripted_relay(() => {
+      expect send_to_scripted_relay().exit_code == 1 and anns_record().state is :released
+      write_file("returns.csv", returns_csv.replace("12.50", "10.00"))
+      Mailroom.set_recipient_reply("451 try later")
+      expect send_to_scripted_relay().exit_code == 1
 
-    expect run_settle("--customer C1", "handled").exit_code == 0
-    set_peer("relay", :ok)
-    expect run_send().stdout
-      == "Notices for 2027-01-07: 1 sent now, 0 sent earlier, 1 closed.\n\nNothing left to send.\n"
-  })
+      expect run_settle("--customer C1", "handled").exit_code == 0
+      expect send_to_scripted_relay().stdout
+        == "Notices for 2027-01-07: 0 sent now, 1 sent earlier, 1 closed.\n\nNothing left to send.\n"
+    })
+  }
+}
+
+test "a notice whose body was refused is open until it's corrected out of its day's files" {
+  with Mailroom = Script.new([:accepted, :deferred]) {
+    with_scripted_relay(() => {
+      expect send_to_scripted_relay().exit_code == 1
+      expect run_open()
+        == one_open("2027-01-07 Customer C2, Bo Díaz: not sent yet, 1 check, fees $15.00")
+
+      write_file("returns.csv", returns_csv.replace("20001111,77,80.10,D,15.00\n", ""))
+      expect send_to_scripted_relay().exit_code == 0
+      expect run_open() == nothing_open()
+    })
+  }
 }
 
 test "a day with no saved notices takes arrived and lost, and not handled" {
@@ -1487,5 +1501,224 @@ test "a wrong day's letters aren't posted once the right day's are" {
     expect run_post(day: "2027-01-06") == refused_as_repeat_of("2027-01-07")
     expect run_post("--returned-again", "2027-01-06").stdout.contains("Dear Bo Díaz")
     expect run_post("--reprint", "2027-01-06").stdout.contains("Dear Bo Díaz")
+  })
+}
+
+// A plain model of following notices to their end. Each person has one
+// account and at most one check. They're in the order that `open` gives customers.
+table Person | id: Str | account: Str {
+  ann        | "C1"    | "1003"
+  cy         | "C10"   | "1002"
+  bo         | "C2"    | "1001"
+}
+
+// Each digit is a person's fee, and 0 means that they have no check.
+type Fees = Text where it is "555" | "556" | "500" | "055" | "000"
+
+// Each letter says whether a person has an address, has a blank one, or is unlisted.
+type Listings = Text where it is "aab" | "abu" | "bba" | "aaa"
+
+type EitherDay = Int where it is 6 | 7
+
+type Step =
+  | send(fees: Fees, listings: Listings, mood: RelayMood)
+  | settle(person: Person, is_account: Bool, finding: Finding)
+  | post(is_reprint: Bool)
+
+data Move { day: EitherDay, step: Step, is_returned_again: Bool }
+
+type Progress = waiting | sent | unknown | lost | posted | settled
+
+data Tracked {
+  person: Person,
+  fee: Int,
+  listing: u8,
+  progress: Progress = :waiting,
+  latest: Finding? = none,
+  was_emailed: Bool = false,
+}
+
+data ModelDay { is_run: Bool = false, files: List<Text> = [], notices: List<Tracked> = [] }
+
+fn Tracked.is_unlisted(self) -> Bool { @listing == 'u' }
+
+fn Tracked.addressee(self) -> Text {
+  if @is_unlisted() { "Account {@person.account}" } else { "Customer {@person.id}, {@person.name}" }
+}
+
+fn Tracked.standing(self) -> Text? {
+  match @progress {
+    :sent | :posted | :settled => none
+    :unknown => "fate unknown"
+    :lost => "needs a letter"
+    :waiting if @is_unlisted() => "not in the customers file"
+    :waiting => if @listing == 'a' { "not sent yet" } else { "needs a letter" }
+  }
+}
+
+fn ModelDay.gone(self) -> List<Tracked> {
+  @notices.filter(notice => notice.progress is not :waiting)
+}
+
+fn fee_of(person: Person, fees: Str) -> Int { Int(fees[Int(person)] - '0') }
+
+fn ModelDay.repeats(self, fees: Str, other: ModelDay) -> Bool {
+  if @files.has(fees) and not @gone().is_empty() { return false }
+  shared = other.gone().count(notice => fee_of(notice.person, fees) > 0)
+  shared > 0 and (other.files.has(fees) or 2 * shared > other.gone().size)
+}
+
+// Returns false if the run is refused.
+fn ModelDay.send(edit self, fees: Str, listings: Str, mood: RelayMood) -> Bool {
+  var notices = Person.all
+    .map(person => Tracked { person, fee: fee_of(person, fees), listing: listings[Int(person)] })
+    .filter(notice => notice.fee > 0)
+  for had in @gone() {
+    edit notice = notices.first_where(new => {
+      (new.person, new.fee, new.is_unlisted()) == (had.person, had.fee, had.is_unlisted())
+    }) else return false
+
+    notice = Tracked { ..had, listing: notice.listing }
+  }
+
+  for edit notice in notices {
+    if notice.standing() != "not sent yet" { continue }
+    notice.was_emailed = mood is :willing | :dropping
+    if mood is :willing { notice.progress = :sent }
+    if mood is :dropping {
+      notice.progress = :unknown
+      break
+    }
+  }
+
+  self = ModelDay { is_run: true, files: @files + [Text(fees)], notices }
+  true
+}
+
+// Returns whose notice it is, or none if the finding is refused.
+fn ModelDay.settle(edit self, person: Person, is_account: Bool, finding: Finding) -> Text? {
+  edit notice = @notices.first_where(
+    had => had.person == person and had.is_unlisted() == is_account
+  ) else return none
+  if notice.latest == finding { return notice.addressee() }
+  standing = try notice.standing()
+  if (standing == "fate unknown") == (finding is :handled) { return none }
+
+  notice.progress = if finding is :lost { :lost } else { :settled }
+  notice.latest = finding
+  notice.addressee()
+}
+
+// Returns the first line of each letter.
+fn ModelDay.post(edit self, is_reprint: Bool) -> List<Text> {
+  var headings = List<Text>()
+  for edit notice in @notices {
+    if if is_reprint { notice.progress is :posted } else { notice.standing() == "needs a letter" } {
+      notice.progress = :posted
+      headings.push("----- {notice.addressee()}")
+    }
+  }
+
+  headings
+}
+
+fn ModelDay.open_lines(self, day: Int) -> List<Text> {
+  customers = @notices.filter(notice => not notice.is_unlisted())
+  accounts = @notices.filter(notice => notice.is_unlisted())
+  (customers + accounts.sorted_by(notice => notice.person.account)).filter_map(notice => {
+    "{date_of(day)} {notice.addressee()}: {try notice.standing()}, 1 check, fees ${notice.fee}.00"
+  })
+}
+
+fn write_model_files(fees: Str, listings: Str) {
+  var returned = "account,amount,reason,fee\n", listed = "account,customer,name,email\n"
+  for person in Person.all {
+    if fee_of(person, fees) > 0 {
+      returned.add("{person.account},10,A,{fee_of(person, fees)}\n")
+    }
+
+    listing = listings[Int(person)]
+    email = if listing == 'a' { "{person.name}@example.com" } else { "" }
+    if listing != 'u' {
+      listed.add("{person.account},{person.id},{person.name},{email}\n")
+    }
+  }
+
+  write_file("returns.csv", returned)
+  write_file("customers.csv", listed)
+}
+
+// Runs the command, and checks it against the model, which it brings up to date.
+fn expect_as_modeled(move: Move, edit model: ModelDay, other: ModelDay) {
+  date = date_of(move.day)
+  flag = if move.is_returned_again { "--returned-again" } else { "" }
+  compared = if move.step is :send(fees, _, _) { Text(fees) } else { model.files.last() else "000" }
+  is_repeat = not move.is_returned_again and model.repeats(compared, other)
+  refusal = refused_as_repeat_of(date_of(13 - move.day))
+
+  match move.step {
+    :send(fees, listings, mood) => {
+      write_model_files(fees, listings)
+      command = send_command(date)
+      set_relay(mood)
+      result = run_command("{command} {flag}")
+      expect (result.exit_code != 2) == (not is_repeat and model.send(fees, listings, mood))
+    }
+    :settle(person, is_account, finding) => {
+      whose = if is_account { "account {person.account}" } else { "customer {person.id}" }
+      result = run_settle("--{whose} {flag}", finding.name, date)
+      if is_repeat and finding is :handled {
+        expect result == refusal
+      } else if model.settle(person, is_account, finding) is some(addressee) {
+        expect result == recorded(addressee, finding.name, date)
+      } else {
+        expect result.exit_code == 2 and result.stderr.contains(whose)
+      }
+    }
+    :post(is_reprint) => {
+      result = run_post(if is_reprint { "--reprint {flag}" } else { flag }, date)
+      if is_repeat {
+        expect result == refusal
+      } else {
+        expect result.exit_code == if model.is_run { 0 } else { 2 }
+        expect result.stdout.lines()
+            .filter(line => line.starts_with("-----"))
+            .map(line => Text(line))
+          == model.post(is_reprint)
+      }
+    }
+  }
+}
+
+test "over any series of commands, open and the mail agree with a plain model" (
+  first: (Fees, Listings, RelayMood),
+  moves: [Move; 12],
+) {
+  in_back_office(() => {
+    var sixth = ModelDay {}, seventh = ModelDay {}
+    start = Move { day: 7, step: :send(first.0, first.1, first.2), is_returned_again: false }
+    expect_as_modeled(start, edit seventh, sixth)
+
+    for move in moves {
+      if move.day == 6 {
+        expect_as_modeled(move, edit sixth, seventh)
+      } else {
+        expect_as_modeled(move, edit seventh, sixth)
+      }
+
+      lines = sixth.open_lines(6) + seventh.open_lines(7)
+      listed = run_open()
+      expect listed.exit_code == if lines.is_empty() { 0 } else { 1 }
+      expect listed.stdout.lines().filter(line => line.starts_with("2027")).map(line => Text(line))
+        == lines
+    }
+
+    // Only a notice that was sent, or was in doubt, has ever reached the relay, and just once.
+    for person in Person.all {
+      expect mail_to("{person.name}@example.com").size
+        == (sixth.notices + seventh.notices).count(notice => {
+          notice.person == person and notice.was_emailed
+        })
+    }
   })
 }
