@@ -1504,6 +1504,73 @@ test "a wrong day's letters aren't posted once the right day's are" {
   })
 }
 
+test "a finding is recorded wholly or not at all, whatever fails" {
+  finding = each("--customer C1 --as lost", "--account 40004444 --as handled")
+  with_each_standing(() => {
+    scenarios.check_all_or_nothing(
+      "settle --day 2027-01-07 {finding} --by Jo --records records",
+      reads: ["open --records records"],
+      ignored_files: ["records/2027-01-07"],
+    )
+  })
+}
+
+test "whatever fails as letters are posted, nobody gets both a letter and an email" {
+  in_back_office(() => {
+    write_file(
+      "customers.csv",
+      customers_csv.replace("ann@example.com", "").replace("bo@example.com", ""),
+    )
+    expect run_send().exit_code == 0
+    printed = simulate(() => run_post().stdout + run_post("--reprint").stdout)
+    power_loss()
+
+    write_file("customers.csv", customers_csv)
+    expect run_send().exit_code == 0
+    reprinted = run_post("--reprint").stdout
+    for (name, address) in [("Ann Lee", "ann@example.com"), ("Bo Díaz", "bo@example.com")] {
+      expect mail_to(address).size + reprinted.count("Dear {name}") == 1
+      expect reprinted.contains(name) or not printed.contains(name)
+    }
+  })
+}
+
+test "whatever fails as notices are sent, each one that's not known to have gone stays open" {
+  in_back_office(() => {
+    command = send_command()
+    is_rerun = each(false, true)
+    if is_rerun { expect send_with_relay_down("2027-01-07").exit_code == 1 }
+    set_peer("relay", :ok, optional: true)
+    _ = simulate(() => run_command(command))
+    power_loss()
+
+    listed = run_open()
+    expect listed.exit_code != 2
+
+    // A first run that failed before it saved its notices has mailed nobody.
+    if not is_rerun and mail_counts() == (0, 0) and listed == nothing_open() { return }
+    for (name, address) in [("Ann Lee", "ann@example.com"), ("Bo Díaz", "bo@example.com")] {
+      expect mail_to(address).size == 1 or listed.stdout.contains(name)
+    }
+  })
+}
+
+test "operators who send, post and settle at the same time tell a customer once between them" {
+  in_back_office(() => {
+    send_to_ann_only()
+    commands = [
+      send_command(),
+      post_command(),
+      post_command(),
+      "settle --day 2027-01-07 --customer C2 --as handled --by Jo --records records",
+    ]
+    results = simulate(only: [], () => tasks.map_index(4, i => run_command(commands[i])))
+    printed = results.map(result => result.stdout).join("")
+    expect mail_counts().1 + printed.count("Dear Bo Díaz") + printed.count("as handled") == 1
+    expect run_open() == nothing_open()
+  })
+}
+
 // A plain model of following notices to their end. Each person has one
 // account and at most one check. They're in the order that `open` gives customers.
 table Person | id: Str | account: Str {

@@ -1,6 +1,7 @@
 #!/usr/bin/env python3
 """Reruns the built program, $PROGRAM, against a relay that drops connections at every stage,
-and checks what the customers received. Takes the number of customers as an optional argument."""
+checks what the customers received, and then settles and posts the rest. Takes the number of
+customers as an optional argument."""
 import collections
 import email
 import email.policy
@@ -107,6 +108,13 @@ def send_until_done(port):
     sys.exit("the notices never all went")
 
 
+def follow_up(*args, exit_code=0):
+    run = subprocess.run(
+        [os.environ["PROGRAM"], *args, "--records", "records"], capture_output=True, encoding="utf-8")
+    assert run.returncode == exit_code and not run.stderr, run
+    return run.stdout
+
+
 customers = write_inputs()
 os.mkdir("records")
 with socketserver.TCPServer(("127.0.0.1", 0), Relay) as server:
@@ -134,3 +142,17 @@ for address, numbers in customers:
         assert sorted(re.findall(r"Check (\d+) for", notice)) == sorted(numbers), notice
         fees = map(Decimal, re.findall(r"Fee: \$(\S+)", notice))
         assert f"Total fees: ${sum(fees)}" in notice, notice
+
+# The office looks up each notice in doubt in the relay's log, and posts what's left.
+doubts = re.findall(r"Customer (\w+), .*: fate unknown.*\n +To (\S+) at", follow_up("open", exit_code=1))
+assert {address for _, address in doubts} == unacknowledged
+for customer, address in doubts:
+    finding = "arrived" if inboxes[address] else "lost"
+    follow_up("settle", "--day", "2027-01-07", "--customer", customer, "--as", finding, "--by", "Jo")
+
+post = ["post", "--day", "2027-01-07", "--union", "Elm Credit Union"]
+letters = follow_up(*post)
+assert sorted(sorted(re.findall(r"Check (\d+) for", letter)) for letter in letters.split("\n\f\n")) == sorted(
+    sorted(numbers) for address, numbers in customers if not inboxes[address])
+assert follow_up(*post, "--reprint") == letters
+assert follow_up("open") == "Nothing is open.\n"
