@@ -165,6 +165,9 @@ pub fn Ledger.record_finding(edit self, owner: Owner, checks: [Check], finding: 
 
 pub fn Ledger.record_posted(edit self, owner: Owner, checks: [Check]) {
   proved require @can_go_by_hand(owner)
+  claim every other: Owner {
+    other == owner or @records.get(other) == (old @records).get(other)
+  }
 
   at = Clock.now()
   @save(Record { ..@next_record(owner, checks, :posted, at), at })

@@ -1,5 +1,6 @@
 // The `open` command, which lists the notices of every day that still need something done.
 import io
+import time
 import ./days { Day }
 import ./notices { Notice }
 import ./record_folder { Folder }
@@ -34,19 +35,27 @@ fn all_entries(folder: Folder) -> List<Text> {
   // Every day is read, and none of its entries is dropped.
   claim if succeeds {
     any Folder.days(_) returned dates {
-      every date in dates {
-        any days.read(_, read) returned day {
-          read == date and any entries_of(listed) returned entries {
-            identical(listed, day) and every entry in entries { result.has(entry) }
-          }
-        }
-      }
+      every date in dates { was_listed(date, result) }
     }
   }
 
   var entries = List<Text>()
-  for date in folder.days() { entries.append(entries_of(days.read(folder, date))) }
+  dates = folder.days()
+  for at, date in dates {
+    invariant every done in dates[..at] { was_listed(done, entries) }
+
+    entries.append(entries_of(days.read(folder, date)))
+  }
+
   entries
+}
+
+spec fn was_listed(date: time.Date, all: [Text]) -> Bool {
+  any days.read(_, read) returned day {
+    read == date and any entries_of(listed) returned entries {
+      identical(listed, day) and every entry in entries { all.has(entry) }
+    }
+  }
 }
 
 fn entries_of(day: Day) -> List<Text> {

@@ -13,6 +13,7 @@ const page_break = "\u{c}"
 
 pub fn run(root: Path, request: Request, is_returned_again: Bool) {
   claim never uses network
+  claim never uses Console except [print_letters]
 
   // Letters come only from the day that was read, once it has passed as a rerun would.
   claim days.read.calls.size <= 1 and print_letters.calls.size <= 1
@@ -63,8 +64,20 @@ pub fn print_letters(edit day: Day, request: Request) {
   }
 
   letters = day.notices.filter(notice => is_wanted(notice, day.ledger, request))
+  prove letters.all_distinct(notice => notice.owner)
   if letters.is_empty() { Console.print("No letters to post.") }
   for at, notice in letters {
+    invariant every i in at..letters.size {
+      day.ledger.records.get(letters[i].owner) == (old day).ledger.records.get(letters[i].owner)
+    }
+
+    invariant request.is_reprint
+      or every i in at..letters.size { day.ledger.can_go_by_hand(letters[i].owner) }
+
+    invariant every done in letters[..at] { print_letter(done) called }
+
+    prove is_wanted(notice, (old day).ledger, request)
+    prove day.ledger.records.get(notice.owner) == (old day).ledger.records.get(notice.owner)
     if not request.is_reprint { day.ledger.record_posted(notice.owner, notice.checks) }
     if at > 0 { Console.print(page_break) }
     print_letter(notice, request)
@@ -84,6 +97,7 @@ spec fn is_posted(notice: Notice, day: Day, request: Request) -> Bool {
 fn is_wanted(notice: Notice, ledger: Ledger, request: Request) -> Bool {
   claim request.is_reprint
     or result == (notice.owner is :customer(_) and report.is_without_address(notice, ledger))
+  claim if result and not request.is_reprint { ledger.can_go_by_hand(notice.owner) }
 
   if request.is_reprint {
     return ledger.records.get(notice.owner)?.state is some(:posted)

@@ -295,15 +295,15 @@ data SavedNotices { notices: List<Notice> }
 
 SavedNotices is Json { is_saved = true }
 
-// It doesn't end in .json, or it would be taken for a record.
 pub const notices_name = "notices"
+
+claim not is_record_name(notices_name)
 
 // Replaces the day's saved notices.
 pub fn DayFolder.save_notices(self, notices: [Notice]) {
   // They're saved durably, in the file that `load_notices` reads, and no record changes.
   claim never uses files except [io.save]
   claim if succeeds { io.save returned _ }
-  claim not is_record_name(notices_name)
   claim before io.save(path, contents, durable) {
     durable
       and path == path_in(@path, notices_name)

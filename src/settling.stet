@@ -66,7 +66,8 @@ pub fn settle(edit day: Day, request: Request) -> Notice {
   }
 
   claim before Records.save(record) {
-    record.state == request.finding.state
+    record.state.name == request.finding.name
+      and record.state is :arrived | :lost | :handled
       and record.findings.last() is some(signed)
       and signed.finding == request.finding
       and signed.by == request.by
