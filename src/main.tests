@@ -1,5 +1,6 @@
 // These tests run the real main on a simulated machine.
 import json
+import random
 import tasks
 import server/scenarios {
   Checkpoint, CommandResult, OutgoingCall, mail_relay_address, power_loss, remove_file, run_command,
@@ -1757,16 +1758,31 @@ fn expect_as_modeled(move: Move, edit model: ModelDay, other: ModelDay) {
   }
 }
 
-test "over any series of commands, open and the mail agree with a plain model" (
-  first: (Fees, Listings, RelayMood),
-  moves: [Move; 12],
-) {
+fn pick<T: Copy + Owned>(edit rng: random.Rng, choices: [T]) -> T {
+  choices[rng.below(choices.size)]
+}
+
+// Generated values lean toward the first choice of each, and seldom get a notice very far.
+fn draw_move(edit rng: random.Rng) -> Move {
+  step: Step = match rng.below(8) {
+    0..=2 => :send(
+      pick<Fees>(edit rng, ["555", "555", "556", "500", "055", "000"]),
+      pick<Listings>(edit rng, ["aab", "abu", "bba", "aaa"]),
+      pick<RelayMood>(edit rng, [:willing, :deferring, :down, :down, :dropping, :dropping]),
+    )
+    3..=6 => :settle(pick(edit rng, Person.all), rng.below(5) == 0, pick(edit rng, Finding.all))
+    else => :post(rng.below(3) == 0)
+  }
+
+  Move { day: pick<EitherDay>(edit rng, [6, 7]), step, is_returned_again: rng.below(6) == 0 }
+}
+
+test "over any series of commands, open and the mail agree with a plain model" {
+  var rng = random.new(each(0..120))
   in_back_office(() => {
     var sixth = ModelDay {}, seventh = ModelDay {}
-    start = Move { day: 7, step: :send(first.0, first.1, first.2), is_returned_again: false }
-    expect_as_modeled(start, edit seventh, sixth)
-
-    for move in moves {
+    for _ in 0..50 {
+      move = draw_move(edit rng)
       if move.day == 6 {
         expect_as_modeled(move, edit sixth, seventh)
       } else {
