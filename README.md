@@ -1,7 +1,8 @@
 # notices
 
 Emails each customer of a credit union one notice of the day's returned checks, with the reasons
-and fees. It's safe to rerun after a dropped connection or a crash: nobody gets a notice twice.
+and fees. It's safe to rerun after a dropped connection or a crash: nobody gets a notice twice. It
+also prints letters for those whom email can't reach, and follows every notice until it's closed.
 
 ## Running it
 
@@ -24,13 +25,14 @@ Each file has to end with a line break, or it's refused as one that may have bee
 between two rows can't be seen: checks after it are in no notice or list, and accounts after it count
 as not being in the customers file.
 
-To read the notices without sending them, or to print one for the post:
+To read the notices without sending or recording them:
 
     out/main preview --day 2027-01-07 --returns returns.csv --customers customers.csv \
       --union "Elm Credit Union"
 
 To send them, make a records folder once, and use the same one for every run. It's all that stops a
-second notice, so don't edit it or restore an older copy. It holds account numbers.
+second notice, so don't edit it or restore an older copy. It holds account numbers, names and
+addresses.
 
     mkdir -m 700 records
     out/main send --day 2027-01-07 --returns returns.csv --customers customers.csv \
@@ -55,11 +57,58 @@ The relay has to offer STARTTLS, unless you pass `--no-tls`. If its certificate 
 own authority, name that authority's PEM file in `SSL_CERT_FILE`. `send --help` has the other
 options, and NOTES.md has the rules for unusual cases.
 
+### Following notices to their end
+
+"Nothing left to send" is only about one day's email. These three commands deal with the rest. They
+need neither input file, since they go by the notices that were saved by each day's latest `send`
+that wasn't refused. Like `send`, they exit with 2 if the records are missing, busy or damaged.
+
+    out/main open --records records
+
+lists every day's notices that are neither sent nor closed. It exits with 1, or says "Nothing is
+open." and exits with 0.
+
+    2027-01-07 Customer C2, Bo Diaz: needs a letter, 1 check, fees $15.00
+
+| Standing | What to do |
+|-|-|
+| not sent yet | Rerun that day's `send` |
+| fate unknown | Look for it in the relay's log, and `settle` it as `arrived` or `lost` |
+| needs a letter | `post` it. Or correct the address and rerun `send`, unless its email was lost |
+| not in the customers file | Correct the file and rerun `send`, or deal with it by hand |
+
+To clear a day that was run by mistake, rerun it with its own returns, or with a file of no rows.
+
+    out/main settle --day 2027-01-07 --customer C1 --as lost --by "Jo Park" --records records
+
+records a finding, with the name and the time. For an unlisted account, pass `--account NUMBER` in
+place of `--customer`. `arrived` closes a notice of unknown fate, and `lost` leaves it open, to get a
+letter. `handled` closes any other open notice, which the office has dealt with by hand. Repeating a
+notice's latest finding changes nothing, and anything else is refused with exit code 2.
+
+    out/main post --day 2027-01-07 --union "Elm Credit Union" --records records > letters.txt
+
+prints the day's letters, with a form feed between two, for customers who have no address or whose
+email was lost. Each is recorded as posted, which closes it, before it's printed. So if the run or
+the printer fails, add `--reprint`, which prints all of the day's posted letters and changes nothing.
+Use `post`, and not `preview`, for a letter that you'll mail, or a rerun may email it too.
+
+A closed or lost notice is never emailed, and a rerun can't change or move its checks. `send` counts
+the closed ones in its first line, and lists the lost ones among the customers without an address.
+
+**A day that was last run by an earlier release has no saved notices.** `open`, `arrived` and `lost`
+go by its records alone, without names. So there `open` misses every notice that has no record:
+customers with a blank or malformed address, unlisted accounts, and notices that were never tried or
+whose tries all ended before the body. It may also list a refused notice that has since been
+corrected. Rerun that day's `send` to save its notices, which `post` and `handled` need. That also
+emails any that are due, even one that you've since posted by hand, so leave that address blank, and
+then record the notice as `handled`.
+
 ### Returns that repeat another day's
 
 The returns file has no date, so `send` compares it with each other day that has a notice that may
-have gone: one that's recorded as started, sent or uncertain. It refuses the file, with exit code 2
-and the latest such day, if either is true:
+have gone: one that's recorded as started, sent, uncertain, lost or closed. It refuses the file, with
+exit code 2 and the latest such day, if either is true:
 - The file has exactly the same returns as one that was run under that day, however long ago, and at
   least one of the checks in that day's notices that may have gone.
 - That day is at most 14 days before or after `--day`, and the file has more than half of the checks
@@ -68,6 +117,7 @@ and the latest such day, if either is true:
 
 So if you gave the wrong `--day` and nothing went, just run the right one. If the same checks really
 have come back, pass `--returned-again`, and keep passing it until one of the day's notices has gone.
+`post` and `handled` are refused just when a rerun of their day would be, and take the same option.
 
 These repeats still get through, and give their customers a second notice:
 - A file that has half or fewer of the other day's checks, even if it has nothing else. A check
@@ -96,13 +146,13 @@ client. They take Stet's own libraries as given.
 **Nobody is told twice**
 - A body goes to the relay only after its notice has been recorded as started.
 - A notice is recorded as sent only after the SMTP client has read the relay's acceptance.
-- A run tries each customer at most once. It doesn't send a notice that's recorded as started, sent
-  or uncertain, or replace that record. One that it started is released for another try only if its
-  end never left, or the relay refused it.
+- A run tries each customer at most once. It doesn't send a notice that's recorded as started, sent,
+  uncertain, lost or closed, or replace that record. One that it started is released for another try
+  only if its end never left, or the relay refused it.
 - A record counts as saved only once it has been durably written, as JSON that means that record,
-  to its customer's file for that day. A run reads every such file before it sends, or else stops.
+  to its notice's file for that day. A run reads every such file before it sends, or else stops.
   That the disk keeps them through a crash, that a file's name is the same from run to run and
-  differs between customers, and that two runs can't overlap, are only tested. That no customer has
+  differs between notices, and that two runs can't overlap, are only tested. That no notice has
   two records is checked on every run.
 - A rerun's files pass their check if, and only if, they give each notice that may have gone the
   same checks as before. Nothing is sent unless they pass.
@@ -112,28 +162,45 @@ client. They take Stet's own libraries as given.
   by the rule above, unless they're empty, `--returned-again` is given, or they've been run under
   this day and one of its notices may have gone. The records that the rule needs are all read, or
   else the run stops.
-- Returns are refused as a repeat only for another day that meets the rule, so never for one on which
-  no notice can have gone. A run that's refused doesn't mark them as its day's.
+- Returns are refused as a repeat only for another day that meets the rule, so never unless they
+  share a check with one of its notices that may have gone. A run that's refused doesn't mark them as
+  its day's.
+- `post` and `handled` put all of their day's saved checks through that same comparison first.
 - Returns are known to have been run under a day by a marker in its folder. That a run leaves one,
   that it matches just the same returns, and that a refusal names the latest day, are only tested.
 
 **What the operator is told**
-- Each notice is either counted as sent, or in exactly one of the report's three lists. The lists of
-  unknown fates and of customers without an address print every check of each notice. What a
-  check's line says, the printed counts of notices sent, and that nothing is printed twice or under
-  the wrong heading, are only tested.
-- A notice is listed as without an address only if it can't have gone, and its account is unlisted,
-  its address isn't one, or a refusal of that very address is recorded. One is recorded only for a
-  5xx reply to the recipient whose status starts with 5.1 or 5.2. Which of those statuses count is
-  only tested.
+- Each notice is counted as sent, counted as closed, or in exactly one of the report's three lists.
+  The lists of unknown fates and of customers without an address print every check of each notice.
+  What a check's line says, the printed counts of notices sent and closed, and that nothing is
+  printed twice or under the wrong heading, are only tested.
+- A notice is listed as without an address only if it's recorded as lost, or else it can't have gone
+  and its account is unlisted, its address isn't one, or a refusal of that very address is recorded.
+  One is recorded only for a 5xx reply to the recipient whose status starts with 5.1 or 5.2. Which of
+  those statuses count is only tested.
 - A `send` that gets as far as its report says "Nothing left to send" and exits with 0 if no notice
   is due. Otherwise it gives the number that are due, which leaves out those of unknown fate, says
   to run again, and exits with 1.
 
+**Every notice is followed to its end**
+- `send` durably saves all of its notices before it mails any, and only once its files have passed
+  both checks. The other commands read just those notices back, or else stop. That they agree with
+  the day's records is checked on every run.
+- `open` reads every day in the folder, and prints an entry with the day and the addressee for each
+  notice that's neither sent nor closed. It exits with 0 just when there's no entry. The order, the
+  rest of each entry, the count, and that it prints no others, are only tested.
+- `settle` records `arrived` or `lost` only for a notice of unknown fate, and `handled` only for
+  another that's open, with that notice's checks and the person's name. Repeating the latest finding
+  saves nothing, and no finding that fits is refused as not fitting. Which finding is the latest, its
+  time, and that earlier ones are kept, are only tested.
+- `post` records a letter only for a customer whose email can't have gone, or is recorded as lost. It
+  prints a letter only after it's recorded as posted, and one that finishes has printed every letter
+  that's needed. A reprint saves no record. That no letter is printed twice in a run is only tested.
+
 The compiler also checks that a started notice is always handed on to be recorded as sent, released
 or uncertain. If that record can't be written, the notice stays started, and is listed as unknown.
-It checks too that no other code sends a body or writes a record, and that `preview` sends and
-saves nothing.
+It checks too that only `send` sends a body or saves notices, that only `send`, `settle` and `post`
+write a record, and that `preview` sends and saves nothing.
 
 ## What's only tested
 
@@ -144,4 +211,5 @@ that a run gets to the end when the disk and the relay work.
 The tests kill the program, cut the power and fail the disk as it sends, and as it retries a body
 that the relay refused. They run several copies at once, try each kind of reply at each stage of
 SMTP, with and without pipelining, and run the built program against a relay that drops connections
-in place of each reply.
+in place of each reply. They also kill, cut the power and fail the disk as `settle` and `post` run, race
+those against `send`, and check long series of all four commands against a plain model.
