@@ -185,7 +185,7 @@ client. They take Stet's own libraries as given.
 **Every notice is followed to its end**
 - `send` durably saves all of its notices before it mails any, and only once its files have passed
   both checks. The other commands read just those notices back, or else stop. That they agree with
-  the day's records is checked on every run.
+  the day's records is checked each time they're read.
 - `open` reads every day in the folder, and prints an entry with the day and the addressee for each
   notice that's neither sent nor closed. It exits with 0 just when there's no entry. The order, the
   rest of each entry, the count, and that it prints no others, are only tested.
@@ -211,5 +211,5 @@ that a run gets to the end when the disk and the relay work.
 The tests kill the program, cut the power and fail the disk as it sends, and as it retries a body
 that the relay refused. They run several copies at once, try each kind of reply at each stage of
 SMTP, with and without pipelining, and run the built program against a relay that drops connections
-in place of each reply. They also kill, cut the power and fail the disk as `settle` and `post` run, race
-those against `send`, and check long series of all four commands against a plain model.
+in place of each reply. They also kill, cut the power and fail the disk as `settle` and `post` run,
+race those against `send`, and check long series of all four commands against a plain model.

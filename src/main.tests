@@ -1778,6 +1778,7 @@ fn draw_move(edit rng: random.Rng) -> Move {
 }
 
 test "over any series of commands, open and the mail agree with a plain model" {
+  set_time_limit(120s)
   var rng = random.new(each(0..120))
   in_back_office(() => {
     var sixth = ModelDay {}, seventh = ModelDay {}

@@ -17,6 +17,7 @@ pub fn run(root: Path, request: Request, is_returned_again: Bool) {
 
   // Letters come only from the day that was read, once it has passed as a rerun would.
   claim days.read.calls.size <= 1 and print_letters.calls.size <= 1
+  claim if succeeds { print_letters returned _ }
   claim before record_folder.Folder.into_day(_, date) { date == request.date }
   claim before print_letters(day, asked) {
     asked == request
@@ -107,5 +108,7 @@ fn is_wanted(notice: Notice, ledger: Ledger, request: Request) -> Bool {
 }
 
 fn print_letter(notice: Notice, request: Request) {
+  claim Console.print(notice.printout(request.date, request.union_name)) called
+
   Console.print(notice.printout(request.date, request.union_name))
 }
