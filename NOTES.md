@@ -1,9 +1,9 @@
 # Notes
 
 ## Open questions
-- **Should a finding that was made by mistake be able to be taken back?** It can't be now. A notice
-  that's wrongly recorded as `arrived` or `handled` is gone from `open` for good, and a `lost` one
-  whose email turns up can only be closed as `handled`.
+- **Should `lost` be able to be taken back once its letter is posted?** It's refused for now, though
+  it's still the latest finding. The notice would be both emailed and posted with no `lost` to allow
+  it, against rules 2 and 12, and recording `lost` afresh would post a second letter.
 
 ## Rules that must always hold
 1. The fee total in a notice equals the sum of the fees on its lines.
@@ -21,9 +21,11 @@
 11. A notice stays in `open` until it's sent, closed, or corrected out of its day's files.
 12. No notice is both emailed and posted, unless a person has recorded its email as lost.
 13. A letter is printed only after it's recorded as posted.
-14. A closed or lost notice counts as one that may have gone. It's never emailed, and no rerun changes
-    its checks or moves them to another notice.
+14. While a notice is closed or lost, it counts as one that may have gone. It isn't emailed, and no
+    rerun changes its checks or moves them to another notice.
 15. A file never repeats a day if it has none of the checks in that day's notices that may have gone.
+16. No finding is ever erased: the record keeps who made it, and who took it back.
+17. Taking back a finding changes no other notice's record.
 
 ## Other rules
 - The inputs are two CSV files: the day's returns, and a list of whose each account is.
@@ -60,14 +62,20 @@
   Other corrections are taken up.
 - So an unlisted account can't be added to a notice that may have gone. Its checks stay in the list,
   and that day's other notices go only with the account left out of the customers file.
-- Likewise, once an unlisted account is handled, that day's reruns have to leave it unlisted.
+- Likewise, while an unlisted account is handled, that day's reruns have to leave it unlisted.
 - A run that's refused as a repeat makes no difference to any later run.
 - Another day's record that can't be read stops the run, if the comparison needs it. A file with no
   returns repeats nothing, so it needs none.
 - A second run of any command on the same records folder is refused while the first is going.
 - Posting isn't a finding, so `lost` can still be repeated once its letter is posted. A notice keeps
   every finding, each with the name and time that it was first recorded with.
-- `arrived` and `lost` are never refused as a repeat. `post` is, even with `--reprint` or no letters.
+- `settle --undo` takes back only a notice's latest finding that hasn't been taken back. So unlike
+  `--as`, it's refused if it's run a second time.
+- Taking back `handled` leaves a notice whose email was lost as lost, so it still isn't emailed.
+- A day whose only notices that may have gone were handled, and have all been taken back, is again
+  one on which nothing has gone. It holds up no other day, and its reruns are compared afresh.
+- `arrived`, `lost` and `--undo` are never refused as a repeat of another day's returns, and ignore
+  `--returned-again`. `post` is, even with `--reprint` or no letters.
 - A reprint has the name from the day's latest `send`, and the `--union` that it's given.
 - A damaged record on any day stops `open`, which then lists nothing. So do saved notices that are
   damaged, or that disagree with their day's records, until that day's `send` is rerun.
