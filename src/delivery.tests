@@ -1,4 +1,4 @@
-import ./ledger { NotSaved, Record }
+import ./ledger { NotSaved, Record, SignedFinding, TakenBack }
 
 data WillingRelay {}
 
@@ -110,4 +110,28 @@ test "a notice isn't sent again if its acceptance can't be recorded" {
 
   expect send_all(edit ledger, letters()) == Run { sent: 1 }
   expect bodies_sent() == ["C1", "C2"]
+}
+
+test "whatever comes of a try, it keeps the findings that were taken back and no earlier trouble" {
+  signed = SignedFinding { finding: :handled, by: "Jo", at: Moment.epoch() }
+  had = Record {
+    id: "C1",
+    address: "old@example.com",
+    checks: [],
+    state: each(:released, :address_refused),
+    detail: "550",
+    at: Moment.epoch(),
+    taken_back: [TakenBack { signed, by: "Al", at: Moment.epoch() }],
+  }
+
+  var ledger = Ledger.new([had])
+  if each(false, true) { ledger.forget_refusals() }
+  Relay.offer.answer_next(each(:ready, :address_refused("552")))
+  Relay.send_body.answer_next(each(:accepted, :not_taken("451"), :unknown("dropped")))
+  _ = send_all(edit ledger, letters()[..1])
+
+  expect Records.save called
+  expect before Records.save(record) {
+    record.taken_back == had.taken_back and record.address != had.address and record.detail != "550"
+  }
 }

@@ -32,6 +32,9 @@ pub table Finding | state: State {
 
 pub data SignedFinding { finding: Finding, by: Id, at: Moment }
 
+// A finding that no longer counts, with who took it back and when.
+pub data TakenBack { signed: SignedFinding, by: Id, at: Moment }
+
 pub data Record {
   id: Id,  // The customer's id, or the number of an account that's unlisted.
   is_unlisted: Bool = false,
@@ -40,7 +43,8 @@ pub data Record {
   state: State,
   detail: Text = "",  // What went wrong, if anything did.
   at: Moment,
-  findings: List<SignedFinding> = [],  // The latest is last.
+  findings: List<SignedFinding> = [],  // Those that still count. The latest is last.
+  taken_back: List<TakenBack> = [],
 }
 
 pub Record is Json {
@@ -91,11 +95,17 @@ pub fn Ledger.forget_refusals(edit self) {
 
   // The refusals go, and every other record stays as it was.
   claim every owner: Owner {
-    had = (old @records).get(owner)
-    @records.get(owner) == if had?.state is some(:address_refused) { none } else { had }
+    @records.get(owner) == (old @records).get(owner).map(had => without_refusal(had))
   }
 
-  @records.retain((_, record) => record.state is not :address_refused)
+  for _, edit record in @records {
+    if record.state is :address_refused { record.state = :released }
+  }
+}
+
+// The rest of the record stays, since it may have findings.
+pub spec fn without_refusal(record: Record) -> Record {
+  if record.state is :address_refused { Record { ..record, state: :released } } else { record }
 }
 
 // A notice that's recorded as started, and still has to be recorded as having ended.
@@ -106,7 +116,9 @@ pub type Ending = sent | released(why: Text) | uncertain(why: Text)
 pub fn Ledger.start(edit self, customer: Id, address: Str, checks: [Check]) -> Started {
   proved require not @may_have_gone(:customer(customer))
 
-  record = Record { id: customer, address, checks, state: :started, at: Clock.now() }
+  at = Clock.now()
+  next = @next_record(:customer(customer), checks, :started, at)
+  record = Record { ..next, address, detail: "", at }
   @save(record)
   Started { record }
 }
@@ -130,14 +142,9 @@ pub fn Ledger.record_refused_address(
 ) {
   proved require not @may_have_gone(:customer(customer))
 
-  @save(Record {
-    id: customer,
-    address,
-    checks,
-    state: :address_refused,
-    detail: why,
-    at: Clock.now(),
-  })
+  at = Clock.now()
+  next = @next_record(:customer(customer), checks, :address_refused, at)
+  @save(Record { ..next, address, detail: why, at })
 }
 
 pub fn Ledger.latest_finding(self, owner: Owner) -> Finding? {

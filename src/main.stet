@@ -9,7 +9,7 @@ import ./cells { Id }
 import ./customers { Owner }
 import ./days
 import ./delivery
-import ./ledger { Finding, Ledger, NotSaved, Records }
+import ./ledger { Finding, Ledger, NotSaved, Records, without_refusal }
 import ./letters { Letterhead, due_letters, is_letter_for }
 import ./notices { Notice }
 import ./open_list
@@ -208,10 +208,13 @@ fn send_notices(inputs: Inputs, send: Send) -> u8 {
   // The sending starts from the saved records, less any refusals that the operator wants retried.
   claim before delivery.send_all(ledger, _) {
     any record_folder.DayFolder.load(_) returned saved {
-      (every _, record in ledger.records { saved.has(record) }) and every record in saved {
-        is_retried = send.retry_refused and record.state is :address_refused
-        ledger.records.get(record.owner()) == if is_retried { none } else { some(record) }
-      }
+      (every owner, _ in ledger.records {
+        any record in saved { record.owner() == owner }
+      })
+        and every record in saved {
+          ledger.records.get(record.owner())
+            == if send.retry_refused { without_refusal(record) } else { record }
+        }
     }
   }
 
