@@ -170,6 +170,28 @@ pub fn Ledger.record_finding(edit self, owner: Owner, checks: [Check], finding: 
   @save(Record { ..record, findings: record.findings + [signed] })
 }
 
+// `lost` has to stay once its letter is posted, or recording it afresh would post a second one.
+pub fn Ledger.can_take_back(self, owner: Owner, finding: Finding) -> Bool {
+  @latest_finding(owner) == finding and @records.get(owner)?.state == finding.state
+}
+
+pub fn Ledger.take_back(edit self, owner: Owner, finding: Finding, by: Id) {
+  proved require @can_take_back(owner, finding)
+
+  var record = copy @records.get(owner) else panic("only a record has findings")
+  signed = record.findings.pop() else panic("it has a latest finding")
+  record.taken_back.push(TakenBack { signed, by, at: Clock.now() })
+  record.state = match finding {
+    // A finding keeps the email's detail, which `started` never has and `uncertain` always does.
+    :arrived | :lost => if record.detail.is_empty() { :started } else { :uncertain }
+
+    // The only finding that can come before it is `lost`. Any refusal of the address is forgotten.
+    :handled => if record.findings.is_empty() { :released } else { :lost }
+  }
+
+  @save(record)
+}
+
 pub fn Ledger.record_posted(edit self, owner: Owner, checks: [Check]) {
   proved require @can_go_by_hand(owner)
   claim every other: Owner {

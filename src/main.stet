@@ -20,14 +20,23 @@ import ./report { Report }
 import ./reruns
 import ./returns
 import ./settling
+import ./undoing
 
 // The rules about sending are claims of these functions, so nothing may go around them.
 claim never uses smtp.Client.write_data except [Relay.send_body]
 claim never uses smtp.Client.end_data except [Relay.send_body]
 claim never uses Relay.send_body except [delivery.send_one]
-claim never uses Records.save except [delivery.send_one, settling.settle, posting.print_letters]
+
+claim never uses Records.save except [
+  delivery.send_one,
+  settling.settle,
+  undoing.take_back,
+  posting.print_letters,
+]
+
 claim never uses posting.print_letters except [posting.run]
 claim never uses settling.settle except [settling.run]
+claim never uses undoing.take_back except [undoing.run]
 claim never uses delivery.send_one except [delivery.send_all]
 claim never uses delivery.send_all except [send_notices]
 claim never uses record_folder.DayFolder.save_notices except [send_notices]
@@ -80,8 +89,9 @@ data Open {
 data Settle {
   customer: Id?,         // whose notice it is
   account: Id?,          // in place of --customer, an account that isn't in the customers file
-  finding: Finding,      // arrived or lost if its fate is unknown, and otherwise handled
-  by: Id,                // whose finding it is
+  finding: Finding?,     // arrived or lost if its fate is unknown, and otherwise handled
+  undo: Finding?,        // in place of --as, the notice's latest finding, to take it back
+  by: Id,                // whose finding it is, or who takes it back
   records: cli.File,     // the folder that send uses
   returned_again: Bool,  // as for send
 }
@@ -90,6 +100,7 @@ Settle is cli.Cli {
   customer as "--customer ID",
   account as "--account NUMBER",
   finding as "--as FINDING",
+  undo as "--undo FINDING",
   by as "--by NAME",
   records as "--records FOLDER"
 }
@@ -325,7 +336,12 @@ fn Settle.request(self, date: time.Date) -> settling.Request {
     else => fail Problem { message: "settle takes either --customer or --account (see --help)" }
   }
 
-  settling.Request { date, owner, finding: @finding, by: @by }
+  finding = match (@finding, @undo) {
+    (some(named), none) | (none, some(named)) => named
+    else => fail Problem { message: "settle takes either --as or --undo (see --help)" }
+  }
+
+  settling.Request { date, owner, finding, by: @by }
 }
 
 fn run(options: Options) -> u8 {
@@ -338,7 +354,12 @@ fn run(options: Options) -> u8 {
     :open(open) => open_list.run(open.records.path())
     :settle(settle) => {
       request = settle.request(options.day else fail missing("--day"))
-      settling.run(settle.records.path(), request, settle.returned_again)
+      if settle.undo is none {
+        settling.run(settle.records.path(), request, settle.returned_again)
+      } else {
+        undoing.run(settle.records.path(), request)
+      }
+
       0
     }
     :post(post) => {
@@ -366,6 +387,7 @@ fn main() -> u8 {
       record_folder.Unusable(problem) => "{problem}"
       reruns.NoticeChanged(problem) => "{problem}"
       settling.Refused(problem) => "{problem}"
+      undoing.Refused(problem) => "{problem}"
       days.NoSavedNotices(problem) => "{problem}"
       NotSaved(problem) => "{problem}"
       io.Error(error) => Text(error.unquoted())

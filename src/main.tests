@@ -1572,6 +1572,248 @@ test "operators who send, post and settle at the same time tell a customer once 
   })
 }
 
+fn run_undo(whose: Str, finding: Str, day: Str = "2027-01-07", by: Str = "Al") -> CommandResult {
+  run_command("settle --day {day} {whose} --undo {finding} --by {by} --records records")
+}
+
+fn taken_back(addressee: Str, finding: Str, day: Str = "2027-01-07") -> CommandResult {
+  CommandResult { stdout: "{day} {addressee}: {finding} is taken back.\n" }
+}
+
+// This is how the release before --undo left a record that it had settled.
+fn old_settled(record: Str, finding: Str, day: Str = "2027-01-07") -> Text {
+  at = "\"at\":\"{day}T08:00:00.123456Z\""
+  signed = "\{\"finding\":\"{finding}\",\"by\":\"Back office\",{at}}"
+  "\{{record},\"state\":\"{finding}\",{at},\"findings\":[{signed}]}\n"
+}
+
+// The 7th's notices are all closed, and the 6th's is lost.
+fn with_old_findings(scene: fn()) {
+  dropped = `,"detail":"the relay dropped the connection"`
+  with_each_standing(() => {
+    write_file("returns.csv", "account,check,amount,reason,fee\n90009999,300,75.00,A,25.00\n")
+    expect run_command(send_command("2027-01-06")).exit_code == 0
+    write_file("returns.csv", mixed_returns)
+
+    dee = `"customer":"C9","address":"dee@example.com","checks":[{"account":"90009999",`
+      + `"number":"300","amount":75.00,"reason":"A","fee":25.00}]`
+    write_file(dees_file, old_settled(dee + dropped, "lost", "2027-01-06"))
+
+    ann = `"customer":"C1","address":"ann@example.com","checks":[{"account":"10001111",`
+      + `"number":"501","amount":1200.00,"reason":"A","fee":25.00}]`
+    bo = `"customer":"C2","address":"","checks":[{"account":"20002222","number":"77",`
+      + `"amount":80.10,"reason":"D","fee":15.00},{"account":"20002222","number":"78",`
+      + `"amount":19.90,"reason":"A","fee":25.00}]`
+    cy = `"customer":"C10","address":"","checks":[{"account":"30003333","number":"9",`
+      + `"amount":40.00,"reason":"A","fee":25.00}]`
+    unlisted = `"customer":"40004444","is_unlisted":true,"address":"","checks":[{"account":`
+      + `"40004444","number":"12","amount":5.00,"reason":"D","fee":10.00}]`
+    for (name, record) in [
+      ("d3d0b75c0ae546a27ab04f7a08643e28", old_settled(ann + dropped, "arrived")),
+      ("9f20eb05ddb7ceaae6f846148d325ed4", old_settled(bo, "handled")),
+      ("9357c1aaab9d15fe95c5c9640a4d64fe", old_settled(cy, "handled")),
+      ("account-2258c2072afd7e6c4efc3f1322b26dd9", old_settled(unlisted, "handled")),
+    ] {
+      write_file("records/2027-01-07/{name}.json", record)
+    }
+
+    scene()
+  })
+}
+
+test "findings that an earlier release recorded are taken back, and their notices are open again" {
+  with_old_findings(() => {
+    expect run_undo("--customer C1", "arrived") == taken_back("Customer C1, Ann Lee", "arrived")
+    expect run_undo("--customer C9", "lost", "2027-01-06")
+      == taken_back("Customer C9, Dee Fox", "lost", "2027-01-06")
+    expect run_undo("--customer C10", "handled") == taken_back("Customer C10, Cy Park", "handled")
+    expect run_undo("--account 40004444", "handled") == taken_back("Account 40004444", "handled")
+    expect run_undo("--customer C2", "arrived") == stopped_by(
+      "can't take back arrived from customer C2's notice for 2027-01-07: its latest finding is handled"
+    )
+
+    expect run_open() == CommandResult {
+      exit_code: 1,
+      stdout: """
+        2027-01-06 Customer C9, Dee Fox: fate unknown, 1 check, fees $25.00
+            To dee@example.com at 2027-01-06T08:00:00.123456Z, message 345a79bb7588408d48237d5c497c0c21
+        2027-01-07 Customer C1, Ann Lee: fate unknown, 1 check, fees $25.00
+            To ann@example.com at 2027-01-07T08:00:00.123456Z, message d3d0b75c0ae546a27ab04f7a08643e28
+        2027-01-07 Customer C10, Cy Park: not sent yet, 1 check, fees $25.00
+        2027-01-07 Account 40004444: not in the customers file, 1 check, fees $10.00
+
+        4 notices open.
+
+        """,
+    }
+
+    expect run_settle("--customer C1", "arrived") == recorded("Customer C1, Ann Lee", "arrived")
+    expect send_with_relay_down("2027-01-07") == CommandResult {
+      exit_code: 1,
+      stdout: """
+        Notices for 2027-01-07: 0 sent now, 0 sent earlier, 2 closed.
+
+        Customers without an address:
+          Account 40004444: it isn't in the customers file
+            Account 40004444, check 12, $5.00, fee $10.00: The account is closed
+
+        Not sent yet:
+          Customer C10, Cy Park: couldn't connect to the relay: connection refused
+
+        1 notice left to send. Run the command again.
+
+        """,
+    }
+  })
+}
+
+test "a notice is in doubt just as it was once arrived or lost is taken back" {
+  finding = each("arrived", "lost")
+  in_back_office(() => {
+    // One run ends while it's sending, and the other sees the connection drop.
+    command = send_command()
+    set_peer("relay", each(:stall, :drop))
+    _ = start_command(command)
+    wait(5s)
+    power_loss()
+    set_peer("relay", :ok)
+    expect run_send().exit_code == 0
+
+    before = (run_open(), run_send())
+    wait(1h)
+    expect run_settle("--customer C1", finding).exit_code == 0
+    expect run_undo("--customer C1", finding).exit_code == 0
+    expect (run_open(), run_send()) == before
+    expect run_post() == no_letters() and mail_counts() == (1, 1)
+  })
+}
+
+test "findings are taken back latest first, and the record keeps who did each and when" {
+  with_each_standing(() => {
+    in_doubt = run_open()
+    expect run_settle("--customer C1", "lost").exit_code == 0
+    lost = run_open()
+    expect run_settle("--customer C1", "handled", by: "Vi").exit_code == 0
+    made = anns_record().findings
+
+    wait(1h)
+    expect run_undo("--customer C1", "handled").exit_code == 0 and run_open() == lost
+    expect run_undo("--customer C1", "lost", by: "Ed").exit_code == 0 and run_open() == in_doubt
+    expect run_settle("--customer C1", "lost", by: "Mo").exit_code == 0 and run_open() == lost
+    expect run_post() == both_letters()
+
+    record = anns_record()
+    expect record.findings is [afresh] and afresh.by == "Mo"
+    expect record.taken_back.map(back => back.signed) == made.reversed()
+    expect record.taken_back.map(back => Text(back.by)) == ["Al", "Ed"]
+    expect record.taken_back.all(back => 1h <= back.at - back.signed.at < 61m)
+  })
+}
+
+test "what can't be taken back is refused, says whose notice it is, and changes nothing" {
+  with_each_standing(() => {
+    expect run_settle("--customer C1", "lost").exit_code == 0
+    expect run_settle("--customer C1", "handled").exit_code == 0
+    expect run_settle("--customer C2", "handled").exit_code == 0
+    expect run_undo("--customer C2", "handled").exit_code == 0
+
+    before = (run_open(), anns_record())
+    for (whose, finding, why) in [
+      ("customer C1", "lost", "its latest finding is handled"),
+      ("customer C2", "handled", "it has no finding to take back"),
+      ("customer C10", "arrived", "it has no finding to take back"),
+      ("account 40004444", "handled", "it has no finding to take back"),
+      ("customer C9", "lost", "there's no such notice on record"),
+      ("account C1", "handled", "there's no such notice on record"),
+    ] {
+      expect run_undo("--{whose}", finding)
+        == stopped_by("can't take back {finding} from {whose}'s notice for 2027-01-07: {why}")
+    }
+
+    for options in ["", "--as handled --undo handled"] {
+      expect run_command(
+        "settle --day 2027-01-07 --customer C1 {options} --by Jo --records records"
+      ) == stopped_by("settle takes either --as or --undo (see --help)")
+    }
+
+    expect (run_open(), anns_record()) == before
+  })
+}
+
+test "lost isn't taken back once its letter is posted, so there's no second letter" {
+  with_each_standing(() => {
+    expect run_settle("--customer C1", "lost").exit_code == 0
+    expect run_post() == both_letters()
+    posted = anns_record()
+    expect run_undo("--customer C1", "lost") == stopped_by(
+      "can't take back lost from customer C1's notice for 2027-01-07: its letter has been posted since"
+    )
+    expect anns_record() == posted
+  })
+}
+
+test "a notice that's no longer handled can be posted, or corrected and emailed" {
+  with_old_findings(() => {
+    for whose in ["--customer C2", "--account 40004444"] {
+      expect run_undo(whose, "handled").exit_code == 0
+    }
+
+    expect run_post() == CommandResult { stdout: letter_to_bo }
+    set_peer("relay", :ok)
+    write_file("customers.csv", "{mixed_customers}40004444,C4,Di,di@example.com\n")
+    expect run_send().exit_code == 0 and mail_to("di@example.com").size == 1
+    expect not run_open().stdout.contains("2027-01-07")
+  })
+}
+
+test "taking back handled forgets a refusal, and the finding outlasts the next ones" {
+  with Mailroom = Script.new([]) {
+    with_scripted_relay(() => {
+      Mailroom.set_recipient_reply("550 5.1.1 no such user")
+      expect send_to_scripted_relay().exit_code == 0
+      expect run_settle("--customer C1", "handled").exit_code == 0
+      expect run_undo("--customer C1", "handled").exit_code == 0
+      expect run_open().stdout.contains("Ann Lee: not sent yet")
+      history = anns_record().taken_back
+
+      expect send_to_scripted_relay().exit_code == 0 and anns_record().state is :address_refused
+      Mailroom.set_recipient_reply("250 ok")
+      expect send_to_scripted_relay(flags: "--retry-refused") == all_sent(now: 2, earlier: 0)
+      expect history.size == 1 and anns_record().taken_back == history
+    })
+  }
+}
+
+test "a finding is taken back on a day that has no saved notices" {
+  finding = each("arrived", "lost")
+  with_each_standing(() => {
+    listed = run_open()
+    expect run_settle("--customer C9", finding, "2027-01-06").exit_code == 0
+    expect run_undo("--customer C9", finding, "2027-01-06")
+      == taken_back("Customer C9", finding, "2027-01-06")
+    expect run_open() == listed
+
+    expect run_settle("--account 40004444", "handled").exit_code == 0
+    remove_file("records/2027-01-07/notices")
+    expect run_undo("--account 40004444", "handled") == taken_back("Account 40004444", "handled")
+  })
+}
+
+test "taking back isn't refused as a repeat, and a day with nothing gone is compared afresh" {
+  in_back_office(() => {
+    try_wrong_day_with_relay_down()
+    expect run_settle("--customer C1", "handled", "2027-01-06").exit_code == 0
+    expect run_send() == refused_as_repeat_of("2027-01-06")
+    expect run_undo("--customer C1", "handled", "2027-01-06").exit_code == 0
+    expect run_send() == all_sent(now: 2, earlier: 0)
+
+    expect run_settle("--customer C1 --returned-again", "handled", "2027-01-06").exit_code == 0
+    expect run_undo("--customer C1", "handled", "2027-01-06").exit_code == 0
+    expect run_command(send_command("2027-01-06")) == refused_as_repeat_of("2027-01-07")
+    expect mail_counts() == (1, 1)
+  })
+}
+
 // A plain model of following notices to their end. Each person has one
 // account and at most one check. They're in the order that `open` gives customers.
 table Person | id: Str | account: Str {
