@@ -1814,6 +1814,32 @@ test "taking back isn't refused as a repeat, and a day with nothing gone is comp
   })
 }
 
+test "a finding is taken back wholly or not at all, whatever fails" {
+  undo = each("--customer C1 --undo arrived", "--account 40004444 --undo handled")
+  with_old_findings(() => {
+    scenarios.check_all_or_nothing(
+      "settle --day 2027-01-07 {undo} --by Al --records records",
+      reads: ["open --records records"],
+      ignored_files: ["records/2027-01-07"],
+    )
+  })
+}
+
+test "of operators who post a letter and take back its lost at the same time, just one does" {
+  with_each_standing(() => {
+    expect run_settle("--customer C1", "lost").exit_code == 0
+    undo = "settle --day 2027-01-07 --customer C1 --undo lost --by Al --records records"
+    commands = [undo, post_command(), undo]
+    results = simulate(only: [], () => tasks.map_index(3, i => run_command(commands[i])))
+
+    printed = results.map(result => result.stdout).join("")
+    undone = printed.count("is taken back")
+    expect printed.count("Dear Ann Lee") + undone == 1
+    expect anns_record().taken_back.size == undone
+    expect anns_record().state == if undone == 1 { ledger.State.uncertain } else { :posted }
+  })
+}
+
 // A plain model of following notices to their end. Each person has one
 // account and at most one check. They're in the order that `open` gives customers.
 table Person | id: Str | account: Str {
@@ -1833,22 +1859,34 @@ type EitherDay = Int where it is 6 | 7
 type Step =
   | send(fees: Fees, listings: Listings, mood: RelayMood)
   | settle(person: Person, is_account: Bool, finding: Finding)
+  | undo(person: Person, is_account: Bool, finding: Finding)
   | post(is_reprint: Bool)
 
 data Move { day: EitherDay, step: Step, is_returned_again: Bool }
 
 type Progress = waiting | sent | unknown | lost | posted | settled
 
+data Found { finding: Finding, progress_before: Progress }
+
 data Tracked {
   person: Person,
   fee: Int,
   listing: u8,
   progress: Progress = :waiting,
-  latest: Finding? = none,
+  findings: List<Found> = [],
   was_emailed: Bool = false,
 }
 
-data ModelDay { is_run: Bool = false, files: List<Text> = [], notices: List<Tracked> = [] }
+data ModelDay {
+  is_run: Bool = false,
+  files: List<Text> = [],
+  notices: List<Tracked> = [],
+  undone: List<(Owner, Finding)> = [],
+}
+
+fn Person.owner(self, is_account: Bool) -> Owner {
+  if is_account { :unlisted(@account) } else { :customer(@id) }
+}
 
 fn Tracked.is_unlisted(self) -> Bool { @listing == 'u' }
 
@@ -1901,7 +1939,7 @@ fn ModelDay.send(edit self, fees: Str, listings: Str, mood: RelayMood) -> Bool {
     }
   }
 
-  self = ModelDay { is_run: true, files: @files + [Text(fees)], notices }
+  self = ModelDay { ..self, is_run: true, files: @files + [Text(fees)], notices }
   true
 }
 
@@ -1910,12 +1948,24 @@ fn ModelDay.settle(edit self, person: Person, is_account: Bool, finding: Finding
   edit notice = @notices.first_where(
     had => had.person == person and had.is_unlisted() == is_account
   ) else return none
-  if notice.latest == finding { return notice.addressee() }
+  if notice.findings.last()?.finding == finding { return notice.addressee() }
   standing = try notice.standing()
   if (standing == "fate unknown") == (finding is :handled) { return none }
 
+  notice.findings.push(Found { finding, progress_before: notice.progress })
   notice.progress = if finding is :lost { :lost } else { :settled }
-  notice.latest = finding
+  notice.addressee()
+}
+
+// Returns whose notice it is, or none if the finding can't be taken back.
+fn ModelDay.undo(edit self, person: Person, is_account: Bool, finding: Finding) -> Text? {
+  edit notice = @notices.first_where(
+    had => had.person == person and had.is_unlisted() == is_account
+  ) else return none
+  if notice.findings.last()?.finding != finding or notice.progress is :posted { return none }
+
+  notice.progress = (try notice.findings.pop()).progress_before
+  @undone.push((person.owner(is_account), finding))
   notice.addressee()
 }
 
@@ -1958,6 +2008,22 @@ fn write_model_files(fees: Str, listings: Str) {
   write_file("customers.csv", listed)
 }
 
+// Every record that there is in the model's world, by its day and owner.
+fn model_records() -> Map<(Int, Owner), ledger.Record> {
+  var records = Map<(Int, Owner), ledger.Record>()
+  for day in [6, 7] {
+    date = time.Date.of(2027, 1, day) else panic("that's a date")
+    for owner in Person.all.flat_map(person => [person.owner(false), person.owner(true)]) {
+      path = "records/{date}/{record_folder.file_name(date, owner)}"
+      if scenarios.read_file(path) is some(text) {
+        records[(day, owner)] = json.decode_saved<ledger.Record>(text)
+      }
+    }
+  }
+
+  records
+}
+
 // Runs the command, and checks it against the model, which it brings up to date.
 fn expect_as_modeled(move: Move, edit model: ModelDay, other: ModelDay) {
   date = date_of(move.day)
@@ -1984,6 +2050,20 @@ fn expect_as_modeled(move: Move, edit model: ModelDay, other: ModelDay) {
       } else {
         expect result.exit_code == 2 and result.stderr.contains(whose)
       }
+    }
+    :undo(person, is_account, finding) => {
+      owner = person.owner(is_account)
+      var unchanged = model_records()
+      result = run_undo("--{owner.in_words()} {flag}", finding.name, date)
+      var now = model_records()
+      if model.undo(person, is_account, finding) is some(addressee) {
+        expect result == taken_back(addressee, finding.name, date)
+        expect now.swap_remove((move.day, owner)) != unchanged.swap_remove((move.day, owner))
+      } else {
+        expect result.exit_code == 2 and result.stderr.contains(owner.in_words())
+      }
+
+      expect now == unchanged
     }
     :post(is_reprint) => {
       result = run_post(if is_reprint { "--reprint {flag}" } else { flag }, date)
@@ -2019,13 +2099,30 @@ fn draw_move(edit rng: random.Rng) -> Move {
   Move { day: pick<EitherDay>(edit rng, [6, 7]), step, is_returned_again: rng.below(6) == 0 }
 }
 
-test "over any series of commands, open and the mail agree with a plain model" {
+// An undo that's drawn blindly would seldom name a finding that the notice has.
+fn draw_undo(edit rng: random.Rng, day: EitherDay, model: ModelDay) -> Move? {
+  notice = try rng.choice(model.notices.filter(had => not had.findings.is_empty()))
+  finding = if rng.below(5) == 0 {
+    pick(edit rng, Finding.all)
+  } else {
+    pick(edit rng, notice.findings).finding
+  }
+
+  step = Step.undo(notice.person, notice.is_unlisted(), finding)
+  Move { day, step, is_returned_again: rng.below(6) == 0 }
+}
+
+test "over any series of commands, open, the mail and the findings agree with a plain model" {
   set_time_limit(120s)
   var rng = random.new(each(0..120))
   in_back_office(() => {
     var sixth = ModelDay {}, seventh = ModelDay {}
-    for _ in 0..50 {
-      move = draw_move(edit rng)
+    for turn in 0..62 {
+      var move = draw_move(edit rng)
+      if turn % 5 == 4 {
+        move = draw_undo(edit rng, move.day, if move.day == 6 { sixth } else { seventh }) else move
+      }
+
       if move.day == 6 {
         expect_as_modeled(move, edit sixth, seventh)
       } else {
@@ -2045,6 +2142,16 @@ test "over any series of commands, open and the mail agree with a plain model" {
         == (sixth.notices + seventh.notices).count(notice => {
           notice.person == person and notice.was_emailed
         })
+    }
+
+    // Every finding that was taken back is still on record, whatever has become of its notice.
+    records = model_records()
+    for (day, model) in [(6, sixth), (7, seventh)] {
+      for (owner, _) in model.undone {
+        expect records.get((day, owner)) is some(record)
+          and record.taken_back.map(back => (owner, back.signed.finding))
+            == model.undone.filter(undone => undone.0 == owner)
+      }
     }
   })
 }

@@ -143,9 +143,17 @@ for address, numbers in customers:
         fees = map(Decimal, re.findall(r"Fee: \$(\S+)", notice))
         assert f"Total fees: ${sum(fees)}" in notice, notice
 
-# The office looks up each notice in doubt in the relay's log, and posts what's left.
-doubts = re.findall(r"Customer (\w+), .*: fate unknown.*\n +To (\S+) at", follow_up("open", exit_code=1))
+still_open = follow_up("open", exit_code=1)
+doubts = re.findall(r"Customer (\w+), .*: fate unknown.*\n +To (\S+) at", still_open)
 assert {address for _, address in doubts} == unacknowledged
+
+# Findings that are made by mistake, and taken back, leave everything as it stood.
+for customer, finding in [("C0", "handled")] + [(customer, "arrived") for customer, _ in doubts]:
+    for option in "--as", "--undo":
+        follow_up("settle", "--day", "2027-01-07", "--customer", customer, option, finding, "--by", "Jo")
+assert follow_up("open", exit_code=1) == still_open
+
+# The office looks up each notice in doubt in the relay's log, and posts what's left.
 for customer, address in doubts:
     finding = "arrived" if inboxes[address] else "lost"
     follow_up("settle", "--day", "2027-01-07", "--customer", customer, "--as", finding, "--by", "Jo")
