@@ -57,6 +57,13 @@ pub fn Record.owner(self) -> Owner {
   if @is_unlisted { :unlisted(@id) } else { :customer(@id) }
 }
 
+// The next record has every finding that this one has, and all that it says about taking any back.
+spec fn keeps_findings(had: Record, next: Record) -> Bool {
+  (every signed in had.findings {
+    next.findings.has(signed) or any back in next.taken_back { back.signed == signed }
+  }) and every back in had.taken_back { next.taken_back.has(back) }
+}
+
 pub port Records {
   // Replaces the notice's record. After `saved`, the new one survives a power cut.
   save(record: Record) keeps within forever -> saved | failed(Text)
@@ -109,7 +116,7 @@ pub spec fn without_refusal(record: Record) -> Record {
 }
 
 // A notice that's recorded as started, and still has to be recorded as having ended.
-pub unique type Started { record: Record } must finish
+pub unique type Started { pub readonly record: Record } must finish
 
 pub type Ending = sent | released(why: Text) | uncertain(why: Text)
 
@@ -124,6 +131,8 @@ pub fn Ledger.start(edit self, customer: Id, address: Str, checks: [Check]) -> S
 }
 
 pub fn Ledger.finish(edit self, take started: Started, ending: Ending) {
+  proved require @records.get(started.record.owner()) == started.record
+
   Started { record } = take started
   at = Clock.now()
   @save(match ending {
@@ -206,12 +215,18 @@ pub fn Ledger.record_posted(edit self, owner: Owner, checks: [Check]) {
 // since an email that didn't go.
 fn Ledger.next_record(self, owner: Owner, checks: [Check], state: State, now: Moment) -> Record {
   claim result.owner() == owner and result.checks == checks and result.state == state
+  claim if @records.get(owner) is some(had) {
+    result.findings == had.findings and result.taken_back == had.taken_back
+  }
 
   if @records.get(owner) is some(had) { return Record { ..had, checks, state } }
   Record { id: owner.id(), is_unlisted: owner is :unlisted(_), address: "", checks, state, at: now }
 }
 
 fn Ledger.save(edit self, record: Record) {
+  // No finding is ever erased.
+  proved require if @records.get(record.owner()) is some(had) { keeps_findings(had, record) }
+
   why: Text = match Records.save(record) {
     :saved => {
       @records[record.owner()] = record

@@ -34,6 +34,7 @@ claim never uses Records.save except [
   posting.print_letters,
 ]
 
+claim never uses Records.save except [Ledger.save]
 claim never uses posting.print_letters except [posting.run]
 claim never uses settling.settle except [settling.run]
 claim never uses undoing.take_back except [undoing.run]
