@@ -86,6 +86,14 @@ place of `--customer`. `arrived` closes a notice of unknown fate, and `lost` lea
 letter. `handled` closes any other open notice, which the office has dealt with by hand. Repeating a
 notice's latest finding changes nothing, and anything else is refused with exit code 2.
 
+    out/main settle --day 2027-01-07 --customer C1 --undo lost --by "Jo Park" --records records
+
+takes back the notice's latest finding, which you have to name. The notice then stands as it did
+before that finding, except that taking back `handled` also forgets a refusal of its address. You can
+then take back the finding before it, or record any afresh. The record keeps the finding, with who
+took it back and when. Any other finding is refused with exit code 2, and so is `lost` once its
+letter has been posted.
+
     out/main post --day 2027-01-07 --union "Elm Credit Union" --records records > letters.txt
 
 prints the day's letters, with a form feed between two, for customers who have no address or whose
@@ -93,11 +101,12 @@ email was lost. Each is recorded as posted, which closes it, before it's printed
 the printer fails, add `--reprint`, which prints all of the day's posted letters and changes nothing.
 Use `post`, and not `preview`, for a letter that you'll mail, or a rerun may email it too.
 
-A closed or lost notice is never emailed, and a rerun can't change or move its checks. `send` counts
-the closed ones in its first line, and lists the lost ones among the customers without an address.
+While a notice is closed or lost, it isn't emailed, and a rerun can't change or move its checks.
+`send` counts the closed ones in its first line, and lists the lost ones among the customers without
+an address.
 
-**A day that was last run by an earlier release has no saved notices.** `open`, `arrived` and `lost`
-go by its records alone, without names. So there `open` misses every notice that has no record:
+**A day that was last run by an earlier release has no saved notices.** `open`, `arrived`, `lost` and
+`--undo` go by its records alone, without names. So there `open` misses every notice with no record:
 customers with a blank or malformed address, unlisted accounts, and notices that were never tried or
 whose tries all ended before the body. It may also list a refused notice that has since been
 corrected. Rerun that day's `send` to save its notices, which `post` and `handled` need. That also
@@ -191,16 +200,27 @@ client. They take Stet's own libraries as given.
   rest of each entry, the count, and that it prints no others, are only tested.
 - `settle` records `arrived` or `lost` only for a notice of unknown fate, and `handled` only for
   another that's open, with that notice's checks and the person's name. Repeating the latest finding
-  saves nothing, and no finding that fits is refused as not fitting. Which finding is the latest, its
-  time, and that earlier ones are kept, are only tested.
+  saves nothing, and no finding that fits is refused as not fitting. Which finding is the latest, and
+  its time, are only tested.
 - `post` records a letter only for a customer whose email can't have gone, or is recorded as lost. It
   prints a letter only after it's recorded as posted, and one that finishes has printed every letter
   that's needed. A reprint saves no record. That no letter is printed twice in a run is only tested.
 
+**A finding can be taken back, and is never erased**
+- No command replaces a record that it has read with one that lacks any of its findings, or who made
+  one or took it back, or when.
+- `--undo` saves one record, which is that notice's, or else refuses and saves none. It takes back
+  just the latest finding, if that's the one named and no letter has been posted since, and records
+  the person's name. The time that it records, and that it's `--undo` that leads here, are only tested.
+- After `arrived` or `lost` is taken back, the notice's fate is unknown, with the same address and
+  time. After `handled`, it's open, and can be emailed only if it has no other finding. That a notice
+  with no other finding can't have gone before it was handled is only tested, as is that `send`
+  gives the same reason for a doubt as it did.
+
 The compiler also checks that a started notice is always handed on to be recorded as sent, released
 or uncertain. If that record can't be written, the notice stays started, and is listed as unknown.
 It checks too that only `send` sends a body or saves notices, that only `send`, `settle` and `post`
-write a record, and that `preview` sends and saves nothing.
+write a record, that `--undo` never compares days, and that `preview` sends and saves nothing.
 
 ## What's only tested
 
@@ -211,5 +231,6 @@ that a run gets to the end when the disk and the relay work.
 The tests kill the program, cut the power and fail the disk as it sends, and as it retries a body
 that the relay refused. They run several copies at once, try each kind of reply at each stage of
 SMTP, with and without pipelining, and run the built program against a relay that drops connections
-in place of each reply. They also kill, cut the power and fail the disk as `settle` and `post` run,
-race those against `send`, and check long series of all four commands against a plain model.
+in place of each reply. They also kill, cut the power and fail the disk as `settle`, `--undo` and
+`post` run, race `settle` and `post` against `send` and `--undo` against `post`, and check long
+series of all of these and `open` against a plain model.
