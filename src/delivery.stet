@@ -98,7 +98,9 @@ pub fn send_all(edit ledger: Ledger, letters: [Letter]) -> Run {
 fn send_one(edit ledger: Ledger, letter: Letter) -> Attempt {
   // A notice that may have gone is left alone, and any other goes at most once.
   claim if (old ledger).may_have_gone(letter.owner()) {
-    Relay.send_body never called and Records.save never called
+    Relay.send_body never called
+      and Records.save never called
+      and identical(ledger.records, (old ledger).records)
   }
 
   claim Relay.send_body.calls.size <= 1
