@@ -74,8 +74,8 @@
 - Taking back `handled` leaves a notice whose email was lost as lost, so it still isn't emailed.
 - A day whose only notices that may have gone were handled, and have all been taken back, is again
   one on which nothing has gone. It holds up no other day, and its reruns are compared afresh.
-- `arrived`, `lost` and `--undo` are never refused as a repeat of another day's returns, and ignore
-  `--returned-again`. `post` is, even with `--reprint` or no letters.
+- `arrived`, `lost` and `--undo` are never refused as a repeat of another day's returns. `post` is, even
+  with `--reprint` or no letters.
 - A reprint has the name from the day's latest `send`, and the `--union` that it's given.
 - A damaged record on any day stops `open`, which then lists nothing. So do saved notices that are
   damaged, or that disagree with their day's records, until that day's `send` is rerun.

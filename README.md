@@ -92,7 +92,8 @@ takes back the notice's latest finding, which you have to name. The notice then 
 before that finding, except that taking back `handled` also forgets a refusal of its address. You can
 then take back the finding before it, or record any afresh. The record keeps the finding, with who
 took it back and when. Any other finding is refused with exit code 2, and so is `lost` once its
-letter has been posted.
+letter has been posted. Don't go back to an earlier release after an `--undo`: it would drop the
+findings that were taken back from any record that it rewrote.
 
     out/main post --day 2027-01-07 --union "Elm Credit Union" --records records > letters.txt
 
@@ -210,8 +211,9 @@ client. They take Stet's own libraries as given.
 - No command replaces a record that it has read with one that lacks any of its findings, or who made
   one or took it back, or when.
 - `--undo` saves one record, which is that notice's, or else refuses and saves none. It takes back
-  just the latest finding, if that's the one named and no letter has been posted since, and records
-  the person's name. The time that it records, and that it's `--undo` that leads here, are only tested.
+  the latest finding just when that's the one named and the notice is still recorded as that, so never
+  once it's sent or posted. It records the person's name. The time that it records, and reading the
+  option, are only tested.
 - After `arrived` or `lost` is taken back, the notice's fate is unknown, with the same address and
   time. After `handled`, it's open, and can be emailed only if it has no other finding. That a notice
   with no other finding can't have gone before it was handled is only tested, as is that `send`
