@@ -141,7 +141,8 @@ These repeats still get through, and give their customers a second notice:
 ## What's proved
 
 The proofs start from the rows of the two files, and end at the calls to the disk and to the SMTP
-client. They take Stet's own libraries as given.
+client. They take Stet's own libraries as given. A notice "may have gone" if it's recorded as
+started, sent, uncertain, lost or closed.
 
 **Who is told what**
 - Notices are made only from files that end with a line break.
@@ -153,25 +154,25 @@ client. They take Stet's own libraries as given.
 - One email is written for each notice that's due, with that notice's own address and text. When it
   goes, the relay is given that one recipient and that body, and the record has that notice's checks.
 
-**Nobody is told twice**
+**Nobody is emailed twice for one day**
 - A body goes to the relay only after its notice has been recorded as started.
 - A notice is recorded as sent only after the SMTP client has read the relay's acceptance.
-- A run tries each customer at most once. It doesn't send a notice that's recorded as started, sent,
-  uncertain, lost or closed, or replace that record. One that it started is released for another try
-  only if its end never left, or the relay refused it.
-- A record counts as saved only once it has been durably written, as JSON that means that record,
-  to its notice's file for that day. A run reads every such file before it sends, or else stops.
+- A `send` tries each customer at most once. It doesn't email a notice that may have gone, or
+  replace its record. One that it started can be tried again only if the end of its body never
+  left, or the relay refused it.
+- A record counts as saved only once it has been durably written to its notice's file. A `send`
+  reads all of the day's records first, or else stops. It can't tell that one has been deleted.
   That the disk keeps them through a crash, that a file's name is the same from run to run and
   differs between notices, and that two runs can't overlap, are only tested. That no notice has
   two records is checked on every run.
-- A rerun's files pass their check if, and only if, they give each notice that may have gone the
-  same checks as before. Nothing is sent unless they pass.
+- A rerun sends nothing if its files would change the checks in a notice that may have gone. No
+  other files are refused for that reason.
 
-**No day's returns go out under another day**
-- Nothing is sent until the returns have been compared with every other day in the records folder,
-  by the rule above, unless they're empty, `--returned-again` is given, or they've been run under
-  this day and one of its notices may have gone. The records that the rule needs are all read, or
-  else the run stops.
+**Returns that repeat another day's are refused,** apart from the repeats above that get through
+- Nothing is sent until the returns have been compared with every other day, by the rule above. The
+  records that the rule needs are all read, or else the run stops. The comparison is skipped only
+  for a file of no rows, with `--returned-again`, or for returns that have been run under this day,
+  once one of its notices may have gone.
 - Returns are refused as a repeat only for another day that meets the rule, so never unless they
   share a check with one of its notices that may have gone. A run that's refused doesn't mark them as
   its day's.
@@ -184,40 +185,44 @@ client. They take Stet's own libraries as given.
   The lists of unknown fates and of customers without an address print every check of each notice.
   What a check's line says, the printed counts of notices sent and closed, and that nothing is
   printed twice or under the wrong heading, are only tested.
-- A notice is listed as without an address only if it's recorded as lost, or else it can't have gone
-  and its account is unlisted, its address isn't one, or a refusal of that very address is recorded.
-  One is recorded only for a 5xx reply to the recipient whose status starts with 5.1 or 5.2. Which of
-  those statuses count is only tested.
+- A notice is listed as without an address only if its email was lost, or if it can't have gone and
+  has nowhere to go: its account is unlisted, or its address is blank, malformed or refused.
+- An address is recorded as refused only for a 5xx reply to the recipient whose status starts with
+  5.1 or 5.2. Which of those statuses count is only tested.
 - A `send` that gets as far as its report says "Nothing left to send" and exits with 0 if no notice
   is due. Otherwise it gives the number that are due, which leaves out those of unknown fate, says
   to run again, and exits with 1.
 
-**Every notice is followed to its end**
-- `send` durably saves all of its notices before it mails any, and only once its files have passed
-  both checks. The other commands read just those notices back, or else stop. That they agree with
-  the day's records is checked each time they're read.
+**Every saved notice is followed to its end**
+- `send` durably saves all of its notices before it mails any, and saves none if it's refused as a
+  repeat or for changing a notice. They replace the day's earlier ones, so an open notice that a
+  rerun's files leave out is dropped, with no warning, unless it may have gone.
+- `open`, `settle` and `post` read just those notices back, or stop if they can't. That they agree
+  with the day's records is checked each time. But if the day's file of notices is missing, the day
+  is taken for an earlier release's, and `open` misses the notices that have no record.
 - `open` reads every day in the folder, and prints an entry with the day and the addressee for each
-  notice that's neither sent nor closed. It exits with 0 just when there's no entry. The order, the
-  rest of each entry, the count, and that it prints no others, are only tested.
+  of those notices that's neither sent nor closed. It exits with 0 just when there's no entry. The
+  order, the rest of each entry, the count, and that it prints no others, are only tested.
 - `settle` records `arrived` or `lost` only for a notice of unknown fate, and `handled` only for
   another that's open, with that notice's checks and the person's name. Repeating the latest finding
-  saves nothing, and no finding that fits is refused as not fitting. Which finding is the latest, and
-  its time, are only tested.
+  saves nothing, and it's never wrong in saying that a finding doesn't fit. Which finding is the
+  latest is only tested.
 - `post` records a letter only for a customer whose email can't have gone, or is recorded as lost. It
   prints a letter only after it's recorded as posted, and one that finishes has printed every letter
-  that's needed. A reprint saves no record. That no letter is printed twice in a run is only tested.
+  that's needed. A reprint saves no record. That it records no other notice as posted, and prints no
+  letter twice in a run, are only tested.
 
 **A finding can be taken back, and is never erased**
-- No command replaces a record that it has read with one that lacks any of its findings, or who made
-  one or took it back, or when.
-- `--undo` saves one record, which is that notice's, or else refuses and saves none. It takes back
-  the latest finding just when that's the one named and the notice is still recorded as that, so never
-  once it's sent or posted. It records the person's name. The time that it records, and reading the
-  option, are only tested.
-- After `arrived` or `lost` is taken back, the notice's fate is unknown, with the same address and
-  time. After `handled`, it's open, and can be emailed only if it has no other finding. That a notice
-  with no other finding can't have gone before it was handled is only tested, as is that `send`
-  gives the same reason for a doubt as it did.
+- A command that rewrites a record keeps every finding, with who made it, who took it back, and when.
+- `--undo` changes that notice's record alone, and records the person's name. If it refuses, it
+  changes none.
+- It takes a finding back just when you name the latest one, and the notice hasn't been sent or
+  posted since.
+- After `arrived` or `lost` is taken back, the notice's fate is unknown. That its "To …" line, and
+  the reason for the doubt, are the same as before the finding is only tested.
+- After `handled` is taken back, the notice is open. If an earlier finding still stands, such as
+  `lost`, it can't be emailed. Otherwise it counts as not yet emailed, and it's only tested that no
+  email had gone.
 
 The compiler also checks that a started notice is always handed on to be recorded as sent, released
 or uncertain. If that record can't be written, the notice stays started, and is listed as unknown.
@@ -226,9 +231,9 @@ write a record, that `--undo` never compares days, and that `preview` sends and 
 
 ## What's only tested
 
-Besides the above: reading the command line and the CSV, the wording and the reason codes, TLS,
-which troubles with the relay stop a run early, noticing that it hung up before a body's end, and
-that a run gets to the end when the disk and the relay work.
+Besides the above: reading the command line and the CSV, the wording and the reason codes, the times
+that are recorded, TLS, which troubles with the relay stop a run early, noticing that it hung up
+before a body's end, and that a run gets to the end when the disk and the relay work.
 
 The tests kill the program, cut the power and fail the disk as it sends, and as it retries a body
 that the relay refused. They run several copies at once, try each kind of reply at each stage of
