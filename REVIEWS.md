@@ -61,3 +61,56 @@ I saw each of these. None breaks a rule as it's written. The worst are first.
 7. **Slips in `settle` that it accepts.** `--by " "` records a finding, or takes one back, under a
    blank name. `--customer C1 --customer C3` settles C3 alone. A mistaken `lost` can't be taken back
    once its letter is posted, which is the open question in NOTES.md.
+
+## 2027-01-07, at 07852b3
+
+No new bug. The code is as it was for the review above, so its bug and its gaps still stand. I looked
+where that review didn't, and found five more gaps for the owner.
+
+### What I tried, on the built program
+- Records that four earlier builds wrote (d753cae, 5ea54f5, 7ac958f and b8e95c8), followed by today's
+  `open`, `settle`, `--undo` and `send`. Repeats were still refused, and nobody was mailed twice.
+- 1,000 notices over TLS, to a relay that splits its replies and closes or resets connections at
+  random, in the handshake and the body too. After 167 runs, each had arrived just once.
+- Replies of several lines, of 70,000 bytes, and with a 421 straight after. 19 refusals of a recipient.
+- Nearly all of Unicode in names, checked against the decoded emails. 31 odd addresses, 8 senders,
+  and customer ids that look like options.
+- 29 spellings of an amount and a fee, 14 of `--day`, and values given to flags. Files with no header
+  or other headings, an error page in place of a file, and input from pipes.
+- Odd paths to the records, stray files and backups among them, and a day that's moved behind a link.
+- `post` with its output closed or full, and stopped by four kinds of signal partway through 4,000
+  letters. `--reprint` and another `post` gave all 4,000 between them.
+- A customers file of 2,000,000 rows (2 s), and one email of 100,000 checks (0.5 s).
+
+### For the owner to decide
+I saw each of these. None breaks a rule as it's written. The worst are first. They start from
+README.md's two files, with Cy added as a third customer who has an address.
+
+1. **One check that bounces again can get a new file called a repeat, and the advice loses notices.**
+   Send the returns as the 5th, so that Ann is emailed and Bo needs a letter. The 7th's file has Ann's
+   check 501 again, and a new one of Cy's. It's refused with "these returns were already run as
+   2027-01-05. Use that --day, or add --returned-again if the very same checks have come back". It's
+   the same with ten new checks. They aren't the very same checks, so the operator uses that day.
+   - That run exits with 0, and Cy's notice is dated the 5th.
+   - Ann is never told of her second return and fee.
+   - Bo's letter is dropped, and `open` says "Nothing is open."
+
+   `--returned-again` was the right choice. Should the message say how many of the file's checks
+   match, and offer the other day only when the whole file does?
+2. **An email that the relay accepts, and that bounces later, can't get a letter.** Once Ann's is
+   sent, `lost` and `handled` are both refused with "it's already recorded as sent". Blanking her
+   address and rerunning changes nothing, and `post` leaves her out. A relay often learns of a dead
+   mailbox only after it has accepted the email. Should `lost` be allowed for a notice that's sent?
+3. **A `--day` in the future is accepted, and then blocks that day's real file.** On the 7th, send
+   the returns as the 8th. Ann's notice says "as reported to us on 2027-01-08". If the 8th's real file
+   has a new check of hers, it's refused under the 8th, even with `--returned-again` or with both
+   files joined. It goes only under another wrong date. Should a day after today be refused?
+4. **`open` knows nothing of a day whose `send` was refused.** With the 6th finished, run the 7th
+   with one bad reason code, which exits with 2. `open` then says "Nothing is open." and exits with 0,
+   though none of the 7th's customers has been told. Should it name the latest day that it has?
+5. **Some input is ignored with no warning.**
+   - A column that's headed `Check`, `number` or `check_number` is taken for another column, so each
+     notice says "A check for …" with no number. Mend the heading and run the file under the next
+     day, and it isn't seen as a repeat, so Ann is mailed twice.
+   - `--returns a.csv --returns b.csv` reads b.csv alone, and says "Nothing left to send." The checks
+     in a.csv are in no notice or list.
