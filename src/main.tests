@@ -1840,6 +1840,66 @@ test "of operators who post a letter and take back its lost at the same time, ju
   })
 }
 
+const three_customers = """
+  account,customer,name,email
+  10001111,C1,Ann Lee,ann@example.com
+  20002222,C2,Bo Diaz,
+  30003333,C3,Cy Park,cy@example.com
+
+  """
+
+const anns_row = "10001111,501,1200.00,A,25.00"
+const bos_row = "20002222,77,80.10,D,15.00"
+const cys_row = "30003333,9,40.00,A,25.00"
+
+fn write_returns(rows: [Text]) {
+  write_file(
+    "returns.csv",
+    "account,check,amount,reason,fee\n{rows.map(row => "{row}\n").join("")}",
+  )
+}
+
+// Every file and folder that the machine has.
+fn whole_disk() -> (Map<Text, List<u8>>, Map<Text, Bool>) {
+  scenarios.main_host().edit_disk(disk => (disk.files, disk.folders))
+}
+
+// Runs a command that has to be refused, and checks that it has sent and changed nothing.
+fn run_refused(command: Str) -> CommandResult {
+  disk = whole_disk()
+  start = scenarios.checkpoint()
+  result = run_command(command)
+  expect result.exit_code == 2 and result.stdout.is_empty()
+  expect whole_disk() == disk and start.outgoing_calls("MAIL").is_empty()
+  result
+}
+
+fn refused_for_dropping(whose: Str) -> CommandResult {
+  stopped_by(
+    "these returns lack a check that's in {whose}'s saved notice for this day. Check --day, or "
+      + "add --drop-checks to take it out of the day's notices"
+  )
+}
+
+// The 6th has been run with the relay down, so Ann's and Bo's notices are open.
+fn with_two_open(scene: fn()) {
+  in_back_office(() => {
+    write_file("customers.csv", three_customers)
+    write_returns([anns_row, bos_row])
+    expect send_with_relay_down("2027-01-06").exit_code == 1
+    scene()
+  })
+}
+
+test "a new file under yesterday's --day doesn't drop yesterday's open notices" {
+  with_two_open(() => {
+    set_peer("relay", :ok, optional: true)
+    write_returns([cys_row])
+    expect run_refused(send_command("2027-01-06")) == refused_for_dropping("customer C1")
+    expect run_open().stdout.ends_with("\n2 notices open.\n")
+  })
+}
+
 // A plain model of following notices to their end. Each person has one
 // account and at most one check. They're in the order that `open` gives customers.
 table Person | id: Str | account: Str {
