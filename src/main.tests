@@ -1900,6 +1900,59 @@ test "a new file under yesterday's --day doesn't drop yesterday's open notices" 
   })
 }
 
+// Rows that have the same letter are the same check.
+table Row       | check: Str | cells: Str {
+  first         | "a"        | "10001111,1,10,A,5"
+  other_fee     | "a"        | "10001111,1,10.00,A,6"
+  other_reason  | "a"        | "10001111,1,10,D,5"
+  other_number  | "b"        | "10001111,01,10,A,5"
+  other_amount  | "c"        | "10001111,1,11,A,5"
+  other_account | "d"        | "20002222,1,10,A,5"
+  unlisted      | "e"        | "40004444,1,10,A,5"
+}
+
+fn draw_rows(edit rng: random.Rng, max_size: Size) -> List<Row> {
+  List.filled_by(rng.below(max_size + 1), _ => pick(edit rng, Row.all))
+}
+
+fn write_rows(rows: [Row]) { write_returns(rows.map(row => Text(row.cells))) }
+
+fn whose_row(row: Row) -> Str {
+  match row {
+    :other_account => "customer C2"
+    :unlisted => "account 40004444"
+    else => "customer C1"
+  }
+}
+
+test "a rerun is refused just when a check would leave the day's notices, and says whose" {
+  var rng = random.new(each(0..200))
+  saved = draw_rows(edit rng, 3)
+  rerun = draw_rows(edit rng, 9)
+  lost = saved.filter(row => {
+    saved.count(had => had.check == row.check) > rerun.count(new => new.check == row.check)
+  })
+
+  in_back_office(() => {
+    write_file("customers.csv", three_customers)
+    write_rows(saved)
+    expect send_with_relay_down("2027-01-06").exit_code != 2
+
+    // A check that only moves to another notice isn't lost.
+    if rng.below(2) == 0 {
+      write_file("customers.csv", "account,customer,name,email\n40004444,C1,Di,\n10001111,C7,Ed,\n")
+    }
+
+    write_rows(rerun)
+    if lost.is_empty() {
+      expect send_with_relay_down("2027-01-06").exit_code != 2
+    } else {
+      result = run_refused(send_command("2027-01-06"))
+      expect lost.any(row => result == refused_for_dropping(whose_row(row)))
+    }
+  })
+}
+
 // A plain model of following notices to their end. Each person has one
 // account and at most one check. They're in the order that `open` gives customers.
 table Person | id: Str | account: Str {
