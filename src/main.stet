@@ -48,7 +48,6 @@ claim never uses files except [
   Records.save,
   io.sync,
   record_folder.lock,
-  record_folder.open,
   record_folder.DayFolder.register_returns,
   record_folder.DayFolder.save_notices,
 ]
@@ -202,9 +201,11 @@ fn preview(inputs: Inputs) -> u8 {
 fn send_notices(inputs: Inputs, send: Send) -> u8 {
   // A run has one set of notices, one folder and one round of sending.
   claim read_notices.calls.size <= 1
-    and record_folder.open.calls.size <= 1
+    and record_folder.lock.calls.size <= 1
     and delivery.send_all.calls.size <= 1
-  claim before record_folder.open(root, day) { root == send.records.path() and day == inputs.day }
+  claim before record_folder.lock(root) { root == send.records.path() }
+  claim before record_folder.Folder.load(_, day) { day == inputs.day }
+  claim before record_folder.Folder.into_day(_, day) { day == inputs.day }
 
   // Every letter is made from one of the files' notices.
   claim before delivery.send_all(_, letters) {
@@ -219,7 +220,7 @@ fn send_notices(inputs: Inputs, send: Send) -> u8 {
 
   // The sending starts from the saved records, less any refusals that the operator wants retried.
   claim before delivery.send_all(ledger, _) {
-    any record_folder.DayFolder.load(_) returned saved {
+    any record_folder.Folder.load(_, _) returned saved {
       (every owner, _ in ledger.records {
         any record in saved { record.owner() == owner }
       })
@@ -232,7 +233,7 @@ fn send_notices(inputs: Inputs, send: Send) -> u8 {
 
   // Nobody whose saved record says that a notice may have gone gets a letter, or other checks.
   claim before delivery.send_all(_, letters) {
-    any record_folder.DayFolder.load(_) returned saved {
+    any record_folder.Folder.load(_, _) returned saved {
       every record in saved {
         every letter in letters {
           letter.owner() != record.owner() or not record.state.may_have_gone
@@ -242,7 +243,7 @@ fn send_notices(inputs: Inputs, send: Send) -> u8 {
   }
 
   claim before delivery.send_all(_, _) {
-    any record_folder.DayFolder.load(_) returned saved {
+    any record_folder.Folder.load(_, _) returned saved {
       any read_notices(_) returned day_notices {
         every record in saved { reruns.is_unchanged(record, day_notices) }
       }
@@ -253,7 +254,7 @@ fn send_notices(inputs: Inputs, send: Send) -> u8 {
   claim before delivery.send_all(_, _) {
     any record_folder.DayFolder.register_returns(_, compared, saved, is_returned_again) returned _ {
       is_returned_again == send.returned_again
-        and record_folder.DayFolder.load returned saved
+        and record_folder.Folder.load returned saved
         and any read_notices(_) returned day_notices {
           compared == day_notices.flat_map(notice => notice.checks)
         }
@@ -304,12 +305,14 @@ fn send_notices(inputs: Inputs, send: Send) -> u8 {
     else fail Problem { message: "--from isn't an email address" }
   day_notices = read_notices(inputs)
 
-  // The folder holds the lock, so it has to last until the sending is over.
-  folder = record_folder.open(send.records.path(), inputs.day)
-  records = folder.load()
+  all_days = record_folder.lock(send.records.path())
+  records = all_days.load(inputs.day)
   var ledger = Ledger.new(records)
   reruns.check_unchanged(day_notices, ledger)
   checks = day_notices.flat_map(notice => notice.checks)
+
+  // The folder holds the lock, so it has to last until the sending is over.
+  folder = all_days.into_day(inputs.day)
   folder.register_returns(checks, records, send.returned_again)
   folder.save_notices(day_notices)
   if send.retry_refused { ledger.forget_refusals() }

@@ -392,7 +392,7 @@ test "one file isn't sent as two days', unless the operator says that the checks
   in_back_office(() => {
     expect run_send().exit_code == 0
     next_day = send_command("2027-01-08")
-    expect run_command(next_day) == refused_as_repeat_of("2027-01-07")
+    expect run_refused(next_day) == refused_as_repeat_of("2027-01-07")
     expect mail_counts() == (1, 1)
 
     expect run_command("{next_day} --returned-again").exit_code == 0

@@ -44,32 +44,11 @@ pub fn lock(root: Path) -> Folder {
   Folder { root, lock: file }
 }
 
+// The day's folder is made only when there's something to save, so a refusal leaves none.
 pub fn Folder.into_day(take self, day: time.Date) -> DayFolder {
   claim result.day == day and result.root == @root and result.path == day_path(@root, day)
 
   DayFolder { root: @root, path: day_path(@root, day), day, lock: take @lock }
-}
-
-// Locks the records, and makes the day's folder if it's new.
-pub fn open(root: Path, day: time.Date) -> DayFolder {
-  // Every run of a day gets the same folder, and only once it's locked and synced.
-  claim if succeeds { result.day == day and result.path == day_path(root, day) }
-  claim if succeeds { io.File.lock returned _ and io.sync(result.path) returned _ }
-  claim never uses files except [
-    files.read,
-    io.open_to_write,
-    io.File.lock,
-    io.make_folders,
-    io.sync,
-  ]
-
-  folder = lock(root).into_day(day)
-  io.make_folders(folder.path)
-
-  // A run that was killed may have left a record that a power cut would undo. This run could list
-  // that notice as never to be sent again, and a later one would send it.
-  io.sync(folder.path)
-  folder
 }
 
 fn day_path(root: Path, day: time.Date) -> Path { "{root}/{day}" }
@@ -81,7 +60,7 @@ pub fn notice_id(day: time.Date, customer: Str) -> Text { short_hash("{day} {cus
 // Marks these returns as this day's, unless they repeat another day's. `saved` is what `load` gave.
 pub fn DayFolder.register_returns(self, checks: [Check], saved: [Record], is_returned_again: Bool) {
   // It changes no record.
-  claim never uses files except [files.read, io.save]
+  claim never uses files except [files.read, io.make_folders, io.save]
   claim before io.save(path, _, _) { path == path_in(@path, marker_name(checks)) }
 
   // The comparison is skipped only when told to, or for returns that this day has begun to send.
@@ -94,7 +73,9 @@ pub fn DayFolder.register_returns(self, checks: [Check], saved: [Record], is_ret
   }
 
   // A run that's refused leaves no mark, and only the comparison refuses one.
-  claim if fails Unusable.used_on(_) { DayFolder.check_other_days failed and io.save never called }
+  claim if fails Unusable.used_on(_) {
+    DayFolder.check_other_days failed and io.make_folders never called and io.save never called
+  }
 
   if checks.is_empty() { return }
   marker = marker_name(checks)
@@ -103,7 +84,10 @@ pub fn DayFolder.register_returns(self, checks: [Check], saved: [Record], is_ret
   // The marker alone isn't enough: until a notice goes, this may turn out to be the wrong day.
   is_under_way = is_marked and repeats.any_may_have_gone(saved)
   if not is_returned_again and not is_under_way { @check_other_days(checks, marker) }
-  if not is_marked { io.save(path_in(@path, marker), "") }
+  if not is_marked {
+    io.make_folders(@path)
+    io.save(path_in(@path, marker), "")
+  }
 }
 
 fn DayFolder.check_other_days(self, checks: [Check], marker: Str) {
@@ -177,12 +161,6 @@ fn marker_name(checks: [Check]) -> Text {
 
 fn short_hash(text: Str) -> Text { codec.hex(sha256.sha256(text)[..16]) }
 
-pub fn DayFolder.load(self) -> List<Record> {
-  claim if succeeds { were_all_read(@path, @day, result) }
-
-  read_records(@path, @day)
-}
-
 // Every day that has a folder, earliest first.
 pub fn Folder.days(self) -> List<time.Date> {
   claim if succeeds {
@@ -206,7 +184,10 @@ pub fn Folder.load(self, day: time.Date) -> List<Record> {
 
   path = day_path(@root, day)
   if not io.exists(path) { return [] }
-  io.sync(path)  // As in `open`, nothing may rest on a record that a power cut would undo.
+
+  // A run that was killed may have left a record that a power cut would undo. This run could list
+  // that notice as never to be sent again, and a later one would send it.
+  io.sync(path)
   read_records(path, day)
 }
 
@@ -302,7 +283,7 @@ claim not is_record_name(notices_name)
 // Replaces the day's saved notices.
 pub fn DayFolder.save_notices(self, notices: [Notice]) {
   // They're saved durably, in the file that `load_notices` reads, and no record changes.
-  claim never uses files except [io.save]
+  claim never uses files except [io.make_folders, io.save]
   claim if succeeds { io.save returned _ }
   claim before io.save(path, contents, durable) {
     durable
@@ -310,6 +291,7 @@ pub fn DayFolder.save_notices(self, notices: [Notice]) {
       and json.means_as_saved(contents, SavedNotices { notices })
   }
 
+  io.make_folders(@path)
   io.save(path_in(@path, notices_name), "{json.encode(SavedNotices { notices })}\n")
 }
 

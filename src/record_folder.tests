@@ -14,9 +14,13 @@ fn record_of(customer: Id, state: State) -> Record {
   Record { id: customer, address: "a@example.com", checks: [check], state, at: Moment.epoch() }
 }
 
+fn open_day(day: time.Date) -> DayFolder { lock("records").into_day(day) }
+
 fn save_on(day: time.Date, record: Record) {
   io.make_folders("records")
-  with Records = open("records", day) { expect Records.save(record) is :saved }
+  folder = open_day(day)
+  io.make_folders(folder.path)
+  with Records = folder { expect Records.save(record) is :saved }
 }
 
 test "a day has each customer's latest record, even after a power cut" {
@@ -24,8 +28,8 @@ test "a day has each customer's latest record, even after a power cut" {
   save_on(january(7), record_of(customer, :released))
   save_on(january(7), record_of(customer, :started))
   Disk.restart(each(0..10))
-  expect open("records", january(7)).load() == [record_of(customer, :started)]
-  expect open("records", january(8)).load() == []
+  expect lock("records").load(january(7)) == [record_of(customer, :started)]
+  expect lock("records").load(january(8)) == []
 }
 
 test "an unlisted account's record is apart from that of a customer whose id is its number" {
@@ -33,7 +37,7 @@ test "an unlisted account's record is apart from that of a customer whose id is 
   accounts = Record { ..customers, is_unlisted: true }
   for record in [customers, accounts] { save_on(january(7), record) }
 
-  ledger = Ledger.new(open("records", january(7)).load())
+  ledger = Ledger.new(lock("records").load(january(7)))
   expect ledger.records.get(:customer("1001")) == customers
   expect ledger.records.get(:unlisted("1001")) == accounts
 }
@@ -42,25 +46,25 @@ test "an unlisted account's record is apart from that of a customer whose id is 
 expect notice_id(january(7), "C1") == "d3d0b75c0ae546a27ab04f7a08643e28"
 
 test "a missing folder isn't taken for an empty one" {
-  expect open("records", january(7)) fails Unusable.missing
+  expect lock("records") fails Unusable.missing
 }
 
 test "only one run has the records at a time" {
   io.make_folders("records")
-  _first = open("records", january(7))
-  expect open("records", january(each(7, 8))) fails Unusable.busy
+  _first = open_day(january(7))
+  expect open_day(january(each(7, 8))) fails Unusable.busy
 }
 
 test "a damaged record isn't skipped" {
   save_on(january(7), record_of("C1", :sent))
   io.save("records/2027-01-07/{notice_id(january(7), "C1")}.json", each("", `{"customer":"C1"}`))
-  expect open("records", january(7)).load() fails Unusable.damaged(_, _)
+  expect lock("records").load(january(7)) fails Unusable.damaged(_, _)
 }
 
 test "an old copy of a record can't stand in for it" {
   save_on(january(7), record_of("C1", :sent))
   io.save("records/2027-01-07/old.json", json.encode(record_of("C1", :released)))
-  expect open("records", january(7)).load() fails Unusable.damaged("2027-01-07/old.json", _)
+  expect lock("records").load(january(7)) fails Unusable.damaged("2027-01-07/old.json", _)
 }
 
 test "a record that a run has read survives a power cut, even if its writer was killed" {
@@ -71,16 +75,16 @@ test "a record that a run has read survives a power cut, even if its writer was 
   path: Path = "records/2027-01-07/{notice_id(january(7), "C1")}.json"
   io.rename("records/2027-01-07/.new", path, durable: false)
 
-  expect open("records", january(7)).load() == [record_of("C1", :started)]
+  expect lock("records").load(january(7)) == [record_of("C1", :started)]
   Disk.restart(each(0..10))
-  expect open("records", january(7)).load() == [record_of("C1", :started)]
+  expect lock("records").load(january(7)) == [record_of("C1", :started)]
 }
 
 test "any records are read back as they were last saved" (records: List<Record>) {
   io.make_folders("records")
   for record in records { save_on(january(7), record) }
 
-  loaded = open("records", january(7)).load()
+  loaded = lock("records").load(january(7))
   expect Ledger.new(loaded).records == Map.of(records, record => (record.owner(), record))
 }
 
@@ -89,8 +93,9 @@ expect marker_name(record_of("C1", :sent).checks) == "returns-0fbfa37e813227394d
 
 fn register_on(day: time.Date, checks: [Check]) {
   io.make_folders("records")
-  folder = open("records", day)
-  folder.register_returns(checks, folder.load(), false)
+  all_days = lock("records")
+  records = all_days.load(day)
+  all_days.into_day(day).register_returns(checks, records, false)
 }
 
 test "returns are known as another day's in any order, and even after a power cut" {
@@ -168,7 +173,7 @@ test "another day's damaged record stops a run just when the comparison needs it
   }
 
   expect register_on(january(day), []) succeeds
-  expect open("records", january(day)).register_returns(checks, [], true) succeeds
+  expect open_day(january(day)).register_returns(checks, [], true) succeeds
 }
 
 fn notices_for(accounts: [Id]) -> List<Notice> {
@@ -180,12 +185,12 @@ fn notices_for(accounts: [Id]) -> List<Notice> {
 test "a day has the notices that were saved last, even after a power cut" {
   latest = notices_for(each([], ["01", "C1", "01"]))
   io.make_folders("records")
-  for saved in [notices_for(["02"]), latest] { open("records", january(7)).save_notices(saved) }
+  for saved in [notices_for(["02"]), latest] { open_day(january(7)).save_notices(saved) }
 
   Disk.restart(each(0..10))
   expect lock("records").load_notices(january(7)) == latest
   expect lock("records").load_notices(january(8)) is none
-  expect open("records", january(7)).load() == []
+  expect lock("records").load(january(7)) == []
 }
 
 test "damaged notices aren't taken for none, or for what they say" {
