@@ -26,6 +26,7 @@
 15. A file never repeats a day if it has none of the checks in that day's notices that may have gone.
 16. No finding is ever erased: the record keeps who made it, and who took it back.
 17. Taking back a finding changes no other notice's record.
+18. No check leaves a day's undamaged saved notices without `--drop-checks`.
 
 ## Other rules
 - The inputs are two CSV files: the day's returns, and a list of whose each account is.
@@ -59,7 +60,9 @@
 - The report's "Not sent yet" names customers, and doesn't list their checks.
 - The relay has 5 minutes to get ready for a body, and 10 to accept it.
 - A rerun is refused if its files would change which checks are in a notice that may have gone.
-  Other corrections are taken up.
+  Other corrections are taken up, with `--drop-checks` if they take a check away.
+- Saved notices that disagree with their day's records count as damaged, so a rerun replaces them
+  with no option. Ones that the disk won't read stop it, unless it has `--drop-checks`.
 - So an unlisted account can't be added to a notice that may have gone. Its checks stay in the list,
   and that day's other notices go only with the account left out of the customers file.
 - Likewise, while an unlisted account is handled, that day's reruns have to leave it unlisted.

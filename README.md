@@ -53,6 +53,12 @@ relay's log. The exit code is 0 if nothing is left to send, 1 if something is, a
 another run or a disk error stopped it. It's 101 if the report couldn't be written, and a rerun
 prints it again.
 
+A rerun may add checks, correct fees and reasons, and have another customers file. But it's refused
+if its returns lack a check that's in the day's saved notices, as when a new file is run under
+yesterday's `--day`. A check is known by its account, number and amount, and two alike need two rows.
+If the check really shouldn't be there, pass `--drop-checks`, which overrides no other refusal. A day
+whose saved notices are missing or damaged is rerun without this comparison.
+
 The relay has to offer STARTTLS, unless you pass `--no-tls`. If its certificate is from the union's
 own authority, name that authority's PEM file in `SSL_CERT_FILE`. `send --help` has the other
 options, and NOTES.md has the rules for unusual cases.
@@ -77,7 +83,8 @@ open." and exits with 0.
 | needs a letter | `post` it. Or correct the address and rerun `send`, unless its email was lost |
 | not in the customers file | Correct the file and rerun `send`, or deal with it by hand |
 
-To clear a day that was run by mistake, rerun it with its own returns, or with a file of no rows.
+To clear a day that was run by mistake, rerun it with `--drop-checks`, and either its own returns or
+a file of no rows.
 
     out/main settle --day 2027-01-07 --customer C1 --as lost --by "Jo Park" --records records
 

@@ -86,6 +86,14 @@ pub fn read(folder: Folder, date: time.Date) -> Day {
   Day { date, notices: in_order(saved), ledger, has_saved_notices: true }
 }
 
+// Returns none if the saved notices are missing, or if `read` would call them damaged. A rerun of
+// `send` is what mends those.
+pub fn undamaged_notices(folder: Folder, date: time.Date, ledger: Ledger) -> List<Notice>? {
+  saved = try (folder.load_notices(date) catch Unusable.damaged(_, _) { none })
+  reruns.check_unchanged(saved, ledger) catch _ { return none }
+  saved
+}
+
 fn notice_of(date: time.Date, record: Record) -> Notice {
   claim if succeeds {
     result.owner == record.owner() and result.checks == record.checks

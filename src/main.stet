@@ -80,6 +80,7 @@ data Send {
   no_tls: Bool,          // send in plain text, for a relay that has no STARTTLS
   retry_refused: Bool,   // try again with the addresses that the relay has refused
   returned_again: Bool,  // these returns repeat another day's because the same checks came back
+  drop_checks: Bool,     // go ahead though these returns lack checks in the day's saved notices
 }
 
 data Open {
@@ -310,6 +311,9 @@ fn send_notices(inputs: Inputs, send: Send) -> u8 {
   var ledger = Ledger.new(records)
   reruns.check_unchanged(day_notices, ledger)
   checks = day_notices.flat_map(notice => notice.checks)
+  if not send.drop_checks and days.undamaged_notices(all_days, inputs.day, ledger) is some(saved) {
+    reruns.check_none_dropped(saved, checks)
+  }
 
   // The folder holds the lock, so it has to last until the sending is over.
   folder = all_days.into_day(inputs.day)
@@ -390,6 +394,7 @@ fn main() -> u8 {
       Problem(problem) => problem.message
       record_folder.Unusable(problem) => "{problem}"
       reruns.NoticeChanged(problem) => "{problem}"
+      reruns.CheckDropped(problem) => "{problem}"
       settling.Refused(problem) => "{problem}"
       undoing.Refused(problem) => "{problem}"
       days.NoSavedNotices(problem) => "{problem}"

@@ -468,7 +468,7 @@ test "a file that was tried under a wrong day repeats it only if it shares a che
   in_back_office(() => {
     try_wrong_day_with_relay_down()
     write_file("returns.csv", "account,check,amount,reason,fee\n{sixths_rows}")
-    expect run_command(send_command("2027-01-06")).exit_code == 0
+    expect run_command("{send_command("2027-01-06")} --drop-checks").exit_code == 0
 
     write_file("returns.csv", returns_csv)
     expect run_send()
@@ -939,7 +939,7 @@ type January = Int where it is 6 | 7 | 21
 
 type Option = plain | retry_refused | returned_again
 
-data Try { day: January, file: Variation, mood: RelayMood, option: Option }
+data Try { day: January, file: Variation, mood: RelayMood, option: Option, may_drop: Bool }
 
 // A plain model of the rule on repeats. It goes by the mail that reached the relay.
 data History { runs: List<(Int, List<Text>)> = [], mail: List<Mailed> = [] }
@@ -947,6 +947,17 @@ data Mailed { day: Int, address: Text, rows: List<Text> }
 
 fn rows_for(address: Str, rows: [Text]) -> List<Text> {
   rows.filter(row => row.starts_with("1") == (address == "ann@example.com"))
+}
+
+fn without_reason_and_fee(row: Str) -> Str { row.cut_last(',').0.cut_last(',').0 }
+
+fn has_check(rows: [Text], row: Str) -> Bool {
+  rows.any(other => without_reason_and_fee(other) == without_reason_and_fee(row))
+}
+
+// No file here has two rows alike.
+fn History.would_drop(self, day: Int, rows: [Text]) -> Bool {
+  @runs.last_where(run => run.0 == day) is some(run) and not run.1.all(row => has_check(rows, row))
 }
 
 fn History.rows_gone_on(self, day: Int) -> List<Text> {
@@ -960,10 +971,9 @@ fn History.has_sent_from(self, day: Int, rows: List<Text>) -> Bool {
 fn History.latest_repeated_day(self, day: Int, rows: List<Text>) -> Int? {
   if rows.is_empty() or @has_sent_from(day, rows) { return none }
 
-  without_reason_and_fee = rows.map(row => Text(row.cut_last(',').0.cut_last(',').0))
   @mail.map(mail => mail.day).sorted().last_where(other => {
     gone = @rows_gone_on(other)
-    in_file = gone.count(row => without_reason_and_fee.any(start => row.starts_with("{start},")))
+    in_file = gone.count(row => has_check(rows, row))
     is_mostly_in_file = (other - day).abs() <= 14 and in_file > gone.size - in_file
     other != day and in_file > 0 and (@has_sent_from(other, rows) or is_mostly_in_file)
   })
@@ -976,19 +986,21 @@ test "over any series of runs, just those that repeat another day's notices are 
 ) {
   in_back_office(() => {
     var history = History {}
-    for Try { day, file, mood, option } in tries {
+    for Try { day, file, mood, option, may_drop } in tries {
       lines = ["account,check,amount,reason,fee"] + file.rows.words().list()
       write_file("returns.csv", "{lines.join("\n")}\n")
       command = send_command(date_of(day))
       set_relay(mood)
       start = scenarios.checkpoint()
       flag = if option is :plain { "" } else { " --{option.name.replace("_", "-")}" }
-      result = run_command("{command}{flag}")
+      result = run_command("{command}{flag}{if may_drop { " --drop-checks" } else { "" }}")
 
       rows = file.rows.words().map(row => Text(row)).sorted()
       had = history.mail.filter(mail => mail.day == day)
       if had.any(mail => mail.rows != rows_for(mail.address, rows)) {
         expect result.exit_code == 2 and result.stderr.contains("give them different checks")
+      } else if not may_drop and history.would_drop(day, rows) {
+        expect result.exit_code == 2 and result.stderr.contains("add --drop-checks")
       } else if option is not :returned_again
           and history.latest_repeated_day(day, rows) is some(other) {
         expect result == refused_as_repeat_of(date_of(other))
@@ -1137,7 +1149,8 @@ test "a wrong day is cleared by its own returns or by none, whatever was tried o
     expect run_open().stdout.ends_with("\n2 notices open.\n")
 
     write_file("returns.csv", "account,amount,reason,fee\n{each("", "20001111,1,A,5\n")}")
-    expect run_command(command).exit_code == 0
+    expect run_refused(command) == refused_for_dropping("customer C1")
+    expect run_command("{command} --drop-checks").exit_code == 0
     expect run_open() == nothing_open()
   })
 }
@@ -1323,7 +1336,8 @@ test "a notice whose body was refused is open until it's corrected out of its da
         == one_open("2027-01-07 Customer C2, Bo Díaz: not sent yet, 1 check, fees $15.00")
 
       write_file("returns.csv", returns_csv.replace("20001111,77,80.10,D,15.00\n", ""))
-      expect send_to_scripted_relay().exit_code == 0
+      expect send_to_scripted_relay() == refused_for_dropping("customer C2")
+      expect send_to_scripted_relay(flags: "--drop-checks").exit_code == 0
       expect run_open() == nothing_open()
     })
   }
@@ -1900,6 +1914,56 @@ test "a new file under yesterday's --day doesn't drop yesterday's open notices" 
   })
 }
 
+test "with --drop-checks, a rerun goes ahead without the checks that it lacks" {
+  with_two_open(() => {
+    write_returns([anns_row])
+    expect run_command("{send_command("2027-01-06")} --drop-checks") == CommandResult {
+      exit_code: 1,
+      stdout: """
+        Notices for 2027-01-06: 0 sent now, 0 sent earlier.
+
+        Not sent yet:
+          Customer C1, Ann Lee: couldn't connect to the relay: connection refused
+
+        1 notice left to send. Run the command again.
+
+        """,
+    }
+
+    expect run_open()
+      == one_open("2027-01-06 Customer C1, Ann Lee: not sent yet, 1 check, fees $25.00")
+  })
+}
+
+test "a day whose saved notices are missing or damaged is rerun with no option" {
+  with_two_open(() => {
+    saved = scenarios.read_file("records/2027-01-06/notices") else panic("the day was run")
+    expect run_settle("--customer C1", "handled", "2027-01-06").exit_code == 0
+
+    // The last of these can be read, but disagrees with Ann's record.
+    if each<Text?>(none, "", saved.trim_suffix("]}\n"), saved.replace("501", "502")) is some(text) {
+      write_file("records/2027-01-06/notices", text)
+      expect run_open().stderr.contains("2027-01-06/notices is damaged")
+    } else {
+      remove_file("records/2027-01-06/notices")
+    }
+
+    write_returns([anns_row])
+    expect send_with_relay_down("2027-01-06").exit_code == 0
+    expect run_open() == nothing_open()
+  })
+}
+
+test "whatever fails, a rerun with no option drops no check" {
+  with_two_open(() => {
+    write_returns([anns_row, cys_row])
+    command = send_command("2027-01-06")
+    listed = run_open()
+    _ = simulate(() => run_command(command))
+    expect run_open() == listed
+  })
+}
+
 // Rows that have the same letter are the same check.
 table Row       | check: Str | cells: Str {
   first         | "a"        | "10001111,1,10,A,5"
@@ -1970,7 +2034,7 @@ type Listings = Text where it is "aab" | "abu" | "bba" | "aaa"
 type EitherDay = Int where it is 6 | 7
 
 type Step =
-  | send(fees: Fees, listings: Listings, mood: RelayMood)
+  | send(fees: Fees, listings: Listings, mood: RelayMood, may_drop: Bool)
   | settle(person: Person, is_account: Bool, finding: Finding)
   | undo(person: Person, is_account: Bool, finding: Finding)
   | post(is_reprint: Bool)
@@ -2030,7 +2094,9 @@ fn ModelDay.repeats(self, fees: Str, other: ModelDay) -> Bool {
 }
 
 // Returns false if the run is refused.
-fn ModelDay.send(edit self, fees: Str, listings: Str, mood: RelayMood) -> Bool {
+fn ModelDay.send(edit self, fees: Str, listings: Str, mood: RelayMood, may_drop: Bool) -> Bool {
+  if not may_drop and @notices.any(had => fee_of(had.person, fees) == 0) { return false }
+
   var notices = Person.all
     .map(person => Tracked { person, fee: fee_of(person, fees), listing: listings[Int(person)] })
     .filter(notice => notice.fee > 0)
@@ -2141,17 +2207,23 @@ fn model_records() -> Map<(Int, Owner), ledger.Record> {
 fn expect_as_modeled(move: Move, edit model: ModelDay, other: ModelDay) {
   date = date_of(move.day)
   flag = if move.is_returned_again { "--returned-again" } else { "" }
-  compared = if move.step is :send(fees, _, _) { Text(fees) } else { model.files.last() else "000" }
+  compared = if move.step is :send(fees, _, _, _) {
+    Text(fees)
+  } else {
+    model.files.last() else "000"
+  }
+
   is_repeat = not move.is_returned_again and model.repeats(compared, other)
   refusal = refused_as_repeat_of(date_of(13 - move.day))
 
   match move.step {
-    :send(fees, listings, mood) => {
+    :send(fees, listings, mood, may_drop) => {
       write_model_files(fees, listings)
       command = send_command(date)
       set_relay(mood)
-      result = run_command("{command} {flag}")
-      expect (result.exit_code != 2) == (not is_repeat and model.send(fees, listings, mood))
+      result = run_command("{command} {flag} {if may_drop { "--drop-checks" } else { "" }}")
+      expect (result.exit_code != 2)
+        == (not is_repeat and model.send(fees, listings, mood, may_drop))
     }
     :settle(person, is_account, finding) => {
       whose = if is_account { "account {person.account}" } else { "customer {person.id}" }
@@ -2204,6 +2276,7 @@ fn draw_move(edit rng: random.Rng) -> Move {
       pick<Fees>(edit rng, ["555", "555", "556", "500", "055", "000"]),
       pick<Listings>(edit rng, ["aab", "abu", "bba", "aaa"]),
       pick<RelayMood>(edit rng, [:willing, :deferring, :down, :down, :dropping, :dropping]),
+      rng.below(3) > 0,
     )
     3..=6 => :settle(pick(edit rng, Person.all), rng.below(5) == 0, pick(edit rng, Finding.all))
     else => :post(rng.below(3) == 0)

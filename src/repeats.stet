@@ -1,9 +1,8 @@
 // Decides whether a file of returns repeats another day's. The file has no date in it, so nothing
 // else stops yesterday's file, or a slip in --day, from giving its customers a second notice.
 import time
-import ./cells { Id, Line }
 import ./ledger { Record }
-import ./returns { Amount, Check }
+import ./returns { Check, identity }
 
 const max_days_apart = 14
 
@@ -53,6 +52,3 @@ spec fn has_row_for(file: [Check], check: Check) -> Bool {
     row.account == check.account and row.number == check.number and row.amount == check.amount
   }
 }
-
-// A check is the same one after its reason or its fee has been corrected.
-fn identity(check: Check) -> (Id, Line, Amount) { (check.account, check.number, check.amount) }

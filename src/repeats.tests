@@ -1,4 +1,5 @@
 import ./ledger { State }
+import ./cells { Line }
 
 fn check_numbered(number: Line) -> Check {
   Check { account: "01", number, amount: 80.10, reason: :closed_account, fee: 15 }

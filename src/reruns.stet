@@ -1,8 +1,9 @@
-// Checks that a rerun's files agree with the notices that have already gone.
+// Checks that a rerun's files agree with the notices that have already gone, and lose no check
+// from those that were saved.
 import ./customers { Owner }
 import ./ledger { Ledger, Record }
 import ./notices { Notice }
-import ./returns { in_standard_order }
+import ./returns { Check, Identity, identity, in_standard_order }
 
 pub data NoticeChanged { owner: Owner }
 
@@ -49,4 +50,30 @@ pub spec fn is_unchanged(record: Record, notices: [Notice]) -> Bool {
   not record.state.may_have_gone or any notice in notices {
     notice.owner == record.owner() and is_permutation(notice.checks, record.checks)
   }
+}
+
+pub data CheckDropped { owner: Owner }
+
+pub CheckDropped is Shown {
+  fn text(self) -> Text {
+    "these returns lack a check that's in {@owner.in_words()}'s saved notice for this day. "
+      + "Check --day, or add --drop-checks to take it out of the day's notices"
+  }
+}
+
+// A rerun's notices replace the saved ones, so nobody would ever be told of a check that it lacks.
+pub fn check_none_dropped(saved: [Notice], file: [Check]) {
+  had = tally(saved.flat_map(notice => notice.checks))
+  rows = tally(file)
+  for notice in saved {
+    if notice.checks.map(identity).any(key => (rows.get(key) else 0) < (had.get(key) else 0)) {
+      fail CheckDropped { owner: notice.owner }
+    }
+  }
+}
+
+fn tally(checks: [Check]) -> Map<Identity, Int> {
+  var counts = Map<Identity, Int>()
+  for check in checks { counts.increment(identity(check)) }
+  counts
 }

@@ -14,6 +14,11 @@ pub data Check { account: Id, number: Line = "", amount: Amount, reason: Reason,
 pub Check is csv.Csv { number as "check" }
 pub Check is Json
 
+pub type Identity = (Id, Line, Amount)
+
+// A check is the same one after its reason or its fee has been corrected.
+pub fn identity(check: Check) -> Identity { (check.account, check.number, check.amount) }
+
 pub fn parse(text: Str) -> List<Check> {
   csv.decode<Check>(text, ',', csv.RecordOptions { allow_missing: ["check"], trim_cells: true })
 }
