@@ -2017,6 +2017,26 @@ test "a rerun is refused just when a check would leave the day's notices, and sa
   })
 }
 
+fn refused_as_sharing(day: Str, shared: Int, rows: Int) -> CommandResult {
+  stopped_by(
+    "this file shares checks with the notices of {day} ({shared} of its {rows}). If it's a new file "
+      + "and they have come back, add --returned-again. If it's that day's file, corrected, use "
+      + "that --day"
+  )
+}
+
+test "a new file with a check that has come back isn't said to have been run already" {
+  in_back_office(() => {
+    write_file("customers.csv", three_customers)
+    write_returns([anns_row, bos_row])
+    expect run_command(send_command("2027-01-05")).exit_code == 0
+
+    write_returns([anns_row, cys_row])
+    expect run_refused(send_command()) == refused_as_sharing("2027-01-05", 1, 2)
+    expect run_command("{send_command()} --returned-again") == all_sent(now: 2, earlier: 0)
+  })
+}
+
 // A plain model of following notices to their end. Each person has one
 // account and at most one check. They're in the order that `open` gives customers.
 table Person | id: Str | account: Str {
