@@ -979,6 +979,13 @@ fn History.latest_repeated_day(self, day: Int, rows: List<Text>) -> Int? {
   })
 }
 
+// Only the very returns that were run under the other day are said to have been.
+fn History.refusal(self, other: Int, rows: List<Text>) -> CommandResult {
+  if @runs.has((other, rows)) { return refused_as_repeat_of(date_of(other)) }
+  shared = rows.count(row => has_check(@rows_gone_on(other), row))
+  refused_as_sharing(date_of(other), shared, rows.size)
+}
+
 fn date_of(day: Int) -> Text { "2027-01-{day.zero_pad(2)}" }
 
 test "over any series of runs, just those that repeat another day's notices are refused for it" (
@@ -1003,7 +1010,7 @@ test "over any series of runs, just those that repeat another day's notices are 
         expect result.exit_code == 2 and result.stderr.contains("add --drop-checks")
       } else if option is not :returned_again
           and history.latest_repeated_day(day, rows) is some(other) {
-        expect result == refused_as_repeat_of(date_of(other))
+        expect result == history.refusal(other, rows)
       } else {
         expect result.exit_code == 0 or (result.exit_code == 1 and mood is not :willing)
         history.runs.push((day, rows))
@@ -2113,6 +2120,13 @@ fn ModelDay.repeats(self, fees: Str, other: ModelDay) -> Bool {
   shared > 0 and (other.files.has(fees) or 2 * shared > other.gone().size)
 }
 
+fn ModelDay.refusal_of(self, day: Int, fees: Str) -> CommandResult {
+  if @files.has(fees) { return refused_as_repeat_of(date_of(day)) }
+  in_file = Person.all.filter(person => fee_of(person, fees) > 0)
+  shared = in_file.count(person => @gone().any(notice => notice.person == person))
+  refused_as_sharing(date_of(day), shared, in_file.size)
+}
+
 // Returns false if the run is refused.
 fn ModelDay.send(edit self, fees: Str, listings: Str, mood: RelayMood, may_drop: Bool) -> Bool {
   if not may_drop and @notices.any(had => fee_of(had.person, fees) == 0) { return false }
@@ -2234,7 +2248,7 @@ fn expect_as_modeled(move: Move, edit model: ModelDay, other: ModelDay) {
   }
 
   is_repeat = not move.is_returned_again and model.repeats(compared, other)
-  refusal = refused_as_repeat_of(date_of(13 - move.day))
+  refusal = other.refusal_of(13 - move.day, compared)
 
   match move.step {
     :send(fees, listings, mood, may_drop) => {
