@@ -132,6 +132,9 @@ exit code 2 and the latest such day, if either is true:
   in its notices that may have gone. A check is known by its account, number and amount, whatever
   its reason and fee.
 
+Only in the first case does it say that the returns were already run. In the second it says how many
+of the file's rows match a check in those notices, since it may be a new file and not a corrected one.
+
 So if you gave the wrong `--day` and nothing went, just run the right one. If the same checks really
 have come back, pass `--returned-again`, and keep passing it until one of the day's notices has gone.
 `post` and `handled` are refused just when a rerun of their day would be, and take the same option.

@@ -375,7 +375,7 @@ test "a run saves its notices before it mails any, and one that's refused leaves
 
     write_file("returns.csv", returns_csv.replace("12.50", "12.00"))
     expect run_send().exit_code == 2
-    expect run_command(send_command("2027-01-08")) == refused_as_repeat_of("2027-01-07")
+    expect run_command(send_command("2027-01-08")) == refused_as_sharing("2027-01-07", 2, 3)
     expect scenarios.read_file("records/2027-01-07/notices") == saved
     expect scenarios.read_file("records/2027-01-08/notices") is none
   })
@@ -406,7 +406,7 @@ test "a corrected file isn't sent as another day's" {
   in_back_office(() => {
     expect run_command(send_command("2027-01-06")).exit_code == 0
     write_file("returns.csv", returns_csv.replace("15.00", "20.00"))
-    expect run_send() == refused_as_repeat_of("2027-01-06")
+    expect run_send() == refused_as_sharing("2027-01-06", 3, 3)
     expect mail_counts() == (1, 1)
   })
 }
@@ -533,7 +533,7 @@ test "an earlier release's records refuse most of their checks for 14 days, and 
   ]
   with_old_records(records, () => {
     write_file("returns.csv", "{old_returns.replace("15.00", "20.00")}30001111,9,40.00,A,25.00\n")
-    expect send_with_relay_down("2027-01-07") == refused_as_repeat_of("2027-01-06")
+    expect send_with_relay_down("2027-01-07") == refused_as_sharing("2027-01-06", 2, 3)
     expect send_with_relay_down("2027-01-21")
       == none_sent("2027-01-21", ["C2, Bo Diaz", "C3, Cy Park"])
 
@@ -625,13 +625,32 @@ test "a notice of unknown fate isn't counted as left to send" {
   })
 }
 
+fn may_have_gone_on_the_6th(customer: Str) -> Bool {
+  sixth = time.Date.of(2027, 1, 6) else panic("that's a date")
+  path = "records/{sixth}/{record_folder.notice_id(sixth, customer)}.json"
+  text = scenarios.read_file(path) else return false
+  record = json.decode_saved<ledger.Record>(text) catch e { panic("the record is damaged: {e}") }
+  record.state.may_have_gone
+}
+
 test "whatever fails as a file is sent, a corrected one under another day mails nobody twice" {
   in_back_office(() => {
     command = send_command("2027-01-06")
     _ = simulate(() => run_command(command))
     write_file("returns.csv", returns_csv.replace("15.00", "20.00"))
-    result = run_send()
-    expect result == all_sent(now: 2, earlier: 0) or result == refused_as_repeat_of("2027-01-06")
+
+    // Ann's notice has two of the three checks, and Bo's has the other.
+    shared = [("C1", 2), ("C2", 1)].sum(((customer, rows)) => {
+      if may_have_gone_on_the_6th(customer) { rows } else { 0 }
+    })
+
+    expect run_send()
+      == if shared == 0 {
+        all_sent(now: 2, earlier: 0)
+      } else {
+        refused_as_sharing("2027-01-06", shared, 3)
+      }
+
     expect mail_counts().0 <= 1 and mail_counts().1 <= 1
   })
 }

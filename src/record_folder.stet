@@ -8,7 +8,7 @@ import time
 import ./customers { Owner }
 import ./ledger { Record, Records }
 import ./notices { Notice }
-import ./repeats
+import ./repeats { Repeat }
 import ./returns { Check, in_standard_order }
 
 // While one of these or a DayFolder exists, no other run can use the records.
@@ -16,7 +16,7 @@ pub type Folder { pub readonly root: Path, lock: io.File }
 
 pub type DayFolder { root: Path, path: Path, day: time.Date, lock: io.File }
 
-pub type Unusable = missing | busy | damaged(file: Text, why: Text) | used_on(time.Date)
+pub type Unusable = missing | busy | damaged(file: Text, why: Text) | used_on(time.Date, Repeat)
 
 pub Unusable is Shown {
   fn text(self) -> Text {
@@ -25,8 +25,11 @@ pub Unusable is Shown {
         "the records folder doesn't exist. Check its name, or make it if this is the first run"
       :busy => "another run is using the records. Try again when it has finished"
       :damaged(file, why) => "the record {file} is damaged: {why}"
-      :used_on(day) => "these returns were already run as {day}. Use that --day, or add "
+      :used_on(day, :exact) => "these returns were already run as {day}. Use that --day, or add "
         + "--returned-again if the very same checks have come back"
+      :used_on(day, :sharing(shared, rows)) => "this file shares checks with the notices of {day} "
+        + "({shared} of its {rows}). If it's a new file and they have come back, add "
+        + "--returned-again. If it's that day's file, corrected, use that --day"
     }
   }
 }
@@ -73,7 +76,7 @@ pub fn DayFolder.register_returns(self, checks: [Check], saved: [Record], is_ret
   }
 
   // A run that's refused leaves no mark, and only the comparison refuses one.
-  claim if fails Unusable.used_on(_) {
+  claim if fails Unusable.used_on(_, _) {
     DayFolder.check_other_days failed and io.make_folders never called and io.save never called
   }
 
@@ -96,18 +99,18 @@ fn DayFolder.check_other_days(self, checks: [Check], marker: Str) {
     any io.list_names(folder) returned names {
       folder == @root and every name in names {
         if time.Date.read(name) is some(day) and day != @day {
-          DayFolder.is_repeat_of(day: day, checks: checks, marker: marker) returned false
+          DayFolder.repeat_of(day: day, checks: checks, marker: marker) returned none
         }
       }
     }
   }
 
-  claim if fails Unusable.used_on(day) {
-    DayFolder.is_repeat_of(day: day, checks: checks, marker: marker) returned true
+  claim if fails Unusable.used_on(day, repeat) {
+    DayFolder.repeat_of(day: day, checks: checks, marker: marker) returned some(repeat)
   }
 
   // A day holds up another only by a notice that may have gone, and has one of these checks.
-  claim if fails Unusable.used_on(day) {
+  claim if fails Unusable.used_on(day, _) {
     day != @day and any read_records(folder, _) returned records {
       folder == day_path(@root, day)
         and repeats.any_may_have_gone(records)
@@ -118,39 +121,43 @@ fn DayFolder.check_other_days(self, checks: [Check], marker: Str) {
   days = io.list_names(@root).filter_map(name => time.Date.read(name)).sorted()
   for at, day in reverse days {
     invariant every later in days[at..] {
-      later == @day
-        or DayFolder.is_repeat_of(day: later, checks: checks, marker: marker) returned false
+      later == @day or DayFolder.repeat_of(day: later, checks: checks, marker: marker) returned none
     }
 
-    if day != @day and @is_repeat_of(day, checks, marker) { fail Unusable.used_on(day) }
+    if day != @day and @repeat_of(day, checks, marker) is some(repeat) {
+      fail Unusable.used_on(day, repeat)
+    }
   }
 }
 
 // This reads the other day's records only if the answer depends on them.
-fn DayFolder.is_repeat_of(self, day: time.Date, checks: [Check], marker: Str) -> Bool {
-  claim never fails Unusable.used_on(_)
+fn DayFolder.repeat_of(self, day: time.Date, checks: [Check], marker: Str) -> Repeat? {
+  claim never fails Unusable.used_on(_, _)
   claim if succeeds {
     any io.exists(path) returned is_exact {
       path == path_in(day_path(@root, day), marker)
         and if is_exact or repeats.are_near(day, @day) {
           any read_records(from, _) returned records {
             from == day_path(@root, day)
-              and result
+              and (result is not none)
                 == (repeats.has_any_of(checks, records)
                   and (is_exact or repeats.has_most_of(checks, records)))
           }
         } else {
-          not result
+          result is none
         }
     }
   }
 
   folder = day_path(@root, day)
   if io.exists(path_in(folder, marker)) {
-    return repeats.has_any_of(checks, read_records(folder, day))
+    return if repeats.has_any_of(checks, read_records(folder, day)) { :exact } else { none }
   }
 
-  repeats.are_near(day, @day) and repeats.has_most_of(checks, read_records(folder, day))
+  if not repeats.are_near(day, @day) { return none }
+  records = read_records(folder, day)
+  if not repeats.has_most_of(checks, records) { return none }
+  :sharing(repeats.count_shared(checks, records), checks.size)
 }
 
 fn marker_name(checks: [Check]) -> Text {

@@ -114,7 +114,7 @@ test "returns are known as another day's in any order, and even after a power cu
 
   // These days are too far off for anything but an exact match to count.
   other_day = january(17).plus_days(each(-15, 15, 4000)) else panic("that's a date")
-  expect register_on(other_day, [second, first]) fails Unusable.used_on(january(17))
+  expect register_on(other_day, [second, first]) fails Unusable.used_on(january(17), :exact)
   expect register_on(other_day, [first, first]) succeeds
 }
 
@@ -126,7 +126,8 @@ test "a day holds up another only if one of its notices may have gone" {
   (day, fee) = each((8, 15), (8, 20), (31, 15))
   checks = [Check { ..record.checks[0], fee: returns.Usd.units(fee * 100) }]
   if record.state is :started | :sent | :uncertain | :posted | :arrived | :lost | :handled {
-    expect register_on(january(day), checks) fails Unusable.used_on(january(7))
+    repeat: Repeat = if fee == 15 { :exact } else { :sharing(1, 1) }
+    expect register_on(january(day), checks) fails Unusable.used_on(january(7), repeat)
   } else {
     expect register_on(january(day), checks) succeeds
   }
@@ -140,7 +141,7 @@ test "a corrected file is refused up to 14 days before or after" {
   day = january(7).plus_days(days_after) else panic("that's a date")
   corrected = [Check { ..record.checks[0], reason: :forgery, fee: 0 }]
   if days_after is -14 | -1 | 1 | 14 {
-    expect register_on(day, corrected) fails Unusable.used_on(january(7))
+    expect register_on(day, corrected) fails Unusable.used_on(january(7), :sharing(1, 1))
   } else {
     expect register_on(day, corrected) succeeds
   }
@@ -152,11 +153,11 @@ test "a refusal names the latest day that's repeated, and leaves no file behind"
   for day in [5, 6, 9] { save_on(january(day), record) }
 
   files = Fs.files.keys()
-  expect register_on(january(7), record.checks) fails Unusable.used_on(january(9))
+  expect register_on(january(7), record.checks) fails Unusable.used_on(january(9), :sharing(1, 1))
   expect Fs.files.keys() == files
 
   save_on(january(30), record)
-  expect register_on(january(7), record.checks) fails Unusable.used_on(january(30))
+  expect register_on(january(7), record.checks) fails Unusable.used_on(january(30), :exact)
 }
 
 test "another day's damaged record stops a run just when the comparison needs it" {

@@ -6,6 +6,9 @@ import ./returns { Check, identity }
 
 const max_days_apart = 14
 
+// A file that only shares checks with another day's notices may well be a new one.
+pub type Repeat = exact | sharing(shared: Int, rows: Int)
+
 // Days that are further apart are compared only for an exact match.
 pub fn are_near(a: time.Date, b: time.Date) -> Bool {
   claim result == (b.day_number() - 14 <= a.day_number() <= b.day_number() + 14)
@@ -45,6 +48,13 @@ pub fn has_most_of(file: [Check], records: [Record]) -> Bool {
   in_file = Set.of(file.map(identity))
   told = records.filter(record => record.state.may_have_gone).flat_map(record => record.checks)
   2 * told.count(check => in_file.has(identity(check))) > told.size
+}
+
+// Counts the file's rows that match a check in these records' notices that may have gone.
+pub fn count_shared(file: [Check], records: [Record]) -> Int {
+  told = records.filter(record => record.state.may_have_gone).flat_map(record => record.checks)
+  in_notices = Set.of(told.map(identity))
+  file.count(row => in_notices.has(identity(row)))
 }
 
 spec fn has_row_for(file: [Check], check: Check) -> Bool {

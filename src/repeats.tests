@@ -42,3 +42,8 @@ test "a check is known by its account, number and amount, whatever its reason an
   )
   expect not has_most_of([other], told)
 }
+
+test "each of the file's rows counts as shared if it matches a check that may have gone" {
+  records = [notice_of(checks_of("1 2 2 2 3")), notice_of(checks_of("4"), :released)]
+  expect count_shared(checks_of("1 1 2 4 5"), records) == 3
+}
