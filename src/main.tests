@@ -2063,6 +2063,21 @@ test "a new file with a check that has come back isn't said to have been run alr
   })
 }
 
+fn refused_as_records(folder: Str) -> CommandResult {
+  stopped_by(
+    "the folder {folder} isn't the records, and isn't empty. Check --records, or make an empty "
+      + "folder if this is the first run"
+  )
+}
+
+test "a day's folder isn't taken for the records, and nor is the one above them" {
+  in_back_office(() => {
+    send_to_ann_only()
+    expect run_refused("{send_command()}/2027-01-07") == refused_as_records("records/2027-01-07")
+    expect run_refused("open --records .") == refused_as_records(".")
+  })
+}
+
 // A plain model of following notices to their end. Each person has one
 // account and at most one check. They're in the order that `open` gives customers.
 table Person | id: Str | account: Str {
