@@ -2078,6 +2078,58 @@ test "a day's folder isn't taken for the records, and nor is the one above them"
   })
 }
 
+// Each name is an empty file, or a folder if it ends with a slash. MARK is a marker of returns.
+table Layout      | is_records: Bool | names: Str {
+  empty           | true             | ""
+  only_opened     | true             | "lock"
+  opened_and_junk | true             | "lock .DS_Store notices returns-2027-01-07.csv old/"
+  with_backup     | true             | "lock 2027-01-05/MARK old/lock old/2027-01-05/MARK"
+  lock_deleted    | true             | "2027-01-05/MARK"
+  inputs          | false            | "returns.csv"
+  hidden_file     | false            | ".profile"
+  only_folder     | false            | "mail/"
+  dated_inputs    | false            | "2027-01-05/returns-2027-01-05.csv 2027-01-06/"
+  other_lock      | false            | "lock/ log/"
+  one_day         | false            | "MARK notices"
+  day_of_no_rows  | false            | "notices"
+  above           | false            | "records/lock"
+
+  // An earlier release left a lock in any folder that it was given.
+  one_day_locked  | false            | "MARK notices lock 2027-01-07/MARK"
+  above_locked    | false            | "returns.csv lock records/lock"
+}
+
+test "every command refuses a folder that's neither empty nor the records, and writes nothing" {
+  layout = each(Layout.all)
+  in_back_office(() => {
+    scenarios.main_host().edit_disk(disk => {
+      disk.folders["box"] = true
+      for name in layout.names.replace("MARK", old_marker).words() {
+        if name.strip_suffix("/") is some(folder) {
+          disk.folders["box/{folder}"] = true
+        } else {
+          disk.write_file("box/{name}", "")
+        }
+      }
+    })
+
+    write_file("customers.csv", customers_csv.replace("bo@example.com", ""))
+    for command in [
+      Text(send_command().trim_suffix(" --records records")),
+      "settle --day 2027-01-07 --customer C2 --as handled --by Jo",
+      "settle --day 2027-01-07 --customer C2 --undo handled --by Jo",
+      "post --day 2027-01-07 --union Elm",
+      "open",
+    ] {
+      if layout.is_records {
+        expect run_command("{command} --records box").exit_code == 0
+      } else {
+        expect run_refused("{command} --records box") == refused_as_records("box")
+      }
+    }
+  })
+}
+
 // A plain model of following notices to their end. Each person has one
 // account and at most one check. They're in the order that `open` gives customers.
 table Person | id: Str | account: Str {
