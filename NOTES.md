@@ -27,6 +27,7 @@
 16. No finding is ever erased: the record keeps who made it, and who took it back.
 17. Taking back a finding changes no other notice's record.
 18. No check leaves a day's undamaged saved notices without `--drop-checks`.
+19. Nothing is written in a folder that's refused as the records.
 
 ## Other rules
 - The inputs are two CSV files: the day's returns, and a list of whose each account is.
@@ -69,6 +70,10 @@
 - A run that's refused as a repeat makes no difference to any later run.
 - Another day's record that can't be read stops the run, if the comparison needs it. A file with no
   returns repeats nothing, so it needs none.
+- A folder has been used as the records if it has the empty file `lock`, or a day's folder with a
+  marker of returns. Other files beside those don't matter, but a hidden one makes a folder not empty.
+- Even with a `lock`, a day's own folder is refused, and so is one that has no days and holds a
+  records folder. An earlier release left a `lock` wherever it was pointed.
 - A second run of any command on the same records folder is refused while the first is going.
 - Posting isn't a finding, so `lost` can still be repeated once its letter is posted. A notice keeps
   every finding, each with the name and time that it was first recorded with.

@@ -32,7 +32,9 @@ To read the notices without sending or recording them:
 
 To send them, make a records folder once, and use the same one for every run. It's all that stops a
 second notice, so don't edit it or restore an older copy. It holds account numbers, names and
-addresses.
+addresses. Every command refuses a folder that's neither empty nor already used as the records. A
+wrong folder that's empty can't be caught, and from then on it counts as used. So does a wrong one
+that an earlier release was run on, unless it's a day's folder, or has no days and holds the records.
 
     mkdir -m 700 records
     out/main send --day 2027-01-07 --returns returns.csv --customers customers.csv \
@@ -146,7 +148,7 @@ These repeats still get through, and give their customers a second notice:
 - A run with `--returned-again`.
 - A rerun of returns that were already run under this `--day`, once one of this day's notices may
   have gone. It isn't compared again, whatever other days have sent since.
-- A run with another records folder.
+- A run with another records folder, or with an empty folder.
 
 ## What's proved
 

@@ -16,13 +16,20 @@ pub type Folder { pub readonly root: Path, lock: io.File }
 
 pub type DayFolder { root: Path, path: Path, day: time.Date, lock: io.File }
 
-pub type Unusable = missing | busy | damaged(file: Text, why: Text) | used_on(time.Date, Repeat)
+pub type Unusable =
+  | missing
+  | not_records(folder: Text)
+  | busy
+  | damaged(file: Text, why: Text)
+  | used_on(time.Date, Repeat)
 
 pub Unusable is Shown {
   fn text(self) -> Text {
     match self {
       :missing =>
         "the records folder doesn't exist. Check its name, or make it if this is the first run"
+      :not_records(folder) => "the folder {folder} isn't the records, and isn't empty. Check "
+        + "--records, or make an empty folder if this is the first run"
       :busy => "another run is using the records. Try again when it has finished"
       :damaged(file, why) => "the record {file} is damaged: {why}"
       :used_on(day, :exact) => "these returns were already run as {day}. Use that --day, or add "
@@ -40,11 +47,38 @@ pub fn lock(root: Path) -> Folder {
   claim never uses files except [files.read, io.open_to_write, io.File.lock]
 
   if not io.exists(root) { fail Unusable.missing }
+  if not can_be_records(root) { fail Unusable.not_records(root.display()) }
 
   // A lock on the folder itself might not keep out other machines that share it.
-  file = io.open_to_write("{root}/lock")
+  file = io.open_to_write(path_in(root, lock_name))
   file.lock(wait: 0s) catch io.Error { reason: :busy, .. } { fail Unusable.busy }
   Folder { root, lock: file }
+}
+
+const lock_name = "lock"
+
+// Whether the folder is empty, or has been used as the records. Those may have stray files too.
+fn can_be_records(root: Path) -> Bool {
+  names = io.list_names(root)
+  days = names.filter(name => time.Date.read(name) is not none)
+  if not has_lock(root) {
+    // Someone may have deleted the lock, and other folders are named by dates too.
+    return names.is_empty() or days.any(day => is_days_folder(path_in(root, day)))
+  }
+
+  // An earlier release left a lock in any folder that it was given, such as a day's or the one
+  // above the records.
+  not names.any(is_marker_name)
+    and (not days.is_empty() or not names.any(name => has_lock(path_in(root, name))))
+}
+
+fn has_lock(folder: Path) -> Bool {
+  found = io.stat(path_in(folder, lock_name)) catch io.Error { reason: :denied, .. } { none }
+  found is some(file) and file.kind is :file and file.size == 0
+}
+
+fn is_days_folder(path: Path) -> Bool {
+  io.stat(path)?.kind is some(:folder) and io.list_names(path).any(is_marker_name)
 }
 
 // The day's folder is made only when there's something to save, so a refusal leaves none.
@@ -164,6 +198,10 @@ fn marker_name(checks: [Check]) -> Text {
   claim not is_record_name(result)
 
   "returns-{short_hash(json.encode(in_standard_order(checks)))}"
+}
+
+fn is_marker_name(name: Str) -> Bool {
+  name.strip_prefix("returns-") is some(hash) and codec.from_hex(hash)?.size == 16
 }
 
 fn short_hash(text: Str) -> Text { codec.hex(sha256.sha256(text)[..16]) }

@@ -197,6 +197,7 @@ test "a day has the notices that were saved last, even after a power cut" {
 test "damaged notices aren't taken for none, or for what they say" {
   notice = json.encode(notices_for(["01"])[0])
   io.make_folders("records/2027-01-07")
+  io.save("records/lock", "")
   io.save(
     "records/2027-01-07/notices",
     `{"notices":[` + each(
