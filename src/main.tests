@@ -2130,6 +2130,22 @@ test "every command refuses a folder that's neither empty nor the records, and w
   })
 }
 
+test "an option that's given twice is refused, and a flag isn't" {
+  with_two_open(() => {
+    expect run_refused("{send_command()} --returns returns.csv")
+      == stopped_by("--returns was given twice (see --help)")
+    expect run_refused("preview --day 2027-01-07 {inputs} --returns new.csv")
+      == stopped_by("--returns was given twice (see --help)")
+    expect run_refused(
+      "settle --day 2027-01-06 --customer C1 --customer C2 --as handled --by Jo --records records"
+    ) == stopped_by("--customer was given twice (see --help)")
+    expect run_refused("--day 2027-01-06 {post_command()}")
+      == stopped_by("--day was given twice (see --help)")
+
+    expect run_post("--reprint --reprint", "2027-01-06") == no_letters()
+  })
+}
+
 // A plain model of following notices to their end. Each person has one
 // account and at most one check. They're in the order that `open` gives customers.
 table Person | id: Str | account: Str {
