@@ -87,4 +87,5 @@
 - A reprint has the name from the day's latest `send`, and the `--union` that it's given.
 - A damaged record on any day stops `open`, which then lists nothing. So do saved notices that are
   damaged, or that disagree with their day's records, until that day's `send` is rerun.
-- A command refuses an option that it has no use for, such as `open --day`.
+- A command refuses an option that it has no use for, such as `open --day`. It also refuses one that
+  takes a value and is given twice, even with the same value. A flag may be repeated.

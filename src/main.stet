@@ -388,7 +388,7 @@ fn main() -> u8 {
   claim every run(_) returned code { result == code }
   claim if run failed { result == 2 }
 
-  options = cli.read<Options>("notices") catch e { return cli.report(e) }
+  options = cli.read<Options>("notices", reject_repeats: true) catch e { return cli.report(e) }
   run(options) catch e {
     message = match e {
       Problem(problem) => problem.message
