@@ -25,3 +25,19 @@ expect_code() {
 # The relay is down, so a notice is left to send, and is open.
 expect_code 101 $send
 expect_code 101 open --records records
+
+# It's the same for every command, whatever it would have exited with.
+expect_code 101 preview $inputs
+expect_code 101 post $day --union Elm --records records
+expect_code 101 settle $day --customer C1 --as handled --by Jo --records records
+expect_code 101 open --records records
+expect_code 101 $send
+expect_code 101 settle $day --customer C1 --undo handled --by Jo --records records
+
+# A refusal has no report to lose.
+expect_code 2 open --records .
+
+# Nor is one lost when it's larger than a pipe holds, and its reader is slow.
+seq 5000 | sed 's/$/,1.00,A,1.00/' >> returns.csv
+{ "$PROGRAM" $send || echo "exit code $?"; } | { sleep 3; tail -n 2; } > out
+printf '1 notice left to send. Run the command again.\nexit code 1\n' | cmp - out
