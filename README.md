@@ -69,7 +69,8 @@ options, and NOTES.md has the rules for unusual cases.
 
 "Nothing left to send" is only about one day's email. These three commands deal with the rest. They
 need neither input file, since they go by the notices that were saved by each day's latest `send`
-that wasn't refused. Like `send`, they exit with 2 if the records are missing, busy or damaged.
+that wasn't refused. Like `send`, they exit with 2 if the records are missing, busy or damaged, and
+with 101 if their output couldn't be written.
 
     out/main open --records records
 

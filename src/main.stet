@@ -3,7 +3,7 @@ import cli
 import io
 import settings
 import smtp
-import system
+import system { Stdout }
 import time
 import ./cells { Id }
 import ./customers { Owner }
@@ -385,11 +385,14 @@ fn run(options: Options) -> u8 {
 
 fn main() -> u8 {
   claim delivery.send_all.calls.size <= 1
-  claim every run(_) returned code { result == code }
+  claim every run(_) returned code {
+    result == if Stdout.flush returned :done { code } else { 101 }
+  }
+
   claim if run failed { result == 2 }
 
   options = cli.read<Options>("notices", reject_repeats: true) catch e { return cli.report(e) }
-  run(options) catch e {
+  code = run(options) catch e {
     message = match e {
       Problem(problem) => problem.message
       record_folder.Unusable(problem) => "{problem}"
@@ -402,6 +405,12 @@ fn main() -> u8 {
       io.Error(error) => Text(error.unquoted())
     }
 
-    io.report(2, "notices: {system.unquoted_line(message)}")
+    return io.report(2, "notices: {system.unquoted_line(message)}")
+  }
+
+  // The runtime notices lost output by itself, but only changes an exit code of 0.
+  match Stdout.flush() {
+    :done => code
+    :failed(why) => io.report(101, "notices: couldn't write its standard output: {why}")
   }
 }
