@@ -2146,6 +2146,15 @@ test "an option that's given twice is refused, and a flag isn't" {
   })
 }
 
+test "returns that are headed Check are refused, and don't go without their numbers" {
+  in_back_office(() => {
+    write_file("returns.csv", returns_csv.replace("check", "Check"))
+    refusal = stopped_by("returns.csv: the heading Check has to be check, in lower case")
+    expect run_preview() == refusal
+    expect run_refused(send_command()) == refusal
+  })
+}
+
 // A plain model of following notices to their end. Each person has one
 // account and at most one check. They're in the order that `open` gives customers.
 table Person | id: Str | account: Str {
