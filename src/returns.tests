@@ -8,6 +8,31 @@ test "columns are found by name, and check numbers may be left out" {
     == [Check { account: "00123456", amount: 1200.50, reason: :insufficient_funds, fee: 25 }]
 }
 
+test "a heading in any other case is refused by name, and never loses its column" {
+  column = each("account", "check", "amount", "reason", "fee")
+  capitals = each(1..(1 << column.size))
+  heading = List
+    .filled_by(column.size, at => {
+      letter = column[at..at + 1]
+      if ((capitals >> at) & 1) == 1 { letter.upper_ascii() } else { Text(letter) }
+    })
+    .join("")
+  (start, space) = each(("", ""), ("\u{feff}\r\n", " "))
+  header = "check,account,amount,reason,fee".replace(column, "\"{space}{heading}{space}\"")
+
+  _ = parse("{start}{header}\n7,1,10,A,5\n") catch e {
+    expect "{e}".contains(if column == "check" { heading } else { column })
+    return
+  }
+
+  panic("{heading} was ignored")
+}
+
+test "other spellings of check are ignored, and so is another case beside it" {
+  expect parse("check_number,account,amount,reason,fee\n7,1,10,A,5\n")[0].number == ""
+  expect parse("Check, check ,account,amount,reason,fee\n8,7,1,10,A,5\n")[0].number == "7"
+}
+
 test "a day may have no returns" { expect parse("account,amount,reason,fee\n").is_empty() }
 
 test "a row that can't go in a notice is refused" {
