@@ -10,6 +10,8 @@ Build it with `stet release`, which writes the program to `out/main`. Ship that 
 
 It reads two UTF-8 CSV files. Columns are found by name, and others are ignored. `returns.csv` is
 the day's returns. `reason` is the bank's letter code (src/reasons.stet), and `check` is optional.
+Returns that have that heading only in another case, such as `Check`, are refused. Other spellings,
+such as `check_number`, are ignored, so those notices go without check numbers.
 
     account,check,amount,reason,fee
     10001111,501,1200.00,A,25.00

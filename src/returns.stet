@@ -19,7 +19,20 @@ pub type Identity = (Id, Line, Amount)
 // A check is the same one after its reason or its fee has been corrected.
 pub fn identity(check: Check) -> Identity { (check.account, check.number, check.amount) }
 
+pub data WrongCase { heading: Text }
+
+pub WrongCase is Shown {
+  fn text(self) -> Text { "the heading {@heading} has to be check, in lower case" }
+}
+
 pub fn parse(text: Str) -> List<Check> {
+  // This column may be left out, so nothing else would notice a slip in its heading.
+  headings = csv.named_reader(text, ',').names.map(name => Text(name.trim()))
+  if not headings.has("check")
+      and headings.first_where(name => name.equals_no_case_ascii("check")) is some(heading) {
+    fail WrongCase { heading }
+  }
+
   csv.decode<Check>(text, ',', csv.RecordOptions { allow_missing: ["check"], trim_cells: true })
 }
 
