@@ -2155,6 +2155,26 @@ test "returns that are headed Check are refused, and don't go without their numb
   })
 }
 
+test "a name that's only white space is refused as blank" {
+  with_two_open(() => {
+    expect run_settle("--customer C1", "handled", "2027-01-06").exit_code == 0
+    for finding in ["--customer C2 --as handled", "--customer C1 --undo handled"] {
+      for name in ["", " ", "\t", " \u{a0}\u{3000}"] {
+        expect run_refused("settle --day 2027-01-06 {finding} --by '{name}' --records records")
+          == stopped_by("--by: can't be blank (see --help)")
+      }
+    }
+  })
+}
+
+test "a finding that an earlier release recorded under a blank name can be taken back" {
+  with_old_findings(() => {
+    record = scenarios.read_file(dees_file) else panic("Dee has a record")
+    write_file(dees_file, record.replace("Back office", " "))
+    expect run_undo("--customer C9", "lost", "2027-01-06").exit_code == 0
+  })
+}
+
 // A plain model of following notices to their end. Each person has one
 // account and at most one check. They're in the order that `open` gives customers.
 table Person | id: Str | account: Str {
