@@ -1,6 +1,6 @@
 // What has become of each notice of one day. Every change is saved before it counts.
 import json { Json }
-import ./cells { Id }
+import ./cells { Id, Name }
 import ./customers { Owner }
 import ./returns { Check }
 
@@ -171,7 +171,7 @@ pub fn Ledger.can_take(self, owner: Owner, finding: Finding) -> Bool {
   }
 }
 
-pub fn Ledger.record_finding(edit self, owner: Owner, checks: [Check], finding: Finding, by: Id) {
+pub fn Ledger.record_finding(edit self, owner: Owner, checks: [Check], finding: Finding, by: Name) {
   proved require @can_take(owner, finding)
 
   signed = SignedFinding { finding, by, at: Clock.now() }
@@ -184,7 +184,7 @@ pub fn Ledger.can_take_back(self, owner: Owner, finding: Finding) -> Bool {
   @latest_finding(owner) == finding and @records.get(owner)?.state == finding.state
 }
 
-pub fn Ledger.take_back(edit self, owner: Owner, finding: Finding, by: Id) {
+pub fn Ledger.take_back(edit self, owner: Owner, finding: Finding, by: Name) {
   proved require @can_take_back(owner, finding)
 
   var record = copy @records.get(owner) else panic("only a record has findings")
