@@ -93,10 +93,11 @@ a file of no rows.
 
     out/main settle --day 2027-01-07 --customer C1 --as lost --by "Jo Park" --records records
 
-records a finding, with the name and the time. For an unlisted account, pass `--account NUMBER` in
-place of `--customer`. `arrived` closes a notice of unknown fate, and `lost` leaves it open, to get a
-letter. `handled` closes any other open notice, which the office has dealt with by hand. Repeating a
-notice's latest finding changes nothing, and anything else is refused with exit code 2.
+records a finding, with the time and the name, which can't be blank or only white space. For an
+unlisted account, pass `--account NUMBER` in place of `--customer`. `arrived` closes a notice of
+unknown fate, and `lost` leaves it open, to get a letter. `handled` closes any other open notice,
+which the office has dealt with by hand. Repeating a notice's latest finding changes nothing, and
+anything else is refused with exit code 2.
 
     out/main settle --day 2027-01-07 --customer C1 --undo lost --by "Jo Park" --records records
 

@@ -5,7 +5,7 @@ import settings
 import smtp
 import system { Stdout }
 import time
-import ./cells { Id }
+import ./cells { Id, Name }
 import ./customers { Owner }
 import ./days
 import ./delivery
@@ -92,7 +92,7 @@ data Settle {
   account: Id?,          // in place of --customer, an account that isn't in the customers file
   finding: Finding?,     // arrived or lost if its fate is unknown, and otherwise handled
   undo: Finding?,        // in place of --as, the notice's latest finding, to take it back
-  by: Id,                // whose finding it is, or who takes it back
+  by: Name,              // whose finding it is, or who takes it back
   records: cli.File,     // the folder that send uses
   returned_again: Bool,  // as for send
 }

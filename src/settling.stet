@@ -1,6 +1,6 @@
 // The `settle` command, which records what a person has found out about a notice, or done about it.
 import time
-import ./cells { Id }
+import ./cells { Name }
 import ./customers { Owner }
 import ./days { Day, NoSavedNotices }
 import ./ledger { Finding, Records }
@@ -8,7 +8,7 @@ import ./notices { Notice }
 import ./record_folder
 import ./report
 
-pub data Request { date: time.Date, owner: Owner, finding: Finding, by: Id }
+pub data Request { date: time.Date, owner: Owner, finding: Finding, by: Name }
 
 pub data Refused { request: Request, why: Text }
 
