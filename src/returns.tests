@@ -58,3 +58,10 @@ test "a check is described in words, without the whole account number" {
     == "Check 88 for $1,200.50, account ending in 3456\n  Payment was stopped. Fee: $0.00"
   expect Check { ..check, number: "" }.describe().starts_with("A check for $1,200.50,")
 }
+
+fn ending_shown_for(account: Id) -> Text {
+  check = Check { account, amount: 1, reason: :stop_payment, fee: 0 }
+  check.describe().lines()[0].trim_prefix("A check for $1.00, account ending in ")
+}
+
+expect ending_shown_for("1é234") == "é234"
