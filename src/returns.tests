@@ -65,3 +65,10 @@ fn ending_shown_for(account: Id) -> Text {
 }
 
 expect ending_shown_for("1é234") == "é234"
+
+test "an account ends in its last four characters, however many bytes each takes" {
+  // The third is a letter with a separate accent.
+  characters = List.filled_by(each(1..=5), _ => Text(each("1", "é", "e\u{301}", "𝟙")))
+  account = Id.of(characters.join("")) else panic("that's printable")
+  expect ending_shown_for(account) == characters.last_items(4).join("")
+}
