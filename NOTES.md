@@ -39,7 +39,8 @@
   different names or addresses.
 - Accounts and customer ids are compared as text, so leading zeros and case count.
 - Two rows of returns that are alike are two checks.
-- A notice shows only the last four characters of an account. The operator's report shows all of it.
+- A notice shows only the last four characters of an account, and a letter with its accents is one.
+  The operator's report shows all of it.
 - A customer is without an address if it's blank, isn't a plain ASCII email address, or was refused
   for good by the relay. An account that isn't in the customers file is listed with them. A rerun
   sends the notice once the file is corrected, unless that customer's may have gone.

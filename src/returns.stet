@@ -1,6 +1,7 @@
 // The morning's file of returned checks.
 import csv
 import json { Json }
+import unicode
 import ./cells { Id, Line }
 import ./reasons { Reason }
 
@@ -41,8 +42,9 @@ pub fn Check.describe(self) -> Text {
   claim result.contains(@reason.words) and result.ends_with("Fee: {dollars(@fee)}")
 
   title = if @number.is_empty() { "A check" } else { "Check {@number}" }
+  ending = unicode.graphemes(@account).list().last_items(4).join("")
   """
-    {title} for {dollars(@amount)}, account ending in {@account.last_bytes(4)}
+    {title} for {dollars(@amount)}, account ending in {ending}
       {@reason.words}. Fee: {dollars(@fee)}
     """
 }
