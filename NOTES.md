@@ -1,9 +1,8 @@
 # Notes
 
 ## Open questions
-- **Should `lost` be able to be taken back once its letter is posted?** It's refused for now, though
-  it's still the latest finding. The notice would be both emailed and posted with no `lost` to allow
-  it, against rules 2 and 12, and recording `lost` afresh would post a second letter.
+- **Should a `--union` that's only white space be refused, as `--by` is?** It's accepted for now, and
+  the notices are then signed by nobody. An empty one is refused.
 
 ## Rules that must always hold
 1. The fee total in a notice equals the sum of the fees on its lines.
@@ -28,6 +27,7 @@
 17. Taking back a finding changes no other notice's record.
 18. No check leaves a day's undamaged saved notices without `--drop-checks`.
 19. Nothing is written in a folder that's refused as the records.
+20. `lost` can't be taken back once its letter is posted.
 
 ## Other rules
 - The inputs are two CSV files: the day's returns, and a list of whose each account is.
