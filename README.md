@@ -211,8 +211,11 @@ started, sent, uncertain, lost or closed.
 
 **Every saved notice is followed to its end**
 - `send` durably saves all of its notices before it mails any, and saves none if it's refused as a
-  repeat or for changing a notice. They replace the day's earlier ones, so an open notice that a
-  rerun's files leave out is dropped, with no warning, unless it may have gone.
+  repeat or for changing a notice. They replace the day's earlier ones.
+- Without `--drop-checks`, no check leaves a day's saved notices, unless those are damaged: they can't
+  be decoded, have two notices for one owner, or disagree with the day's records. A run is refused
+  for this only if it lacks one of their checks. It then saves nothing, and names a notice that has
+  that check.
 - `open`, `settle` and `post` read just those notices back, or stop if they can't. That they agree
   with the day's records is checked each time. But if the day's file of notices is missing, the day
   is taken for an earlier release's, and `open` misses the notices that have no record.

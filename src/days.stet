@@ -89,6 +89,21 @@ pub fn read(folder: Folder, date: time.Date) -> Day {
 // Returns none if the saved notices are missing, or if `read` would call them damaged. A rerun of
 // `send` is what mends those.
 pub fn undamaged_notices(folder: Folder, date: time.Date, ledger: Ledger) -> List<Notice>? {
+  claim if succeeds {
+    (any Folder.load_notices(_, day) returned loaded {
+      day == date
+        and result
+          == if loaded is some(listed)
+              and (every _, record in ledger.records { reruns.is_unchanged(record, listed) }) {
+                loaded
+              } else {
+                none
+              }
+    })
+      or (result is none
+        and any Folder.load_notices(_, day) failed Unusable.damaged(_, _) { day == date })
+  }
+
   saved = try (folder.load_notices(date) catch Unusable.damaged(_, _) { none })
   reruns.check_unchanged(saved, ledger) catch _ { return none }
   saved

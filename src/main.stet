@@ -270,6 +270,31 @@ fn send_notices(inputs: Inputs, send: Send) -> u8 {
       and record_folder.DayFolder.register_returns returned _
   }
 
+  // Without --drop-checks, the new notices have every check of the undamaged ones that they
+  // replace.
+  claim before record_folder.DayFolder.save_notices(_, replacing) {
+    send.drop_checks or any days.undamaged_notices(_, day, ledger) returned replaced {
+      day == inputs.day
+        and (any record_folder.Folder.load(_, _) returned records {
+          every _, record in ledger.records { records.has(record) }
+        })
+        and if replaced is some(had) {
+          reruns.loses_no_check(had, replacing.flat_map(notice => notice.checks))
+        }
+    }
+  }
+
+  // A run that's refused for that does lack a check, and has written nothing but the lock.
+  claim if fails reruns.CheckDropped(_) {
+    not send.drop_checks
+      and record_folder.Folder.into_day never called
+      and any days.undamaged_notices(_, _, _) returned replaced {
+        replaced is some(had) and any read_notices(_) returned day_notices {
+          not reruns.loses_no_check(had, day_notices.flat_map(notice => notice.checks))
+        }
+      }
+  }
+
   // What's printed is the report on all of the notices, as the sending left them.
   claim before Console.print(text) {
     any read_notices(_) returned day_notices {
@@ -332,6 +357,7 @@ fn send_notices(inputs: Inputs, send: Send) -> u8 {
   with Records = folder, Relay = SmtpRelay.new(send.relay, sender, not send.no_tls) {
     outcome = delivery.send_all(edit ledger, letters)
     summary = Report.of(inputs.day, day_notices, ledger, outcome)
+    prove summary.due.is_empty() == not any notice in day_notices { report.is_due(notice, ledger) }
     Console.print(summary.text(inputs.day, outcome))
     if summary.due.is_empty() { 0 } else { 1 }
   }

@@ -356,6 +356,16 @@ pub fn Folder.load_notices(self, day: time.Date) -> List<Notice>? {
     }
   }
 
+  // A rerun may replace damaged notices, so no others are called that.
+  claim if fails Unusable.damaged(_, _) {
+    any io.read(path, _) returned contents {
+      path == path_in(day_path(@root, day), notices_name)
+        and if json.decode_saved<SavedNotices>(contents) returns saved {
+          not saved.notices.all_distinct(notice => notice.owner)
+        }
+    }
+  }
+
   file = "{day}/{notices_name}"
   contents = io.read(
     path_in(day_path(@root, day), notices_name)

@@ -63,6 +63,15 @@ pub CheckDropped is Shown {
 
 // A rerun's notices replace the saved ones, so nobody would ever be told of a check that it lacks.
 pub fn check_none_dropped(saved: [Notice], file: [Check]) {
+  // It refuses just the files that would lose a check, and names a notice that has one of those.
+  claim succeeds == loses_no_check(saved, file)
+  claim if fails CheckDropped { owner } {
+    any notice in saved {
+      notice.owner == owner
+        and any check in notice.checks { not has_enough_like(check, saved, file) }
+    }
+  }
+
   had = tally(saved.flat_map(notice => notice.checks))
   rows = tally(file)
   for notice in saved {
@@ -73,7 +82,27 @@ pub fn check_none_dropped(saved: [Notice], file: [Check]) {
 }
 
 fn tally(checks: [Check]) -> Map<Identity, Int> {
+  claim every check: Check {
+    (result.get(identity(check)) else 0) == count_like(check, checks)
+  }
+
   var counts = Map<Identity, Int>()
   for check in checks { counts.increment(identity(check)) }
   counts
+}
+
+pub spec fn loses_no_check(saved: [Notice], file: [Check]) -> Bool {
+  every notice in saved {
+    every check in notice.checks { has_enough_like(check, saved, file) }
+  }
+}
+
+spec fn has_enough_like(check: Check, saved: [Notice], file: [Check]) -> Bool {
+  count_like(check, file) >= count_like(check, saved.flat_map(notice => notice.checks))
+}
+
+spec fn count_like(check: Check, checks: [Check]) -> Int {
+  checks.count(row => {
+    row.account == check.account and row.number == check.number and row.amount == check.amount
+  })
 }

@@ -42,11 +42,19 @@ pub fn Check.describe(self) -> Text {
   claim result.contains(@reason.words) and result.ends_with("Fee: {dollars(@fee)}")
 
   title = if @number.is_empty() { "A check" } else { "Check {@number}" }
-  ending = unicode.graphemes(@account).list().last_items(4).join("")
   """
-    {title} for {dollars(@amount)}, account ending in {ending}
+    {title} for {dollars(@amount)}, account ending in {ending_of(@account)}
       {@reason.words}. Fee: {dollars(@fee)}
     """
+}
+
+fn ending_of(account: Str) -> Str {
+  var start = account.size
+  for _ in 0..4 {
+    if start > 0 { start = unicode.grapheme_start(account, start - 1) }
+  }
+
+  account[start..]
 }
 
 pub fn dollars(amount: Usd) -> Text { "${amount.text().with_commas()}" }
