@@ -181,6 +181,8 @@ started, sent, uncertain, lost or closed.
   That the disk keeps them through a crash, that a file's name is the same from run to run and
   differs between notices, and that two runs can't overlap, are only tested. That no notice has
   two records is checked on every run.
+- A folder's lock file, which every command needs before it writes, is made only once the folder has
+  passed as the records. Which folders pass is only tested.
 - A rerun sends nothing if its files would change the checks in a notice that may have gone. No
   other files are refused for that reason.
 
@@ -192,6 +194,9 @@ started, sent, uncertain, lost or closed.
 - Returns are refused as a repeat only for another day that meets the rule, so never unless they
   share a check with one of its notices that may have gone. A run that's refused doesn't mark them as
   its day's.
+- A refusal is for returns that were already run just when that day has their marker. Otherwise it
+  has the count of the file's rows that match a check in that day's notices that may have gone.
+  The words of both messages are only tested.
 - `post` and `handled` put all of their day's saved checks through that same comparison first.
 - Returns are known to have been run under a day by a marker in its folder. That a run leaves one,
   that it matches just the same returns, and that a refusal names the latest day, are only tested.
@@ -208,14 +213,14 @@ started, sent, uncertain, lost or closed.
 - A `send` that gets as far as its report says "Nothing left to send" and exits with 0 if no notice
   is due. Otherwise it gives the number that are due, which leaves out those of unknown fate, says
   to run again, and exits with 1.
+- Any command that finishes exits with 101, in place of its own code, if its output was lost.
 
 **Every saved notice is followed to its end**
 - `send` durably saves all of its notices before it mails any, and saves none if it's refused as a
   repeat or for changing a notice. They replace the day's earlier ones.
-- Without `--drop-checks`, no check leaves a day's saved notices, unless those are damaged: they can't
-  be decoded, have two notices for one owner, or disagree with the day's records. A run is refused
-  for this only if it lacks one of their checks. It then saves nothing, and names a notice that has
-  that check.
+- Without `--drop-checks`, no check leaves a day's saved notices, unless those are damaged: they
+  can't be decoded, have two notices for one owner, or disagree with the day's records. A run is
+  refused for this only if it lacks one of their checks, and it then saves nothing.
 - `open`, `settle` and `post` read just those notices back, or stop if they can't. That they agree
   with the day's records is checked each time. But if the day's file of notices is missing, the day
   is taken for an earlier release's, and `open` misses the notices that have no record.
@@ -259,4 +264,5 @@ that the relay refused. They run several copies at once, try each kind of reply 
 SMTP, with and without pipelining, and run the built program against a relay that drops connections
 in place of each reply. They also kill, cut the power and fail the disk as `settle`, `--undo` and
 `post` run, race `settle` and `post` against `send` and `--undo` against `post`, and check long
-series of all of these and `open` against a plain model.
+series of all of these and `open` against a plain model. They try every command on each kind of wrong
+folder, and with its output on a full disk.

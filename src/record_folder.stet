@@ -46,6 +46,10 @@ pub fn lock(root: Path) -> Folder {
   claim if succeeds { result.root == root and io.File.lock returned _ }
   claim never uses files except [files.read, io.open_to_write, io.File.lock]
 
+  // Nothing is written in a folder that's refused. Every other write needs the result.
+  claim before io.open_to_write(_, _, _) { can_be_records(root) returned true }
+  claim if fails Unusable.not_records(_) { io.open_to_write never called }
+
   if not io.exists(root) { fail Unusable.missing }
   if not can_be_records(root) { fail Unusable.not_records(root.display()) }
 
@@ -59,6 +63,8 @@ const lock_name = "lock"
 
 // Whether the folder is empty, or has been used as the records. Those may have stray files too.
 fn can_be_records(root: Path) -> Bool {
+  claim never uses files except [files.read]
+
   names = io.list_names(root)
   days = names.filter(name => time.Date.read(name) is not none)
   if not has_lock(root) {
@@ -176,6 +182,13 @@ fn DayFolder.repeat_of(self, day: time.Date, checks: [Check], marker: Str) -> Re
               and (result is not none)
                 == (repeats.has_any_of(checks, records)
                   and (is_exact or repeats.has_most_of(checks, records)))
+              and (result is none
+                or result
+                  == if is_exact {
+                    Repeat.exact
+                  } else {
+                    :sharing(repeats.count_shared(checks, records), checks.size)
+                  })
           }
         } else {
           result is none

@@ -52,6 +52,10 @@ pub fn has_most_of(file: [Check], records: [Record]) -> Bool {
 
 // Counts the file's rows that match a check in these records' notices that may have gone.
 pub fn count_shared(file: [Check], records: [Record]) -> Int {
+  claim result == file.count(row => any record in records {
+    record.state.may_have_gone and has_row_for(record.checks, row)
+  })
+
   told = records.filter(record => record.state.may_have_gone).flat_map(record => record.checks)
   in_notices = Set.of(told.map(identity))
   file.count(row => in_notices.has(identity(row)))
