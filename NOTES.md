@@ -63,16 +63,17 @@
 - The relay has 5 minutes to get ready for a body, and 10 to accept it.
 - A rerun is refused if its files would change which checks are in a notice that may have gone.
   Other corrections are taken up, with `--drop-checks` if they take a check away.
-- Saved notices that disagree with their day's records count as damaged, so a rerun replaces them
-  with no option. Ones that the disk won't read stop it, unless it has `--drop-checks`.
 - So an unlisted account can't be added to a notice that may have gone. Its checks stay in the list,
   and that day's other notices go only with the account left out of the customers file.
 - Likewise, while an unlisted account is handled, that day's reruns have to leave it unlisted.
+- Saved notices that disagree with their day's records count as damaged, so a rerun replaces them
+  with no option. Ones that the disk won't read stop it, unless it has `--drop-checks`.
 - A run that's refused as a repeat makes no difference to any later run.
 - Another day's record that can't be read stops the run, if the comparison needs it. A file with no
   returns repeats nothing, so it needs none.
 - A folder has been used as the records if it has the empty file `lock`, or a day's folder with a
-  marker of returns. Other files beside those don't matter, but a hidden one makes a folder not empty.
+  marker of returns. Other files beside those don't matter. A folder with only a hidden file isn't
+  empty.
 - Even with a `lock`, a day's own folder is refused, and so is one that has no days and holds a
   records folder. An earlier release left a `lock` wherever it was pointed.
 - A second run of any command on the same records folder is refused while the first is going.

@@ -57,11 +57,11 @@ relay's log. The exit code is 0 if nothing is left to send, 1 if something is, a
 another run or a disk error stopped it. It's 101 if the report couldn't be written, and a rerun
 prints it again.
 
-A rerun may add checks, correct fees and reasons, and have another customers file. But it's refused
-if its returns lack a check that's in the day's saved notices, as when a new file is run under
-yesterday's `--day`. A check is known by its account, number and amount, and two alike need two rows.
-If the check really shouldn't be there, pass `--drop-checks`, which overrides no other refusal. A day
-whose saved notices are missing or damaged is rerun without this comparison.
+For notices that can't have gone, a rerun may add checks, correct fees and reasons, and change the
+customers file. But it's refused if its returns lack a check that's in the day's saved notices, as
+when a new file is run under yesterday's `--day`. A check is known by its account, number and amount,
+and two alike need two rows. If the check really shouldn't be there, pass `--drop-checks`, which
+overrides no other refusal. A day whose saved notices are missing or damaged isn't compared like this.
 
 The relay has to offer STARTTLS, unless you pass `--no-tls`. If its certificate is from the union's
 own authority, name that authority's PEM file in `SSL_CERT_FILE`. `send --help` has the other
@@ -213,7 +213,8 @@ started, sent, uncertain, lost or closed.
 - A `send` that gets as far as its report says "Nothing left to send" and exits with 0 if no notice
   is due. Otherwise it gives the number that are due, which leaves out those of unknown fate, says
   to run again, and exits with 1.
-- Any command that finishes exits with 101, in place of its own code, if its output was lost.
+- Any command that finishes exits with 101, in place of its own code, if its output was lost, as on
+  a full disk. A pipe that's closed early ends it before that, with 141.
 
 **Every saved notice is followed to its end**
 - `send` durably saves all of its notices before it mails any, and saves none if it's refused as a
