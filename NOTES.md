@@ -1,33 +1,30 @@
 # Notes
 
-## Open questions
-- **Should a `--union` that's only white space be refused, as `--by` is?** It's accepted for now, and
-  the notices are then signed by nobody. An empty one is refused.
+README.md explains the words that are used here.
 
 ## Rules that must always hold
 1. The fee total in a notice equals the sum of the fees on its lines.
-2. No customer gets more than one notice for a day's file, however many times the commands run,
-   except for a letter in place of an email that a person has recorded as lost.
+2. No customer gets more than one notice for a day's file, by email or by letter, however many times
+   the commands run. The one exception is a letter in place of an email that a person has recorded
+   as lost, and `lost` can't be taken back once that letter is posted.
 3. A notice is recorded as started before its body leaves the machine.
 4. A notice is recorded as sent only after the relay accepts it.
-5. A notice whose fate is unknown is listed until a person settles it, and isn't emailed again.
-6. Every returned check is in exactly one notice, or in the list of customers without an address.
-7. Nobody is told about another customer's checks.
-8. Returns that repeat another day's, as README.md defines it, aren't emailed, posted or recorded as
-   handled without `--returned-again`.
-9. A day on which no notice can have gone never holds up another day.
-10. No notice is written from a file whose last line is unfinished.
-11. A notice stays in `open` until it's sent, closed, or corrected out of its day's files.
-12. No notice is both emailed and posted, unless a person has recorded its email as lost.
-13. A letter is printed only after it's recorded as posted.
-14. While a notice is closed or lost, it counts as one that may have gone. It isn't emailed, and no
-    rerun changes its checks or moves them to another notice.
-15. A file never repeats a day if it has none of the checks in that day's notices that may have gone.
-16. No finding is ever erased: the record keeps who made it, and who took it back.
-17. Taking back a finding changes no other notice's record.
-18. No check leaves a day's undamaged saved notices without `--drop-checks`.
-19. Nothing is written in a folder that's refused as the records.
-20. `lost` can't be taken back once its letter is posted.
+5. A letter is printed only after it's recorded as posted.
+6. A notice that may have gone isn't emailed, and no rerun changes its checks or moves them to
+   another notice. That includes one that's closed, lost or of unknown fate.
+7. Every returned check is in exactly one notice, or in the list of customers without an address.
+8. Nobody is told about another customer's checks.
+9. No notice is written from a file whose last line is unfinished.
+10. A notice stays in `open` until it's sent, closed, or corrected out of its day's files. One whose
+    fate is unknown is listed as such until a person settles it.
+11. No check leaves a day's undamaged saved notices without `--drop-checks`.
+12. Returns that repeat another day's, as README.md defines it, aren't emailed, posted or recorded as
+    handled without `--returned-again`.
+13. A file never repeats a day if it has none of the checks in that day's notices that may have gone.
+    So a day on which no notice can have gone never holds up another.
+14. No finding is ever erased: the record keeps who made it, and who took it back.
+15. Taking back a finding changes no other notice's record.
+16. Nothing is written in a folder that's refused as the records.
 
 ## Other rules
 - The inputs are two CSV files: the day's returns, and a list of whose each account is.

@@ -154,6 +154,19 @@ These repeats still get through, and give their customers a second notice:
   have gone. It isn't compared again, whatever other days have sent since.
 - A run with another records folder, or with an empty folder.
 
+## Limits
+
+- An email that the relay accepts, and that bounces later, can't be recorded as lost or get a letter
+  from `post`.
+- An unsent check that's carried into the next day's file goes twice if its first day is then rerun.
+- A file that's deleted from the records isn't noticed. Deleting a record, or `lock` during a run,
+  can send a notice twice.
+- Once a file that was cut between rows has gone, the whole file can be refused under its day.
+- A `--day` in the future is accepted.
+- `open` knows nothing of a day whose every `send` was refused.
+- `--reprint` doesn't tell new letters from those already mailed.
+- A `--union` that's only white space is accepted.
+
 ## What's proved
 
 The proofs start from the rows of the two files, and end at the calls to the disk and to the SMTP
