@@ -3,28 +3,25 @@ import json
 import random
 import tasks
 import server/scenarios {
-  Checkpoint, CommandResult, OutgoingCall, mail_relay_address, power_loss, remove_file, run_command,
-  set_certificate_problem, set_peer, start_command, wait, write_file,
+  Checkpoint, CommandResult, power_loss, remove_file, run_command, set_certificate_problem,
+  set_peer, start_command, wait, write_file,
 }
-import ./scripted_relay { Fate, Mailroom, Script, relay_options }
+import ./scenes/back_office {
+  RelayMood, all_sent, anns_record, anns_row, bos_row, customers_csv, cys_row, date_of, fates_of,
+  in_back_office, inputs, mail_counts, mail_to, mixed_customers, mixed_returns, no_letters,
+  nothing_open, one_open, pick, post_command, recorded, refused_as_repeat_of, refused_as_sharing,
+  refused_for_dropping, returns_csv, run_open, run_post, run_preview, run_refused, run_send,
+  run_settle, run_undo, send_command, send_to_ann_only, send_to_scripted_relay,
+  send_with_relay_down, set_relay, stopped_by, taken_back, three_customers,
+  try_wrong_day_with_relay_down, with_scripted_relay, with_two_open, write_returns,
+}
+import ./scenes/old_records {
+  dees_file, old_marker, old_record_of_ann, old_record_of_bo, old_returns, record_of_dee,
+  with_each_standing, with_old_findings, with_old_records,
+}
+import ./scenes/scripted_relay { Fate, Mailroom, Script }
 
 with scenarios
-
-const returns_csv = """
-  account,check,amount,reason,fee
-  10001111,501,1200.00,A,25.00
-  20001111,77,80.10,D,15.00
-  10002222,9,45.00,C,12.50
-
-  """
-
-const customers_csv = """
-  account,customer,name,email
-  10001111,C1,Ann Lee,ann@example.com
-  10002222,C1,Ann Lee,ann@example.com
-  20001111,C2,Bo Díaz,bo@example.com
-
-  """
 
 const notice_to_ann = """
   Dear Ann Lee,
@@ -45,43 +42,7 @@ const notice_to_ann = """
 
   """
 
-const inputs = "--returns returns.csv --customers customers.csv --union 'Elm Credit Union'"
-
-fn in_back_office(scene: fn()) {
-  scenarios.run(
-    main,
-    autostart: false,
-    files: [("returns.csv", returns_csv), ("customers.csv", customers_csv), ("records/lock", "")],
-    scene,
-  )
-}
-
 fn january_7() -> time.Date { time.Date.of(2027, 1, 7) else panic("that's a date") }
-
-fn run_preview() -> CommandResult { run_command("preview --day 2027-01-07 {inputs}") }
-
-fn send_command(day: Str = "2027-01-07") -> Text {
-  relay = mail_relay_address("relay")
-  "send --day {day} {inputs} --from office@union.example --relay {relay} --records records"
-}
-
-fn run_send() -> CommandResult { run_command(send_command()) }
-
-// Every body that has reached the relay for this address, whether or not it was acknowledged.
-fn mail_to(address: Str) -> List<OutgoingCall> { Checkpoint {}.outgoing_calls("MAIL {address}") }
-
-fn mail_counts() -> (Int, Int) {
-  (mail_to("ann@example.com").size, mail_to("bo@example.com").size)
-}
-
-fn all_sent(now: Int, earlier: Int) -> CommandResult {
-  counts = "{now} sent now, {earlier} sent earlier"
-  CommandResult { stdout: "Notices for 2027-01-07: {counts}.\n\nNothing left to send.\n" }
-}
-
-fn stopped_by(message: Str) -> CommandResult {
-  CommandResult { exit_code: 2, stderr: "notices: {message}\n" }
-}
 
 test "a preview prints each customer's notice" {
   in_back_office(() => {
@@ -317,13 +278,6 @@ test "nothing goes while a record is damaged, since it may say that its notice h
   })
 }
 
-// Leaves Ann's notice sent, and Bo listed without an address.
-fn send_to_ann_only() {
-  write_file("customers.csv", customers_csv.replace("bo@example.com", ""))
-  expect run_send().exit_code == 0 and mail_counts() == (1, 0)
-  write_file("customers.csv", customers_csv)
-}
-
 test "a rerun is refused if its files would change a notice that has gone" {
   in_back_office(() => {
     send_to_ann_only()
@@ -381,13 +335,6 @@ test "a run saves its notices before it mails any, and one that's refused leaves
   })
 }
 
-fn refused_as_repeat_of(day: Str) -> CommandResult {
-  stopped_by(
-    "these returns were already run as {day}. Use that --day, or add "
-      + "--returned-again if the very same checks have come back"
-  )
-}
-
 test "one file isn't sent as two days', unless the operator says that the checks came back" {
   in_back_office(() => {
     expect run_send().exit_code == 0
@@ -409,14 +356,6 @@ test "a corrected file isn't sent as another day's" {
     expect run_send() == refused_as_sharing("2027-01-06", 3, 3)
     expect mail_counts() == (1, 1)
   })
-}
-
-// Runs the 7th's file as the 6th's, and nothing goes.
-fn try_wrong_day_with_relay_down() {
-  command = send_command("2027-01-06")
-  set_peer("relay", :down)
-  expect run_command(command).exit_code == 1
-  set_peer("relay", :ok)
 }
 
 test "a wrong day on which nothing went doesn't hold up the right one" {
@@ -474,39 +413,6 @@ test "a file that was tried under a wrong day repeats it only if it shares a che
     expect run_send()
       == if is_repeat { refused_as_repeat_of("2027-01-06") } else { all_sent(now: 2, earlier: 0) }
   })
-}
-
-// These rows, and the records below, are as they were when an earlier release ran.
-const old_returns =
-  "account,check,amount,reason,fee\n10001111,501,1200.00,A,25.00\n" + "20001111,77,80.10,D,15.00\n"
-
-const old_marker = "returns-78b249cfa16efc78a9e0a1d679977bc1"
-
-const old_record_of_ann = `{"customer":"C1","address":"ann@example.com","checks":[{"account":`
-  + `"10001111","number":"501","amount":1200.00,"reason":"A","fee":25.00}],"state":"sent",`
-  + `"detail":"","at":"2027-01-07T08:00:00.123456Z"}`
-
-const old_record_of_bo = `{"customer":"C2","address":"bo@example.com","checks":[{"account":`
-  + `"20001111","number":"77","amount":80.10,"reason":"D","fee":15.00}],"state":"sent",`
-  + `"detail":"","at":"2027-01-07T08:00:00.123456Z"}`
-
-fn with_old_records(records: [(Text, Text)], scene: fn()) {
-  in_back_office(() => {
-    write_file("returns.csv", old_returns)
-    write_file(
-      "customers.csv",
-      "account,customer,name,email\n30001111,C3,Cy Park,cy@example.com\n"
-        + "20001111,C2,Bo Diaz,bo@example.com\n10001111,C1,Ann Lee,ann@example.com\n",
-    )
-    for (name, contents) in records { write_file("records/{name}", contents) }
-    scene()
-  })
-}
-
-fn send_with_relay_down(day: Str) -> CommandResult {
-  command = send_command(day)
-  set_peer("relay", :down, optional: true)
-  run_command(command)
 }
 
 // The report of a run that found the relay down, with Ann's notice the first of several.
@@ -727,26 +633,6 @@ test "a run that's killed while it waits for the relay leaves that notice in dou
   })
 }
 
-fn with_scripted_relay(scene: fn()) {
-  scenarios.run(
-    main,
-    autostart: false,
-    files: [("returns.csv", returns_csv), ("customers.csv", customers_csv), ("records/lock", "")],
-    beside: () => scripted_relay.serve(),
-    scene,
-  )
-}
-
-fn send_to_scripted_relay(sender: Str = "office@union.example", flags: Str = "") -> CommandResult {
-  run_command(
-    "send --day 2027-01-07 {inputs} --from {sender} {relay_options} --records records {flags}"
-  )
-}
-
-fn fates_of(address: Str) -> List<Fate> {
-  Mailroom.arrivals_for(address).map(arrival => arrival.fate)
-}
-
 test "a notice whose body is refused is sent by the next run" {
   refusal = each(Fate.deferred, :rejected)
   with Mailroom = Script.new([refusal]) {
@@ -886,21 +772,6 @@ table Account | number: Str | row: Str                      | goes_to: Str {
   unlisted    | "4001"      | ""                            | "the list"
 }
 
-type RelayMood = willing | down | deferring | dropping
-
-fn set_relay(mood: RelayMood) {
-  set_peer(
-    "relay",
-    match mood {
-      :willing => :ok
-      :down => :down
-      :deferring => :status(451)
-      :dropping => :drop
-    },
-    optional: true,
-  )
-}
-
 test "every check ends up once, in its own customer's notice or in the list" (
   accounts: List<Account>,
   moods: [RelayMood; 2],
@@ -1005,8 +876,6 @@ fn History.refusal(self, other: Int, rows: List<Text>) -> CommandResult {
   refused_as_sharing(date_of(other), shared, rows.size)
 }
 
-fn date_of(day: Int) -> Text { "2027-01-{day.zero_pad(2)}" }
-
 test "over any series of runs, just those that repeat another day's notices are refused for it" (
   tries: [Try; 8],
 ) {
@@ -1053,83 +922,6 @@ test "the shared options may come before the command, and each command needs jus
       == stopped_by("--returns is needed (see --help)")
     expect run_command("open --records records --day 2027-01-07")
       == stopped_by("open lists every day, and doesn't take --day (see --help)")
-  })
-}
-
-fn run_open() -> CommandResult { run_command("open --records records") }
-
-fn nothing_open() -> CommandResult { CommandResult { stdout: "Nothing is open.\n" } }
-
-fn one_open(entry: Str) -> CommandResult {
-  CommandResult { exit_code: 1, stdout: "{entry}\n\n1 notice open.\n" }
-}
-
-const record_of_dee = `{"customer":"C9","address":"dee@example.com","checks":[{"account":`
-  + `"90009999","number":"300","amount":75.00,"reason":"A","fee":25.00}],"state":"uncertain",`
-  + `"detail":"the relay dropped the connection","at":"2027-01-06T08:00:00.123456Z"}`
-
-const dees_file = "records/2027-01-06/345a79bb7588408d48237d5c497c0c21.json"
-
-const mixed_customers = """
-  account,customer,name,email
-  10001111,C1,Ann Lee,ann@example.com
-  20002222,C2,Bo Diaz,
-  30003333,C10,Cy Park,cy@example.com
-  90009999,C9,Dee Fox,dee@example.com
-
-  """
-
-const mixed_returns = """
-  account,check,amount,reason,fee
-  10001111,501,1200.00,A,25.00
-  40004444,12,5.00,D,10.00
-  20002222,77,80.10,D,15.00
-  20002222,78,19.90,A,25.00
-  30003333,9,40.00,A,25.00
-
-  """
-
-// The 7th has a notice of each standing. The 6th has one in doubt, and no saved notices.
-fn with_each_standing(scene: fn()) {
-  in_back_office(() => {
-    write_file("returns.csv", mixed_returns)
-    write_file("customers.csv", mixed_customers)
-    write_file(dees_file, record_of_dee)
-    write_file("records/2027-01-06/returns-07199d0eaf0549d4cef37adc35a9182b", "")
-    write_file("records/2027-01-07/returns-1d3739da5d03ece6b466f8b756f234e2", "")
-    write_file(
-      "records/2027-01-07/d3d0b75c0ae546a27ab04f7a08643e28.json",
-      old_record_of_ann.replace(
-        `"sent","detail":""`,
-        `"uncertain","detail":"the relay dropped the connection"`,
-      ),
-    )
-    expect send_with_relay_down("2027-01-07") == CommandResult {
-      exit_code: 1,
-      stdout: """
-        Notices for 2027-01-07: 0 sent now, 0 sent earlier.
-
-        Fate unknown, for a person to check. These won't be sent again:
-          Customer C1, Ann Lee: the relay dropped the connection
-            To ann@example.com at 2027-01-07T08:00:00.123456Z, message d3d0b75c0ae546a27ab04f7a08643e28
-            Account 10001111, check 501, $1,200.00, fee $25.00: There was not enough money in the account
-
-        Customers without an address:
-          Account 40004444: it isn't in the customers file
-            Account 40004444, check 12, $5.00, fee $10.00: The account is closed
-          Customer C2, Bo Diaz: no address is on file
-            Account 20002222, check 77, $80.10, fee $15.00: The account is closed
-            Account 20002222, check 78, $19.90, fee $25.00: There was not enough money in the account
-
-        Not sent yet:
-          Customer C10, Cy Park: couldn't connect to the relay: connection refused
-
-        1 notice left to send. Run the command again.
-
-        """,
-    }
-
-    scene()
   })
 }
 
@@ -1230,19 +1022,6 @@ test "no command follows up in a folder that's missing, busy or damaged" {
     expect result.exit_code == 2 and result.stdout.is_empty()
     expect result.stderr.starts_with("notices: the record 2027-01-07/{name} is damaged: ")
   })
-}
-
-fn run_settle(whose: Str, finding: Str, day: Str = "2027-01-07", by: Str = "Jo") -> CommandResult {
-  run_command("settle --day {day} {whose} --as {finding} --by {by} --records records")
-}
-
-fn recorded(addressee: Str, finding: Str, day: Str = "2027-01-07") -> CommandResult {
-  CommandResult { stdout: "{day} {addressee}: recorded as {finding}.\n" }
-}
-
-fn anns_record() -> ledger.Record {
-  text = scenarios.read_file("records/2027-01-07/d3d0b75c0ae546a27ab04f7a08643e28.json")
-  json.decode_saved<ledger.Record>(text else "")
 }
 
 test "a notice that arrived is closed, and send leaves it out of its lists" {
@@ -1399,16 +1178,6 @@ test "handling a notice is refused as a repeat as a rerun is, and counts against
     expect run_settle("--customer C2", "handled", "2027-01-06").exit_code == 0
   })
 }
-
-fn post_command(day: Str = "2027-01-07") -> Text {
-  "post --day {day} --union 'Elm Credit Union' --records records"
-}
-
-fn run_post(flags: Str = "", day: Str = "2027-01-07") -> CommandResult {
-  run_command("{post_command(day)} {flags}")
-}
-
-fn no_letters() -> CommandResult { CommandResult { stdout: "No letters to post.\n" } }
 
 const letter_to_ann = """
   ----- Customer C1, Ann Lee
@@ -1609,55 +1378,6 @@ test "operators who send, post and settle at the same time tell a customer once 
     printed = results.map(result => result.stdout).join("")
     expect mail_counts().1 + printed.count("Dear Bo Díaz") + printed.count("as handled") == 1
     expect run_open() == nothing_open()
-  })
-}
-
-fn run_undo(whose: Str, finding: Str, day: Str = "2027-01-07", by: Str = "Al") -> CommandResult {
-  run_command("settle --day {day} {whose} --undo {finding} --by {by} --records records")
-}
-
-fn taken_back(addressee: Str, finding: Str, day: Str = "2027-01-07") -> CommandResult {
-  CommandResult { stdout: "{day} {addressee}: {finding} is taken back.\n" }
-}
-
-// This is how the release before --undo left a record that it had settled.
-fn old_settled(record: Str, finding: Str, day: Str = "2027-01-07") -> Text {
-  at = "\"at\":\"{day}T08:00:00.123456Z\""
-  signed = "\{\"finding\":\"{finding}\",\"by\":\"Back office\",{at}}"
-  "\{{record},\"state\":\"{finding}\",{at},\"findings\":[{signed}]}\n"
-}
-
-// The 7th's notices are all closed, and the 6th's is lost.
-fn with_old_findings(scene: fn()) {
-  dropped = `,"detail":"the relay dropped the connection"`
-  with_each_standing(() => {
-    write_file("returns.csv", "account,check,amount,reason,fee\n90009999,300,75.00,A,25.00\n")
-    expect run_command(send_command("2027-01-06")).exit_code == 0
-    write_file("returns.csv", mixed_returns)
-
-    dee = `"customer":"C9","address":"dee@example.com","checks":[{"account":"90009999",`
-      + `"number":"300","amount":75.00,"reason":"A","fee":25.00}]`
-    write_file(dees_file, old_settled(dee + dropped, "lost", "2027-01-06"))
-
-    ann = `"customer":"C1","address":"ann@example.com","checks":[{"account":"10001111",`
-      + `"number":"501","amount":1200.00,"reason":"A","fee":25.00}]`
-    bo = `"customer":"C2","address":"","checks":[{"account":"20002222","number":"77",`
-      + `"amount":80.10,"reason":"D","fee":15.00},{"account":"20002222","number":"78",`
-      + `"amount":19.90,"reason":"A","fee":25.00}]`
-    cy = `"customer":"C10","address":"","checks":[{"account":"30003333","number":"9",`
-      + `"amount":40.00,"reason":"A","fee":25.00}]`
-    unlisted = `"customer":"40004444","is_unlisted":true,"address":"","checks":[{"account":`
-      + `"40004444","number":"12","amount":5.00,"reason":"D","fee":10.00}]`
-    for (name, record) in [
-      ("d3d0b75c0ae546a27ab04f7a08643e28", old_settled(ann + dropped, "arrived")),
-      ("9f20eb05ddb7ceaae6f846148d325ed4", old_settled(bo, "handled")),
-      ("9357c1aaab9d15fe95c5c9640a4d64fe", old_settled(cy, "handled")),
-      ("account-2258c2072afd7e6c4efc3f1322b26dd9", old_settled(unlisted, "handled")),
-    ] {
-      write_file("records/2027-01-07/{name}.json", record)
-    }
-
-    scene()
   })
 }
 
@@ -1880,57 +1600,6 @@ test "of operators who post a letter and take back its lost at the same time, ju
   })
 }
 
-const three_customers = """
-  account,customer,name,email
-  10001111,C1,Ann Lee,ann@example.com
-  20002222,C2,Bo Diaz,
-  30003333,C3,Cy Park,cy@example.com
-
-  """
-
-const anns_row = "10001111,501,1200.00,A,25.00"
-const bos_row = "20002222,77,80.10,D,15.00"
-const cys_row = "30003333,9,40.00,A,25.00"
-
-fn write_returns(rows: [Text]) {
-  write_file(
-    "returns.csv",
-    "account,check,amount,reason,fee\n{rows.map(row => "{row}\n").join("")}",
-  )
-}
-
-// Every file and folder that the machine has.
-fn whole_disk() -> (Map<Text, List<u8>>, Map<Text, Bool>) {
-  scenarios.main_host().edit_disk(disk => (disk.files, disk.folders))
-}
-
-// Runs a command that has to be refused, and checks that it has sent and changed nothing.
-fn run_refused(command: Str) -> CommandResult {
-  disk = whole_disk()
-  start = scenarios.checkpoint()
-  result = run_command(command)
-  expect result.exit_code == 2 and result.stdout.is_empty()
-  expect whole_disk() == disk and start.outgoing_calls("MAIL").is_empty()
-  result
-}
-
-fn refused_for_dropping(whose: Str) -> CommandResult {
-  stopped_by(
-    "these returns lack a check that's in {whose}'s saved notice for this day. Check --day, or "
-      + "add --drop-checks to take it out of the day's notices"
-  )
-}
-
-// The 6th has been run with the relay down, so Ann's and Bo's notices are open.
-fn with_two_open(scene: fn()) {
-  in_back_office(() => {
-    write_file("customers.csv", three_customers)
-    write_returns([anns_row, bos_row])
-    expect send_with_relay_down("2027-01-06").exit_code == 1
-    scene()
-  })
-}
-
 test "a new file under yesterday's --day doesn't drop yesterday's open notices" {
   with_two_open(() => {
     set_peer("relay", :ok, optional: true)
@@ -2041,14 +1710,6 @@ test "a rerun is refused just when a check would leave the day's notices, and sa
       expect lost.any(row => result == refused_for_dropping(whose_row(row)))
     }
   })
-}
-
-fn refused_as_sharing(day: Str, shared: Int, rows: Int) -> CommandResult {
-  stopped_by(
-    "this file shares checks with the notices of {day} ({shared} of its {rows}). If it's a new file "
-      + "and they have come back, add --returned-again. If it's that day's file, corrected, use "
-      + "that --day"
-  )
 }
 
 test "a new file with a check that has come back isn't said to have been run already" {
@@ -2428,10 +2089,6 @@ fn expect_as_modeled(move: Move, edit model: ModelDay, other: ModelDay) {
       }
     }
   }
-}
-
-fn pick<T: Copy + Owned>(edit rng: random.Rng, choices: [T]) -> T {
-  choices[rng.below(choices.size)]
 }
 
 // Generated values lean toward the first choice of each, and seldom get a notice very far.
