@@ -1,5 +1,4 @@
 // These tests run the real main on a simulated machine.
-import json
 import random
 import tasks
 import server/scenarios {
@@ -7,17 +6,18 @@ import server/scenarios {
   set_peer, start_command, wait, write_file,
 }
 import ./scenes/back_office {
-  RelayMood, all_sent, anns_record, anns_row, bos_row, customers_csv, cys_row, date_of, fates_of,
-  in_back_office, inputs, mail_counts, mail_to, mixed_customers, mixed_returns, no_letters,
-  nothing_open, one_open, pick, post_command, recorded, refused_as_repeat_of, refused_as_sharing,
-  refused_for_dropping, returns_csv, run_open, run_post, run_preview, run_refused, run_send,
-  run_settle, run_undo, send_command, send_to_ann_only, send_to_scripted_relay,
-  send_with_relay_down, set_relay, stopped_by, taken_back, three_customers,
+  RelayMood, all_sent, anns_file, anns_file_on_the_6th, anns_notice_id, anns_other_row, anns_record,
+  anns_row, bos_file, bos_file_on_the_6th, bos_other_row, bos_row, customers_csv, cys_row, date_of,
+  dees_file, dees_notice_id, dees_row, fates_of, in_back_office, inputs, mail_counts, mail_to,
+  no_address_for_bo, no_letters, nothing_open, one_open, pick, post_command, record_in, recorded,
+  refused_as_repeat_of, refused_as_sharing, refused_for_dropping, returns_csv, returns_of, run_open,
+  run_post, run_preview, run_refused, run_send, run_settle, run_undo, send_command,
+  send_to_ann_only, send_to_scripted_relay, send_with_relay_down, set_relay, stopped_by, taken_back,
   try_wrong_day_with_relay_down, with_scripted_relay, with_two_open, write_returns,
 }
 import ./scenes/old_records {
-  dees_file, old_marker, old_record_of_ann, old_record_of_bo, old_returns, record_of_dee,
-  with_each_standing, with_old_findings, with_old_records,
+  mixed_returns, old_marker, old_record_of_ann, old_record_of_ann_in_doubt, old_record_of_bo,
+  old_returns, record_of_dee, with_each_standing, with_old_findings, with_old_records,
 }
 import ./scenes/scripted_relay { Fate, Mailroom, Script }
 
@@ -42,8 +42,6 @@ const notice_to_ann = """
 
   """
 
-fn january_7() -> time.Date { time.Date.of(2027, 1, 7) else panic("that's a date") }
-
 test "a preview prints each customer's notice" {
   in_back_office(() => {
     expect run_preview().stdout.starts_with(
@@ -58,7 +56,7 @@ test "a file that's missing or damaged is named" {
     expect run_preview() == stopped_by(
       "returns.csv: amount: must be a number with at most 2 decimal places, on line 5"
     )
-    write_file("customers.csv", "{customers_csv}10001111,C3,Cy,\n")
+    write_file("customers.csv", "{customers_csv}10001111,C10,Cy Park,cy@example.com\n")
     expect run_preview()
       == stopped_by("customers.csv: account 10001111 is listed under two customers")
     remove_file("customers.csv")
@@ -156,10 +154,9 @@ test "a notice that the relay never acknowledged is listed by every run, and not
     expect run_command(command).exit_code == 1
 
     set_peer("relay", :ok)
-    id = record_folder.notice_id(january_7(), "C1")
     for _ in 0..2 {
       result = run_send()
-      expect result.exit_code == 0 and result.stdout.contains(id)
+      expect result.exit_code == 0 and result.stdout.contains(anns_notice_id)
       expect result.stdout.contains("""
         Fate unknown, for a person to check. These won't be sent again:
           Customer C1, Ann Lee: the relay dropped the connection
@@ -168,7 +165,7 @@ test "a notice that the relay never acknowledged is listed by every run, and not
     }
 
     expect mail_counts() == (1, 1)
-    expect mail_to("ann@example.com")[0].header("message-id") == "<{id}@union.example>"
+    expect mail_to("ann@example.com")[0].header("message-id") == "<{anns_notice_id}@union.example>"
   })
 }
 
@@ -179,7 +176,7 @@ test "customers without an address are listed with their checks, until they have
       """
         account,customer,name,email
         10001111,C1,Ann Lee,
-        20001111,C2,Bo Díaz,bo at example.com
+        20002222,C2,Bo Díaz,bo at example.com
 
         """,
     )
@@ -191,7 +188,7 @@ test "customers without an address are listed with their checks, until they have
           Customer C1, Ann Lee: no address is on file
             Account 10001111, check 501, $1,200.00, fee $25.00: There was not enough money in the account
           Customer C2, Bo Díaz: "bo at example.com" isn't an email address
-            Account 20001111, check 77, $80.10, fee $15.00: The account is closed
+            Account 20002222, check 77, $80.10, fee $15.00: The account is closed
           Account 10002222: it isn't in the customers file
             Account 10002222, check 9, $45.00, fee $12.50: Payment was stopped
 
@@ -268,10 +265,10 @@ test "nothing goes without a records folder or a sender" {
 test "nothing goes while a record is damaged, since it may say that its notice has gone" {
   in_back_office(() => {
     send_to_ann_only()
-    file = "2027-01-07/{record_folder.notice_id(january_7(), "C1")}.json"
-    write_file("records/{file}", "")
+    write_file(anns_file, "")
 
     result = run_send()
+    file = anns_file.trim_prefix("records/")
     expect result.exit_code == 2 and result.stdout.is_empty()
     expect result.stderr.starts_with("notices: the record {file} is damaged: ")
     expect mail_counts() == (1, 0)
@@ -282,10 +279,10 @@ test "a rerun is refused if its files would change a notice that has gone" {
   in_back_office(() => {
     send_to_ann_only()
     (file, contents) = each(
-      ("returns.csv", "{returns_csv}10002222,9,45.00,C,12.50\n"),
+      ("returns.csv", "{returns_csv}{anns_other_row}\n"),
       ("returns.csv", returns_csv.replace("12.50", "12.00")),
-      ("returns.csv", returns_csv.replace("\n10002222,9,45.00,C,12.50", "")),
-      ("customers.csv", customers_csv.replace("C1", "C9")),
+      ("returns.csv", returns_of([anns_row, bos_row])),
+      ("customers.csv", customers_csv.replace("C1,", "C8,")),
       ("customers.csv", customers_csv.replace("C2,Bo Díaz,bo@", "C1,Ann Lee,ann@")),
     )
     write_file(file, contents)
@@ -301,16 +298,7 @@ test "a rerun is refused if its files would change a notice that has gone" {
 test "a rerun may have its rows in another order, and corrections to notices that haven't gone" {
   in_back_office(() => {
     send_to_ann_only()
-    write_file(
-      "returns.csv",
-      """
-        account,check,amount,reason,fee
-        10002222,9,45,C,12.5
-        20001111,77,80.10,D,10.00
-        10001111,501,1200,A,25
-
-        """,
-    )
+    write_returns(["10002222,9,45,C,12.5", "20002222,77,80.10,D,10.00", "10001111,501,1200,A,25"])
 
     expect run_send() == all_sent(now: 1, earlier: 1)
     expect mail_to("bo@example.com")[0].body.contains("Total fees: $10.00")
@@ -380,7 +368,7 @@ test "each day's file gets its own notices, and any number of days may have none
     write_file("returns.csv", returns_csv.replace("501", "502").replace(",77,", ",78,"))
     expect run_command(send_command("2027-01-08")).exit_code == 0
 
-    write_file("returns.csv", "account,amount,reason,fee\n")
+    write_returns([])
     expect run_command(send_command("2027-01-09")).exit_code == 0
     expect run_command(send_command("2027-01-10")).exit_code == 0
     expect mail_counts() == (2, 2)
@@ -389,24 +377,24 @@ test "each day's file gets its own notices, and any number of days may have none
 
 test "a file with no returns repeats nothing, even a day that one was tried on" {
   in_back_office(() => {
-    for contents in ["account,amount,reason,fee\n", returns_csv] {
+    for contents in [returns_of([]), returns_csv] {
       write_file("returns.csv", contents)
       expect run_command(send_command("2027-01-06")).exit_code == 0
     }
 
-    write_file("returns.csv", "account,amount,reason,fee\n")
+    write_returns([])
     expect run_send() == all_sent(now: 0, earlier: 0)
   })
 }
 
 test "a file that was tried under a wrong day repeats it only if it shares a check with what went" {
   (sixths_rows, is_repeat) = each(
-    ("10001111,1,10,A,5\n", false),
-    ("10001111,1,10,A,5\n10001111,2,10,A,5\n20001111,77,80.10,A,5\n", true),
+    ("10001111,1,10,A,5", false),
+    ("10001111,1,10,A,5 10001111,2,10,A,5 20002222,77,80.10,A,5", true),
   )
   in_back_office(() => {
     try_wrong_day_with_relay_down()
-    write_file("returns.csv", "account,check,amount,reason,fee\n{sixths_rows}")
+    write_returns(sixths_rows.words().map(row => Text(row)))
     expect run_command("{send_command("2027-01-06")} --drop-checks").exit_code == 0
 
     write_file("returns.csv", returns_csv)
@@ -433,46 +421,39 @@ fn none_sent(day: Str, others: [Str]) -> CommandResult {
 
 test "an earlier release's records refuse most of their checks for 14 days, and never just half" {
   records: List<(Text, Text)> = [
-    ("2027-01-06/042179e9f5726cc4bff74eafb5196c7f.json", old_record_of_ann),
-    ("2027-01-06/b4d6ebc025cb346e26b14d839fadf6ca.json", old_record_of_bo),
-    ("2027-01-06/{old_marker}", ""),
+    (anns_file_on_the_6th, old_record_of_ann),
+    (bos_file_on_the_6th, old_record_of_bo),
+    ("records/2027-01-06/{old_marker}", ""),
   ]
   with_old_records(records, () => {
-    write_file("returns.csv", "{old_returns.replace("15.00", "20.00")}30001111,9,40.00,A,25.00\n")
+    write_file("returns.csv", "{old_returns.replace("15.00", "20.00")}{cys_row}\n")
     expect send_with_relay_down("2027-01-07") == refused_as_sharing("2027-01-06", 2, 3)
     expect send_with_relay_down("2027-01-21")
-      == none_sent("2027-01-21", ["C2, Bo Diaz", "C3, Cy Park"])
+      == none_sent("2027-01-21", ["C2, Bo Díaz", "C10, Cy Park"])
 
-    write_file(
-      "returns.csv",
-      old_returns.replace("20001111,77,80.10,D,15", "30001111,9,40.00,A,25"),
-    )
-    expect send_with_relay_down("2027-01-07") == none_sent("2027-01-07", ["C3, Cy Park"])
+    write_returns([anns_row, cys_row])
+    expect send_with_relay_down("2027-01-07") == none_sent("2027-01-07", ["C10, Cy Park"])
   })
 }
 
 test "a wrong day in an earlier release's records can be taken back, and not rerun" {
-  with_old_records([("2027-01-06/{old_marker}", "")], () => {
-    expect send_with_relay_down("2027-01-07") == none_sent("2027-01-07", ["C2, Bo Diaz"])
+  with_old_records([("records/2027-01-06/{old_marker}", "")], () => {
+    expect send_with_relay_down("2027-01-07") == none_sent("2027-01-07", ["C2, Bo Díaz"])
 
-    write_file("records/2027-01-07/d3d0b75c0ae546a27ab04f7a08643e28.json", old_record_of_ann)
-    write_file("records/2027-01-07/9f20eb05ddb7ceaae6f846148d325ed4.json", old_record_of_bo)
+    write_file(anns_file, old_record_of_ann)
+    write_file(bos_file, old_record_of_bo)
     expect send_with_relay_down("2027-01-06") == refused_as_repeat_of("2027-01-07")
   })
 }
 
 test "a wrong day's marker in an earlier release's records doesn't hold up other checks" {
   records: List<(Text, Text)> = [
-    ("2027-01-06/042179e9f5726cc4bff74eafb5196c7f.json", old_record_of_ann),
-    ("2027-01-06/returns-82160aea0d29c1b6763a8624af542c4d", ""),
-    ("2027-01-06/returns-d0f473b1c1e163a404e0b302f3eab7ec", ""),
+    (anns_file_on_the_6th, old_record_of_ann),
+    ("records/2027-01-06/returns-82160aea0d29c1b6763a8624af542c4d", ""),
+    ("records/2027-01-06/returns-d0f473b1c1e163a404e0b302f3eab7ec", ""),
   ]
   with_old_records(records, () => {
-    write_file("returns.csv", "account,check,amount,reason,fee\n30003333,9,40.00,A,25.00\n")
-    write_file(
-      "customers.csv",
-      "account,customer,name,email\n30003333,C10,Cy Park,cy@example.com\n",
-    )
+    write_returns([cys_row])
     expect send_with_relay_down("2027-01-07") == CommandResult {
       exit_code: 1,
       stdout: """
@@ -493,7 +474,7 @@ test "a refusal with no status that an earlier release recorded stays until it's
     `"sent","detail":""`,
     `"address_refused","detail":"the relay said 550 relay not permitted"`,
   )
-  with_old_records([("2027-01-07/d3d0b75c0ae546a27ab04f7a08643e28.json", refusal)], () => {
+  with_old_records([(anns_file, refusal)], () => {
     result = run_send()
     expect result.exit_code == 0 and result.stdout.contains("ann@example.com was refused")
     expect mail_counts() == (0, 1)
@@ -502,13 +483,9 @@ test "a refusal with no status that an earlier release recorded stays until it's
 }
 
 test "a notice of unknown fate isn't counted as left to send" {
-  in_doubt = old_record_of_ann.replace(
-    `"sent","detail":""`,
-    `"uncertain","detail":"the relay dropped the connection"`,
-  )
   records: List<(Text, Text)> = [
-    ("2027-01-07/d3d0b75c0ae546a27ab04f7a08643e28.json", in_doubt),
-    ("2027-01-07/{old_marker}", ""),
+    (anns_file, old_record_of_ann_in_doubt),
+    ("records/2027-01-07/{old_marker}", ""),
   ]
   with_old_records(records, () => {
     expect send_with_relay_down("2027-01-07") == CommandResult {
@@ -518,25 +495,17 @@ test "a notice of unknown fate isn't counted as left to send" {
 
         Fate unknown, for a person to check. These won't be sent again:
           Customer C1, Ann Lee: the relay dropped the connection
-            To ann@example.com at 2027-01-07T08:00:00.123456Z, message d3d0b75c0ae546a27ab04f7a08643e28
+            To ann@example.com at 2027-01-07T08:00:00.123456Z, message {anns_notice_id}
             Account 10001111, check 501, $1,200.00, fee $25.00: There was not enough money in the account
 
         Not sent yet:
-          Customer C2, Bo Diaz: couldn't connect to the relay: connection refused
+          Customer C2, Bo Díaz: couldn't connect to the relay: connection refused
 
         1 notice left to send. Run the command again.
 
         """,
     }
   })
-}
-
-fn may_have_gone_on_the_6th(customer: Str) -> Bool {
-  sixth = time.Date.of(2027, 1, 6) else panic("that's a date")
-  path = "records/{sixth}/{record_folder.notice_id(sixth, customer)}.json"
-  text = scenarios.read_file(path) else return false
-  record = json.decode_saved<ledger.Record>(text) catch e { panic("the record is damaged: {e}") }
-  record.state.may_have_gone
 }
 
 test "whatever fails as a file is sent, a corrected one under another day mails nobody twice" {
@@ -546,8 +515,8 @@ test "whatever fails as a file is sent, a corrected one under another day mails 
     write_file("returns.csv", returns_csv.replace("15.00", "20.00"))
 
     // Ann's notice has two of the three checks, and Bo's has the other.
-    shared = [("C1", 2), ("C2", 1)].sum(((customer, rows)) => {
-      if may_have_gone_on_the_6th(customer) { rows } else { 0 }
+    shared = [(anns_file_on_the_6th, 2), (bos_file_on_the_6th, 1)].sum(((file, rows)) => {
+      if record_in(file) is some(record) and record.state.may_have_gone { rows } else { 0 }
     })
 
     expect run_send()
@@ -768,7 +737,7 @@ table Account | number: Str | row: Str                      | goes_to: Str {
   checking    | "1001"      | "1001,C1,Ann,ann@example.com" | "ann@example.com"
   savings     | "1002"      | "1002,C1,Ann,ann@example.com" | "ann@example.com"
   namesake    | "2001"      | "2001,C2,Ann,bo@example.com"  | "bo@example.com"
-  no_email    | "3001"      | "3001,C3,Cy,"                 | "the list"
+  no_email    | "3001"      | "3001,C10,Cy,"                | "the list"
   unlisted    | "4001"      | ""                            | "the list"
 }
 
@@ -778,10 +747,10 @@ test "every check ends up once, in its own customer's notice or in the list" (
 ) {
   // Each check's number marks it wherever it's printed.
   var rows = List<Text>()
-  for i, account in accounts { rows.push("{account.number},#{i}#,10.00,A,1.00\n") }
+  for i, account in accounts { rows.push("{account.number},#{i}#,10.00,A,1.00") }
 
   in_back_office(() => {
-    write_file("returns.csv", "account,check,amount,reason,fee\n{rows.join("")}")
+    write_returns(rows)
     write_file(
       "customers.csv",
       "account,customer,name,email\n{Account.all.map(a => Text(a.row)).join("\n")}\n",
@@ -813,14 +782,14 @@ test "every check ends up once, in its own customer's notice or in the list" (
 
 // Files that have more or less in common. Accounts 10001111 and 10002222 are Ann's.
 table Variation | rows: Str {
-  original      | "10001111,1,10,A,5 10002222,2,10,A,5 20001111,3,10,A,5"
-  reordered     | "20001111,3,10,A,5 10002222,2,10,A,5 10001111,1,10,A,5"
-  bo_corrected  | "10001111,1,10,A,5 10002222,2,10,A,5 20001111,3,10,A,6"
-  all_corrected | "10001111,1,10,D,5 10002222,2,10,A,6 20001111,3,10,D,6"
-  one_amount    | "10001111,1,10,A,5 10002222,2,11,A,5 20001111,3,10,A,5"
+  original      | "10001111,1,10,A,5 10002222,2,10,A,5 20002222,3,10,A,5"
+  reordered     | "20002222,3,10,A,5 10002222,2,10,A,5 10001111,1,10,A,5"
+  bo_corrected  | "10001111,1,10,A,5 10002222,2,10,A,5 20002222,3,10,A,6"
+  all_corrected | "10001111,1,10,D,5 10002222,2,10,A,6 20002222,3,10,D,6"
+  one_amount    | "10001111,1,10,A,5 10002222,2,11,A,5 20002222,3,10,A,5"
   only_ann      | "10001111,1,10,A,5 10002222,2,10,A,5"
-  mostly_new    | "10001111,1,10,A,5 10002222,4,10,A,5 20001111,2,10,A,5"
-  all_new       | "10001111,5,10,A,5 20001111,6,10,A,5"
+  mostly_new    | "10001111,1,10,A,5 10002222,4,10,A,5 20002222,2,10,A,5"
+  all_new       | "10001111,5,10,A,5 20002222,6,10,A,5"
   no_returns    | ""
 }
 
@@ -882,8 +851,7 @@ test "over any series of runs, just those that repeat another day's notices are 
   in_back_office(() => {
     var history = History {}
     for Try { day, file, mood, option, may_drop } in tries {
-      lines = ["account,check,amount,reason,fee"] + file.rows.words().list()
-      write_file("returns.csv", "{lines.join("\n")}\n")
+      write_returns(file.rows.words().map(row => Text(row)))
       command = send_command(date_of(day))
       set_relay(mood)
       start = scenarios.checkpoint()
@@ -932,11 +900,11 @@ test "open lists every day's notices in order, and needs neither input file" {
       exit_code: 1,
       stdout: """
         2027-01-06 Customer C9: fate unknown, 1 check, fees $25.00
-            To dee@example.com at 2027-01-06T08:00:00.123456Z, message 345a79bb7588408d48237d5c497c0c21
+            To dee@example.com at 2027-01-06T08:00:00.123456Z, message {dees_notice_id}
         2027-01-07 Customer C1, Ann Lee: fate unknown, 1 check, fees $25.00
-            To ann@example.com at 2027-01-07T08:00:00.123456Z, message d3d0b75c0ae546a27ab04f7a08643e28
+            To ann@example.com at 2027-01-07T08:00:00.123456Z, message {anns_notice_id}
         2027-01-07 Customer C10, Cy Park: not sent yet, 1 check, fees $25.00
-        2027-01-07 Customer C2, Bo Diaz: needs a letter, 2 checks, fees $40.00
+        2027-01-07 Customer C2, Bo Díaz: needs a letter, 2 checks, fees $40.00
         2027-01-07 Account 40004444: not in the customers file, 1 check, fees $10.00
 
         5 notices open.
@@ -966,7 +934,7 @@ test "a wrong day is cleared by its own returns or by none, whatever was tried o
     expect run_send().exit_code == 0
     expect run_open().stdout.ends_with("\n2 notices open.\n")
 
-    write_file("returns.csv", "account,amount,reason,fee\n{each("", "20001111,1,A,5\n")}")
+    write_returns(each([], ["20002222,,1,A,5"]))
     expect run_refused(command) == refused_for_dropping("customer C1")
     expect run_command("{command} --drop-checks").exit_code == 0
     expect run_open() == nothing_open()
@@ -1012,11 +980,8 @@ test "no command follows up in a folder that's missing, busy or damaged" {
       == stopped_by("another run is using the records. Try again when it has finished")
     expect first.wait_for_exit(1m) == 0
 
-    (name, contents) = each(
-      ("d3d0b75c0ae546a27ab04f7a08643e28.json", ""),
-      ("notices", ""),
-      ("notices", `{"notices":[]}`),
-    )
+    (name, contents) =
+      each(("{anns_notice_id}.json", ""), ("notices", ""), ("notices", `{"notices":[]}`))
     write_file("records/2027-01-07/{name}", contents)
     result = run_command("{command} --records records")
     expect result.exit_code == 2 and result.stdout.is_empty()
@@ -1042,7 +1007,7 @@ test "a lost notice needs a letter, and is never emailed again" {
     expect run_open().stdout.contains("C1, Ann Lee: needs a letter, 1 check, fees $25.00\n2027")
 
     set_peer("relay", :ok)
-    write_file("customers.csv", mixed_customers.replace("ann@", each("ann@", "lee@")))
+    write_file("customers.csv", no_address_for_bo.replace("ann@", each("ann@", "lee@")))
     expect run_command("{send_command()} --retry-refused").stdout.starts_with("""
       Notices for 2027-01-07: 1 sent now, 0 sent earlier.
 
@@ -1103,14 +1068,14 @@ test "a rerun can't change a handled notice's checks, or move them to another no
     expect run_settle("--customer C2", "handled").exit_code == 0
 
     (file, contents, whose) = each(
-      ("customers.csv", "{mixed_customers}40004444,C4,Di,di@example.com\n", "account 40004444"),
+      ("customers.csv", "{no_address_for_bo}40004444,C4,Di,di@example.com\n", "account 40004444"),
       ("returns.csv", mixed_returns.replace("D,10.00", "D,11.00"), "account 40004444"),
       (
         "customers.csv",
-        mixed_customers.replace("C2,Bo Diaz,", "C4,Di,di@example.com"),
+        no_address_for_bo.replace("C2,Bo Díaz,", "C4,Di,di@example.com"),
         "customer C2",
       ),
-      ("returns.csv", mixed_returns.replace("20002222,78,19.90,A,25.00\n", ""), "customer C2"),
+      ("returns.csv", mixed_returns.replace("{bos_other_row}\n", ""), "customer C2"),
     )
     write_file(file, contents)
     result = run_send()
@@ -1140,7 +1105,7 @@ test "a notice whose body was refused is open until it's corrected out of its da
       expect run_open()
         == one_open("2027-01-07 Customer C2, Bo Díaz: not sent yet, 1 check, fees $15.00")
 
-      write_file("returns.csv", returns_csv.replace("20001111,77,80.10,D,15.00\n", ""))
+      write_returns([anns_row, anns_other_row])
       expect send_to_scripted_relay() == refused_for_dropping("customer C2")
       expect send_to_scripted_relay(flags: "--drop-checks").exit_code == 0
       expect run_open() == nothing_open()
@@ -1198,8 +1163,8 @@ const letter_to_ann = """
   """
 
 const letter_to_bo = """
-  ----- Customer C2, Bo Diaz
-  Dear Bo Diaz,
+  ----- Customer C2, Bo Díaz
+  Dear Bo Díaz,
 
   The following 2 checks were returned unpaid, as reported to us on 2027-01-07.
 
@@ -1228,7 +1193,7 @@ test "posted and handled notices are closed, and a new address doesn't get them 
     expect run_post() == both_letters()
     expect run_settle("--account 40004444", "handled") == recorded("Account 40004444", "handled")
 
-    write_file("customers.csv", mixed_customers.replace("Bo Diaz,", "Bo Diaz,bo@example.com"))
+    write_file("customers.csv", customers_csv)
     expect send_with_relay_down("2027-01-07") == CommandResult {
       exit_code: 1,
       stdout: """
@@ -1296,7 +1261,7 @@ test "a day with no saved notices is posted only after it's run" {
         == stopped_by("{day} has no saved notices. Run `send` for that day first")
     }
 
-    write_file("returns.csv", "account,check,amount,reason,fee\n90009999,300,75.00,A,25.00\n")
+    write_returns([dees_row])
     expect run_command(send_command("2027-01-06")).stdout.contains("Dee Fox: the email was lost")
     expect run_post(day: "2027-01-06").stdout.starts_with("----- Customer C9, Dee Fox\n")
   })
@@ -1304,7 +1269,7 @@ test "a day with no saved notices is posted only after it's run" {
 
 test "a wrong day's letters aren't posted once the right day's are" {
   in_back_office(() => {
-    write_file("customers.csv", customers_csv.replace("bo@example.com", ""))
+    write_file("customers.csv", no_address_for_bo)
     for day in ["2027-01-06", "2027-01-07"] { expect send_with_relay_down(day).exit_code == 1 }
     expect run_post().stdout.contains("Dear Bo Díaz")
 
@@ -1327,10 +1292,7 @@ test "a finding is recorded wholly or not at all, whatever fails" {
 
 test "whatever fails as letters are posted, nobody gets both a letter and an email" {
   in_back_office(() => {
-    write_file(
-      "customers.csv",
-      customers_csv.replace("ann@example.com", "").replace("bo@example.com", ""),
-    )
+    write_file("customers.csv", no_address_for_bo.replace("ann@example.com", ""))
     expect run_send().exit_code == 0
     printed = simulate(() => run_post().stdout + run_post("--reprint").stdout)
     power_loss()
@@ -1396,9 +1358,9 @@ test "findings that an earlier release recorded are taken back, and their notice
       exit_code: 1,
       stdout: """
         2027-01-06 Customer C9, Dee Fox: fate unknown, 1 check, fees $25.00
-            To dee@example.com at 2027-01-06T08:00:00.123456Z, message 345a79bb7588408d48237d5c497c0c21
+            To dee@example.com at 2027-01-06T08:00:00.123456Z, message {dees_notice_id}
         2027-01-07 Customer C1, Ann Lee: fate unknown, 1 check, fees $25.00
-            To ann@example.com at 2027-01-07T08:00:00.123456Z, message d3d0b75c0ae546a27ab04f7a08643e28
+            To ann@example.com at 2027-01-07T08:00:00.123456Z, message {anns_notice_id}
         2027-01-07 Customer C10, Cy Park: not sent yet, 1 check, fees $25.00
         2027-01-07 Account 40004444: not in the customers file, 1 check, fees $10.00
 
@@ -1520,7 +1482,7 @@ test "a notice that's no longer handled can be posted, or corrected and emailed"
 
     expect run_post() == CommandResult { stdout: letter_to_bo }
     set_peer("relay", :ok)
-    write_file("customers.csv", "{mixed_customers}40004444,C4,Di,di@example.com\n")
+    write_file("customers.csv", "{no_address_for_bo}40004444,C4,Di,di@example.com\n")
     expect run_send().exit_code == 0 and mail_to("di@example.com").size == 1
     expect not run_open().stdout.contains("2027-01-07")
   })
@@ -1693,7 +1655,7 @@ test "a rerun is refused just when a check would leave the day's notices, and sa
   })
 
   in_back_office(() => {
-    write_file("customers.csv", three_customers)
+    write_file("customers.csv", no_address_for_bo)
     write_rows(saved)
     expect send_with_relay_down("2027-01-06").exit_code != 2
 
@@ -1714,7 +1676,7 @@ test "a rerun is refused just when a check would leave the day's notices, and sa
 
 test "a new file with a check that has come back isn't said to have been run already" {
   in_back_office(() => {
-    write_file("customers.csv", three_customers)
+    write_file("customers.csv", no_address_for_bo)
     write_returns([anns_row, bos_row])
     expect run_command(send_command("2027-01-05")).exit_code == 0
 
@@ -1774,7 +1736,7 @@ test "every command refuses a folder that's neither empty nor the records, and w
       }
     })
 
-    write_file("customers.csv", customers_csv.replace("bo@example.com", ""))
+    write_file("customers.csv", no_address_for_bo)
     for command in [
       Text(send_command().trim_suffix(" --records records")),
       "settle --day 2027-01-07 --customer C2 --as handled --by Jo",
@@ -2019,9 +1981,8 @@ fn model_records() -> Map<(Int, Owner), ledger.Record> {
   for day in [6, 7] {
     date = time.Date.of(2027, 1, day) else panic("that's a date")
     for owner in Person.all.flat_map(person => [person.owner(false), person.owner(true)]) {
-      path = "records/{date}/{record_folder.file_name(date, owner)}"
-      if scenarios.read_file(path) is some(text) {
-        records[(day, owner)] = json.decode_saved<ledger.Record>(text)
+      if record_in("records/{date}/{record_folder.file_name(date, owner)}") is some(record) {
+        records[(day, owner)] = record
       }
     }
   }

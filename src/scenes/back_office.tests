@@ -10,59 +10,55 @@ import ./scripted_relay { Fate, Mailroom, relay_options }
 
 // The input files
 
+// Notices go in the order of the returns, so this file is in another. Cy's id comes before Bo's as
+// text. Bo's first account is the one in the oldest records.
 pub const customers_csv = """
   account,customer,name,email
+  90009999,C9,Dee Fox,dee@example.com
+  30003333,C10,Cy Park,cy@example.com
+  20001111,C2,Bo Díaz,bo@example.com
+  20002222,C2,Bo Díaz,bo@example.com
   10001111,C1,Ann Lee,ann@example.com
   10002222,C1,Ann Lee,ann@example.com
-  20001111,C2,Bo Díaz,bo@example.com
 
   """
 
-pub const mixed_customers = """
-  account,customer,name,email
-  10001111,C1,Ann Lee,ann@example.com
-  20002222,C2,Bo Diaz,
-  30003333,C10,Cy Park,cy@example.com
-  90009999,C9,Dee Fox,dee@example.com
-
-  """
-
-pub const three_customers = """
-  account,customer,name,email
-  10001111,C1,Ann Lee,ann@example.com
-  20002222,C2,Bo Diaz,
-  30003333,C3,Cy Park,cy@example.com
-
-  """
+pub const no_address_for_bo = customers_csv.replace("bo@example.com", "")
 
 pub const anns_row = "10001111,501,1200.00,A,25.00"
+pub const anns_other_row = "10002222,9,45.00,C,12.50"
 pub const bos_row = "20002222,77,80.10,D,15.00"
+pub const bos_other_row = "20002222,78,19.90,A,25.00"
 pub const cys_row = "30003333,9,40.00,A,25.00"
+pub const dees_row = "90009999,300,75.00,A,25.00"
+pub const unlisted_row = "40004444,12,5.00,D,10.00"
 
-pub const returns_csv = """
-  account,check,amount,reason,fee
-  10001111,501,1200.00,A,25.00
-  20001111,77,80.10,D,15.00
-  10002222,9,45.00,C,12.50
-
-  """
-
-pub const mixed_returns = """
-  account,check,amount,reason,fee
-  10001111,501,1200.00,A,25.00
-  40004444,12,5.00,D,10.00
-  20002222,77,80.10,D,15.00
-  20002222,78,19.90,A,25.00
-  30003333,9,40.00,A,25.00
-
-  """
-
-pub fn write_returns(rows: [Text]) {
-  write_file(
-    "returns.csv",
-    "account,check,amount,reason,fee\n{rows.map(row => "{row}\n").join("")}",
-  )
+pub fn returns_of(rows: [Text]) -> Text {
+  "account,check,amount,reason,fee\n{rows.map(row => "{row}\n").join("")}"
 }
+
+// Each test starts with these returns.
+pub const returns_csv = returns_of([anns_row, bos_row, anns_other_row])
+
+pub fn write_returns(rows: [Text]) { write_file("returns.csv", returns_of(rows)) }
+
+// The records
+
+// A notice's id is a hash of its day and its owner. Ann's and Bo's are the 7th's, unless the name
+// says otherwise, and Dee's is the 6th's.
+pub const anns_notice_id = "d3d0b75c0ae546a27ab04f7a08643e28"
+pub const dees_notice_id = "345a79bb7588408d48237d5c497c0c21"
+pub const anns_file = "records/2027-01-07/{anns_notice_id}.json"
+pub const bos_file = "records/2027-01-07/9f20eb05ddb7ceaae6f846148d325ed4.json"
+pub const dees_file = "records/2027-01-06/{dees_notice_id}.json"
+pub const anns_file_on_the_6th = "records/2027-01-06/042179e9f5726cc4bff74eafb5196c7f.json"
+pub const bos_file_on_the_6th = "records/2027-01-06/b4d6ebc025cb346e26b14d839fadf6ca.json"
+
+pub fn record_in(file: Str) -> ledger.Record? {
+  json.decode_saved<ledger.Record>(try scenarios.read_file(file))
+}
+
+pub fn anns_record() -> ledger.Record { record_in(anns_file) else panic("Ann has a record") }
 
 // The machine
 
@@ -107,11 +103,6 @@ pub fn mail_counts() -> (Int, Int) {
 
 pub fn fates_of(address: Str) -> List<Fate> {
   Mailroom.arrivals_for(address).map(arrival => arrival.fate)
-}
-
-pub fn anns_record() -> ledger.Record {
-  text = scenarios.read_file("records/2027-01-07/d3d0b75c0ae546a27ab04f7a08643e28.json")
-  json.decode_saved<ledger.Record>(text else "")
 }
 
 // The commands
@@ -240,7 +231,7 @@ pub fn refused_as_sharing(day: Str, shared: Int, rows: Int) -> CommandResult {
 
 // Leaves Ann's notice sent, and Bo listed without an address.
 pub fn send_to_ann_only() {
-  write_file("customers.csv", customers_csv.replace("bo@example.com", ""))
+  write_file("customers.csv", no_address_for_bo)
   expect run_send().exit_code == 0 and mail_counts() == (1, 0)
   write_file("customers.csv", customers_csv)
 }
@@ -256,7 +247,7 @@ pub fn try_wrong_day_with_relay_down() {
 // The 6th has been run with the relay down, so Ann's and Bo's notices are open.
 pub fn with_two_open(scene: fn()) {
   in_back_office(() => {
-    write_file("customers.csv", three_customers)
+    write_file("customers.csv", no_address_for_bo)
     write_returns([anns_row, bos_row])
     expect send_with_relay_down("2027-01-06").exit_code == 1
     scene()

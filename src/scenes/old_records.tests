@@ -2,7 +2,9 @@
 // that a change to what the program writes can't change them too.
 import server/scenarios { CommandResult, run_command, write_file }
 import ./back_office {
-  in_back_office, mixed_customers, mixed_returns, send_command, send_with_relay_down,
+  anns_file, anns_notice_id, anns_row, bos_file, bos_other_row, bos_row, cys_row, dees_file,
+  dees_row, in_back_office, no_address_for_bo, returns_of, send_command, send_with_relay_down,
+  unlisted_row, write_returns,
 }
 
 // These rows, and the records below, are as they were when an earlier release ran.
@@ -15,6 +17,11 @@ pub const old_record_of_ann = `{"customer":"C1","address":"ann@example.com","che
   + `"10001111","number":"501","amount":1200.00,"reason":"A","fee":25.00}],"state":"sent",`
   + `"detail":"","at":"2027-01-07T08:00:00.123456Z"}`
 
+pub const old_record_of_ann_in_doubt = old_record_of_ann.replace(
+  `"sent","detail":""`,
+  `"uncertain","detail":"the relay dropped the connection"`,
+)
+
 pub const old_record_of_bo = `{"customer":"C2","address":"bo@example.com","checks":[{"account":`
   + `"20001111","number":"77","amount":80.10,"reason":"D","fee":15.00}],"state":"sent",`
   + `"detail":"","at":"2027-01-07T08:00:00.123456Z"}`
@@ -22,12 +29,7 @@ pub const old_record_of_bo = `{"customer":"C2","address":"bo@example.com","check
 pub fn with_old_records(records: [(Text, Text)], scene: fn()) {
   in_back_office(() => {
     write_file("returns.csv", old_returns)
-    write_file(
-      "customers.csv",
-      "account,customer,name,email\n30001111,C3,Cy Park,cy@example.com\n"
-        + "20001111,C2,Bo Diaz,bo@example.com\n10001111,C1,Ann Lee,ann@example.com\n",
-    )
-    for (name, contents) in records { write_file("records/{name}", contents) }
+    for (file, contents) in records { write_file(file, contents) }
     scene()
   })
 }
@@ -36,23 +38,17 @@ pub const record_of_dee = `{"customer":"C9","address":"dee@example.com","checks"
   + `"90009999","number":"300","amount":75.00,"reason":"A","fee":25.00}],"state":"uncertain",`
   + `"detail":"the relay dropped the connection","at":"2027-01-06T08:00:00.123456Z"}`
 
-pub const dees_file = "records/2027-01-06/345a79bb7588408d48237d5c497c0c21.json"
+pub const mixed_returns = returns_of([anns_row, unlisted_row, bos_row, bos_other_row, cys_row])
 
 // The 7th has a notice of each standing. The 6th has one in doubt, and no saved notices.
 pub fn with_each_standing(scene: fn()) {
   in_back_office(() => {
     write_file("returns.csv", mixed_returns)
-    write_file("customers.csv", mixed_customers)
+    write_file("customers.csv", no_address_for_bo)
     write_file(dees_file, record_of_dee)
     write_file("records/2027-01-06/returns-07199d0eaf0549d4cef37adc35a9182b", "")
     write_file("records/2027-01-07/returns-1d3739da5d03ece6b466f8b756f234e2", "")
-    write_file(
-      "records/2027-01-07/d3d0b75c0ae546a27ab04f7a08643e28.json",
-      old_record_of_ann.replace(
-        `"sent","detail":""`,
-        `"uncertain","detail":"the relay dropped the connection"`,
-      ),
-    )
+    write_file(anns_file, old_record_of_ann_in_doubt)
     expect send_with_relay_down("2027-01-07") == CommandResult {
       exit_code: 1,
       stdout: """
@@ -60,13 +56,13 @@ pub fn with_each_standing(scene: fn()) {
 
         Fate unknown, for a person to check. These won't be sent again:
           Customer C1, Ann Lee: the relay dropped the connection
-            To ann@example.com at 2027-01-07T08:00:00.123456Z, message d3d0b75c0ae546a27ab04f7a08643e28
+            To ann@example.com at 2027-01-07T08:00:00.123456Z, message {anns_notice_id}
             Account 10001111, check 501, $1,200.00, fee $25.00: There was not enough money in the account
 
         Customers without an address:
           Account 40004444: it isn't in the customers file
             Account 40004444, check 12, $5.00, fee $10.00: The account is closed
-          Customer C2, Bo Diaz: no address is on file
+          Customer C2, Bo Díaz: no address is on file
             Account 20002222, check 77, $80.10, fee $15.00: The account is closed
             Account 20002222, check 78, $19.90, fee $25.00: There was not enough money in the account
 
@@ -89,11 +85,14 @@ fn old_settled(record: Str, finding: Str, day: Str = "2027-01-07") -> Text {
   "\{{record},\"state\":\"{finding}\",{at},\"findings\":[{signed}]}\n"
 }
 
+const cys_file = "records/2027-01-07/9357c1aaab9d15fe95c5c9640a4d64fe.json"
+const unlisted_file = "records/2027-01-07/account-2258c2072afd7e6c4efc3f1322b26dd9.json"
+
 // The 7th's notices are all closed, and the 6th's is lost.
 pub fn with_old_findings(scene: fn()) {
   dropped = `,"detail":"the relay dropped the connection"`
   with_each_standing(() => {
-    write_file("returns.csv", "account,check,amount,reason,fee\n90009999,300,75.00,A,25.00\n")
+    write_returns([dees_row])
     expect run_command(send_command("2027-01-06")).exit_code == 0
     write_file("returns.csv", mixed_returns)
 
@@ -110,14 +109,10 @@ pub fn with_old_findings(scene: fn()) {
       + `"amount":40.00,"reason":"A","fee":25.00}]`
     unlisted = `"customer":"40004444","is_unlisted":true,"address":"","checks":[{"account":`
       + `"40004444","number":"12","amount":5.00,"reason":"D","fee":10.00}]`
-    for (name, record) in [
-      ("d3d0b75c0ae546a27ab04f7a08643e28", old_settled(ann + dropped, "arrived")),
-      ("9f20eb05ddb7ceaae6f846148d325ed4", old_settled(bo, "handled")),
-      ("9357c1aaab9d15fe95c5c9640a4d64fe", old_settled(cy, "handled")),
-      ("account-2258c2072afd7e6c4efc3f1322b26dd9", old_settled(unlisted, "handled")),
-    ] {
-      write_file("records/2027-01-07/{name}.json", record)
-    }
+    write_file(anns_file, old_settled(ann + dropped, "arrived"))
+    write_file(bos_file, old_settled(bo, "handled"))
+    write_file(cys_file, old_settled(cy, "handled"))
+    write_file(unlisted_file, old_settled(unlisted, "handled"))
 
     scene()
   })
