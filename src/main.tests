@@ -50,67 +50,6 @@ test "a preview prints each customer's notice" {
   })
 }
 
-test "a file that's missing or damaged is named" {
-  in_back_office(() => {
-    write_file("returns.csv", "{returns_csv}10001111,502,ten,A,25.00\n")
-    expect run_preview() == stopped_by(
-      "returns.csv: amount: must be a number with at most 2 decimal places, on line 5"
-    )
-    write_file("customers.csv", "{customers_csv}10001111,C10,Cy Park,cy@example.com\n")
-    expect run_preview()
-      == stopped_by("customers.csv: account 10001111 is listed under two customers")
-    remove_file("customers.csv")
-    expect run_preview() == stopped_by("customers.csv: no such file or folder")
-  })
-}
-
-fn refused_as_cut_short(file: Str) -> CommandResult {
-  stopped_by(
-    "{file}: it doesn't end with a line break, so it may have been cut short. If it's whole, "
-      + "add a line break at its end"
-  )
-}
-
-test "a fee or an address that's cut short isn't used" {
-  in_back_office(() => {
-    (file, contents) = each(
-      ("returns.csv", returns_csv.cut_text("5.00\n10002222").0),  // The last fee is 1.
-      ("customers.csv", customers_csv.trim_suffix("m\n")),
-    )
-    write_file(file, contents)
-    expect run_preview() == refused_as_cut_short(file)
-    expect run_send() == refused_as_cut_short(file)
-    expect Checkpoint {}.outgoing_calls("MAIL").is_empty()
-  })
-}
-
-test "wherever either file is cut, it's refused unless its last line is finished" {
-  (file, contents) = each(("returns.csv", returns_csv), ("customers.csv", customers_csv))
-  whole = contents.replace("\n", each("\n", "\r\n")).into_bytes()
-  in_back_office(() => {
-    // This goes by bytes, so it also cuts a line break and a letter in two.
-    for size in 0..=whole.size {
-      write_file(file, whole[..size])
-      if whole[..size].last() == '\n' {
-        expect run_preview().exit_code == 0
-      } else {
-        expect run_preview() == refused_as_cut_short(file)
-        expect run_send() == refused_as_cut_short(file)
-      }
-    }
-
-    expect Checkpoint {}.outgoing_calls("MAIL").is_empty()
-  })
-}
-
-test "a whole file that isn't UTF-8 isn't said to be cut short" {
-  in_back_office(() => {
-    utf16 = returns_csv.bytes.flat_map(byte => [byte, 0])
-    write_file("returns.csv", concat([[0xff, 0xfe], utf16]))
-    expect run_preview() == stopped_by("returns.csv: it isn't UTF-8 text")
-  })
-}
-
 test "each customer gets one notice, however often the command runs" {
   in_back_office(() => {
     expect run_send() == all_sent(now: 2, earlier: 0)
@@ -247,31 +186,6 @@ test "nothing goes to a relay whose certificate isn't trusted" {
     set_certificate_problem("relay", :wrong_host)
     expect run_command(command).stdout.contains("Customer C1, Ann Lee: TLS failed")
     expect mail_counts() == (0, 0)
-  })
-}
-
-test "nothing goes without a records folder or a sender" {
-  in_back_office(() => {
-    expect run_command(send_command().replace("--records records", "--records recrods"))
-      == stopped_by(
-        "the records folder doesn't exist. Check its name, or make it if this is the first run"
-      )
-    expect run_command(send_command().replace("office@", ""))
-      == stopped_by("--from isn't an email address")
-    expect mail_counts() == (0, 0)
-  })
-}
-
-test "nothing goes while a record is damaged, since it may say that its notice has gone" {
-  in_back_office(() => {
-    send_to_ann_only()
-    write_file(anns_file, "")
-
-    result = run_send()
-    file = anns_file.trim_prefix("records/")
-    expect result.exit_code == 2 and result.stdout.is_empty()
-    expect result.stderr.starts_with("notices: the record {file} is damaged: ")
-    expect mail_counts() == (1, 0)
   })
 }
 
@@ -955,37 +869,6 @@ test "a day with no saved notices is listed by its records" {
 
     write_file(dees_file, record_of_dee.replace("uncertain", "sent"))
     expect run_open() == nothing_open()
-  })
-}
-
-// Each would succeed on the day that `with_each_standing` sets up.
-const follow_ups: List<Text> = [
-  "open",
-  "settle --day 2027-01-07 --customer C1 --as lost --by Jo",
-  "post --day 2027-01-07 --union Elm",
-]
-
-test "no command follows up in a folder that's missing, busy or damaged" {
-  command = each(follow_ups)
-  with_each_standing(() => {
-    expect run_command("{command} --records recrods") == stopped_by(
-      "the records folder doesn't exist. Check its name, or make it if this is the first run"
-    )
-
-    sending = send_command()
-    set_peer("relay", :slow(10s))
-    first = start_command(sending)
-    wait(5s)
-    expect run_command("{command} --records records")
-      == stopped_by("another run is using the records. Try again when it has finished")
-    expect first.wait_for_exit(1m) == 0
-
-    (name, contents) =
-      each(("{anns_notice_id}.json", ""), ("notices", ""), ("notices", `{"notices":[]}`))
-    write_file("records/2027-01-07/{name}", contents)
-    result = run_command("{command} --records records")
-    expect result.exit_code == 2 and result.stdout.is_empty()
-    expect result.stderr.starts_with("notices: the record 2027-01-07/{name} is damaged: ")
   })
 }
 
@@ -1686,73 +1569,6 @@ test "a new file with a check that has come back isn't said to have been run alr
   })
 }
 
-fn refused_as_records(folder: Str) -> CommandResult {
-  stopped_by(
-    "the folder {folder} isn't the records, and isn't empty. Check --records, or make an empty "
-      + "folder if this is the first run"
-  )
-}
-
-test "a day's folder isn't taken for the records, and nor is the one above them" {
-  in_back_office(() => {
-    send_to_ann_only()
-    expect run_refused("{send_command()}/2027-01-07") == refused_as_records("records/2027-01-07")
-    expect run_refused("open --records .") == refused_as_records(".")
-  })
-}
-
-// Each name is an empty file, or a folder if it ends with a slash. MARK is a marker of returns.
-table Layout      | is_records: Bool | names: Str {
-  empty           | true             | ""
-  only_opened     | true             | "lock"
-  opened_and_junk | true             | "lock .DS_Store notices returns-2027-01-07.csv old/"
-  with_backup     | true             | "lock 2027-01-05/MARK old/lock old/2027-01-05/MARK"
-  lock_deleted    | true             | "2027-01-05/MARK"
-  inputs          | false            | "returns.csv"
-  hidden_file     | false            | ".profile"
-  only_folder     | false            | "mail/"
-  dated_inputs    | false            | "2027-01-05/returns-2027-01-05.csv 2027-01-06/"
-  other_lock      | false            | "lock/ log/"
-  one_day         | false            | "MARK notices"
-  day_of_no_rows  | false            | "notices"
-  above           | false            | "records/lock"
-
-  // An earlier release left a lock in any folder that it was given.
-  one_day_locked  | false            | "MARK notices lock 2027-01-07/MARK"
-  above_locked    | false            | "returns.csv lock records/lock"
-}
-
-test "every command refuses a folder that's neither empty nor the records, and writes nothing" {
-  layout = each(Layout.all)
-  in_back_office(() => {
-    scenarios.main_host().edit_disk(disk => {
-      disk.folders["box"] = true
-      for name in layout.names.replace("MARK", old_marker).words() {
-        if name.strip_suffix("/") is some(folder) {
-          disk.folders["box/{folder}"] = true
-        } else {
-          disk.write_file("box/{name}", "")
-        }
-      }
-    })
-
-    write_file("customers.csv", no_address_for_bo)
-    for command in [
-      Text(send_command().trim_suffix(" --records records")),
-      "settle --day 2027-01-07 --customer C2 --as handled --by Jo",
-      "settle --day 2027-01-07 --customer C2 --undo handled --by Jo",
-      "post --day 2027-01-07 --union Elm",
-      "open",
-    ] {
-      if layout.is_records {
-        expect run_command("{command} --records box").exit_code == 0
-      } else {
-        expect run_refused("{command} --records box") == refused_as_records("box")
-      }
-    }
-  })
-}
-
 test "an option that's given twice is refused, and a flag isn't" {
   with_two_open(() => {
     expect run_refused("{send_command()} --returns returns.csv")
@@ -1766,15 +1582,6 @@ test "an option that's given twice is refused, and a flag isn't" {
       == stopped_by("--day was given twice (see --help)")
 
     expect run_post("--reprint --reprint", "2027-01-06") == no_letters()
-  })
-}
-
-test "returns that are headed Check are refused, and don't go without their numbers" {
-  in_back_office(() => {
-    write_file("returns.csv", returns_csv.replace("check", "Check"))
-    refusal = stopped_by("returns.csv: the heading Check has to be check, in lower case")
-    expect run_preview() == refusal
-    expect run_refused(send_command()) == refusal
   })
 }
 

@@ -1,0 +1,78 @@
+// Reading the returns and the customers file.
+import server/scenarios { Checkpoint, CommandResult, remove_file, write_file }
+import ./back_office {
+  customers_csv, in_back_office, returns_csv, run_preview, run_refused, run_send, send_command,
+  stopped_by,
+}
+
+with scenarios
+
+test "a file that's missing or damaged is named" {
+  in_back_office(() => {
+    write_file("returns.csv", "{returns_csv}10001111,502,ten,A,25.00\n")
+    expect run_preview() == stopped_by(
+      "returns.csv: amount: must be a number with at most 2 decimal places, on line 5"
+    )
+    write_file("customers.csv", "{customers_csv}10001111,C10,Cy Park,cy@example.com\n")
+    expect run_preview()
+      == stopped_by("customers.csv: account 10001111 is listed under two customers")
+    remove_file("customers.csv")
+    expect run_preview() == stopped_by("customers.csv: no such file or folder")
+  })
+}
+
+test "returns that are headed Check are refused, and don't go without their numbers" {
+  in_back_office(() => {
+    write_file("returns.csv", returns_csv.replace("check", "Check"))
+    refusal = stopped_by("returns.csv: the heading Check has to be check, in lower case")
+    expect run_preview() == refusal
+    expect run_refused(send_command()) == refusal
+  })
+}
+
+fn refused_as_cut_short(file: Str) -> CommandResult {
+  stopped_by(
+    "{file}: it doesn't end with a line break, so it may have been cut short. If it's whole, "
+      + "add a line break at its end"
+  )
+}
+
+test "a fee or an address that's cut short isn't used" {
+  in_back_office(() => {
+    (file, contents) = each(
+      ("returns.csv", returns_csv.cut_text("5.00\n10002222").0),  // The last fee is 1.
+      ("customers.csv", customers_csv.trim_suffix("m\n")),
+    )
+    write_file(file, contents)
+    expect run_preview() == refused_as_cut_short(file)
+    expect run_send() == refused_as_cut_short(file)
+    expect Checkpoint {}.outgoing_calls("MAIL").is_empty()
+  })
+}
+
+test "wherever either file is cut, it's refused unless its last line is finished" {
+  (file, contents) = each(("returns.csv", returns_csv), ("customers.csv", customers_csv))
+  whole = contents.replace("\n", each("\n", "\r\n")).into_bytes()
+  in_back_office(() => {
+    // This goes by bytes, so it also cuts a line break and a letter in two.
+    for size in 0..=whole.size {
+      write_file(file, whole[..size])
+      if whole[..size].last() == '\n' {
+        expect run_preview().exit_code == 0
+      } else {
+        expect run_preview() == refused_as_cut_short(file)
+        expect run_send() == refused_as_cut_short(file)
+      }
+    }
+
+    expect Checkpoint {}.outgoing_calls("MAIL").is_empty()
+  })
+}
+
+test "a whole file that isn't UTF-8 isn't said to be cut short" {
+  in_back_office(() => {
+    utf16 = returns_csv.bytes.flat_map(byte => [byte, 0])
+    write_file("returns.csv", concat([[0xff, 0xfe], utf16]))
+    expect run_preview() == stopped_by("returns.csv: it isn't UTF-8 text")
+  })
+}
