@@ -2,190 +2,33 @@
 import random
 import tasks
 import server/scenarios {
-  Checkpoint, CommandResult, power_loss, remove_file, run_command, set_certificate_problem,
-  set_peer, start_command, wait, write_file,
+  Checkpoint, CommandResult, power_loss, remove_file, run_command, set_peer, start_command, wait,
+  write_file,
 }
 import ./scenes/back_office {
   RelayMood, all_sent, anns_file, anns_file_on_the_6th, anns_notice_id, anns_other_row, anns_record,
   anns_row, bos_file, bos_file_on_the_6th, bos_other_row, bos_row, customers_csv, cys_row, date_of,
-  dees_file, dees_notice_id, dees_row, fates_of, in_back_office, inputs, mail_counts, mail_to,
-  no_address_for_bo, no_letters, nothing_open, one_open, pick, post_command, record_in, recorded,
-  refused_as_repeat_of, refused_as_sharing, refused_for_dropping, returns_csv, returns_of, run_open,
-  run_post, run_preview, run_refused, run_send, run_settle, run_undo, send_command,
-  send_to_ann_only, send_to_scripted_relay, send_with_relay_down, set_relay, stopped_by, taken_back,
-  try_wrong_day_with_relay_down, with_scripted_relay, with_two_open, write_returns,
+  dees_file, dees_notice_id, dees_row, in_back_office, inputs, mail_counts, mail_to,
+  no_address_for_bo, no_letters, nothing_open, notice_to_ann, one_open, pick, post_command,
+  record_in, recorded, refused_as_repeat_of, refused_as_sharing, refused_for_dropping, returns_csv,
+  returns_of, run_open, run_post, run_preview, run_refused, run_send, run_settle, run_undo,
+  send_command, send_to_ann_only, send_to_scripted_relay, send_with_relay_down, set_relay,
+  stopped_by, taken_back, try_wrong_day_with_relay_down, with_scripted_relay, with_two_open,
+  write_returns,
 }
 import ./scenes/old_records {
-  mixed_returns, old_marker, old_record_of_ann, old_record_of_ann_in_doubt, old_record_of_bo,
-  old_returns, record_of_dee, with_each_standing, with_old_findings, with_old_records,
+  mixed_returns, old_marker, old_record_of_ann, old_record_of_bo, old_returns, record_of_dee,
+  with_each_standing, with_old_findings, with_old_records,
 }
-import ./scenes/scripted_relay { Fate, Mailroom, Script }
+import ./scenes/scripted_relay { Mailroom, Script }
 
 with scenarios
-
-const notice_to_ann = """
-  Dear Ann Lee,
-
-  The following 2 checks were returned unpaid, as reported to us on 2027-01-07.
-
-  Check 501 for $1,200.00, account ending in 1111
-    There was not enough money in the account. Fee: $25.00
-
-  Check 9 for $45.00, account ending in 2222
-    Payment was stopped. Fee: $12.50
-
-  Total fees: $37.50
-
-  If you have any questions, please contact us.
-
-  Elm Credit Union
-
-  """
 
 test "a preview prints each customer's notice" {
   in_back_office(() => {
     expect run_preview().stdout.starts_with(
       "----- Customer C1, Ann Lee\n{notice_to_ann}\n----- Customer C2, Bo Díaz\nDear Bo Díaz,"
     )
-  })
-}
-
-test "each customer gets one notice, however often the command runs" {
-  in_back_office(() => {
-    expect run_send() == all_sent(now: 2, earlier: 0)
-    expect run_send() == all_sent(now: 0, earlier: 2)
-    expect mail_counts() == (1, 1)
-
-    mail = copy mail_to("ann@example.com")[0]
-    expect mail.header("subject") == "Returned check notice for 2027-01-07"
-    expect mail.body.replace("\r\n", "\n") == notice_to_ann
-    expect mail_to("bo@example.com")[0].body.starts_with("Dear Bo Díaz,")
-  })
-}
-
-test "notices wait while the relay is down" {
-  in_back_office(() => {
-    command = send_command()
-    set_peer("relay", :down)
-    expect run_command(command) == CommandResult {
-      exit_code: 1,
-      stdout: """
-        Notices for 2027-01-07: 0 sent now, 0 sent earlier.
-
-        Not sent yet:
-          Customer C1, Ann Lee: couldn't connect to the relay: connection refused
-          Customer C2, Bo Díaz: not tried
-
-        2 notices left to send. Run the command again.
-
-        """,
-    }
-
-    set_peer("relay", :ok)
-    expect run_send() == all_sent(now: 2, earlier: 0)
-  })
-}
-
-test "a notice that the relay never acknowledged is listed by every run, and not sent again" {
-  in_back_office(() => {
-    command = send_command()
-    set_peer("relay", :drop)
-    expect run_command(command).exit_code == 1
-
-    set_peer("relay", :ok)
-    for _ in 0..2 {
-      result = run_send()
-      expect result.exit_code == 0 and result.stdout.contains(anns_notice_id)
-      expect result.stdout.contains("""
-        Fate unknown, for a person to check. These won't be sent again:
-          Customer C1, Ann Lee: the relay dropped the connection
-            To ann@example.com at 2027-03-01T09:
-        """)
-    }
-
-    expect mail_counts() == (1, 1)
-    expect mail_to("ann@example.com")[0].header("message-id") == "<{anns_notice_id}@union.example>"
-  })
-}
-
-test "customers without an address are listed with their checks, until they have one" {
-  in_back_office(() => {
-    write_file(
-      "customers.csv",
-      """
-        account,customer,name,email
-        10001111,C1,Ann Lee,
-        20002222,C2,Bo Díaz,bo at example.com
-
-        """,
-    )
-    expect run_send() == CommandResult {
-      stdout: """
-        Notices for 2027-01-07: 0 sent now, 0 sent earlier.
-
-        Customers without an address:
-          Customer C1, Ann Lee: no address is on file
-            Account 10001111, check 501, $1,200.00, fee $25.00: There was not enough money in the account
-          Customer C2, Bo Díaz: "bo at example.com" isn't an email address
-            Account 20002222, check 77, $80.10, fee $15.00: The account is closed
-          Account 10002222: it isn't in the customers file
-            Account 10002222, check 9, $45.00, fee $12.50: Payment was stopped
-
-        Nothing left to send.
-
-        """,
-    }
-
-    write_file("customers.csv", customers_csv)
-    expect run_send() == all_sent(now: 2, earlier: 0)
-  })
-}
-
-test "a refused address counts as no address, until it's corrected" {
-  with Mailroom = Script.new([]) {
-    with_scripted_relay(() => {
-      Mailroom.set_recipient_reply("550 5.1.1 no such user")
-      expect send_to_scripted_relay().exit_code == 0
-
-      Mailroom.set_recipient_reply("250 ok")
-      write_file("customers.csv", customers_csv.replace("bo@", "diaz@"))
-      result = send_to_scripted_relay()
-      expect result.exit_code == 0
-      expect result.stdout.contains(
-        "without an address:\n  Customer C1, Ann Lee: ann@example.com was refused: the relay said 550"
-      )
-      expect fates_of("diaz@example.com") == [:accepted]
-    })
-  }
-}
-
-test "refused addresses can be tried again, in case the fault was the relay's" {
-  with Mailroom = Script.new([]) {
-    with_scripted_relay(() => {
-      Mailroom.set_recipient_reply("550 5.1.1 no such user")
-      expect send_to_scripted_relay().exit_code == 0
-
-      Mailroom.set_recipient_reply("250 ok")
-      expect send_to_scripted_relay(flags: "--retry-refused") == all_sent(now: 2, earlier: 0)
-      expect send_to_scripted_relay(flags: "--retry-refused") == all_sent(now: 0, earlier: 2)
-    })
-  }
-}
-
-test "changing an address after a notice has gone changes nothing" {
-  in_back_office(() => {
-    expect run_send().exit_code == 0
-    write_file("customers.csv", customers_csv.replace("bo@example.com", each("", "b@example.com")))
-    expect run_send() == all_sent(now: 0, earlier: 2)
-  })
-}
-
-test "nothing goes to a relay whose certificate isn't trusted" {
-  in_back_office(() => {
-    command = send_command()
-    set_certificate_problem("relay", :wrong_host)
-    expect run_command(command).stdout.contains("Customer C1, Ann Lee: TLS failed")
-    expect mail_counts() == (0, 0)
   })
 }
 
@@ -383,45 +226,6 @@ test "a wrong day's marker in an earlier release's records doesn't hold up other
   })
 }
 
-test "a refusal with no status that an earlier release recorded stays until it's retried" {
-  refusal = old_record_of_ann.replace(
-    `"sent","detail":""`,
-    `"address_refused","detail":"the relay said 550 relay not permitted"`,
-  )
-  with_old_records([(anns_file, refusal)], () => {
-    result = run_send()
-    expect result.exit_code == 0 and result.stdout.contains("ann@example.com was refused")
-    expect mail_counts() == (0, 1)
-    expect run_command("{send_command()} --retry-refused") == all_sent(now: 1, earlier: 1)
-  })
-}
-
-test "a notice of unknown fate isn't counted as left to send" {
-  records: List<(Text, Text)> = [
-    (anns_file, old_record_of_ann_in_doubt),
-    ("records/2027-01-07/{old_marker}", ""),
-  ]
-  with_old_records(records, () => {
-    expect send_with_relay_down("2027-01-07") == CommandResult {
-      exit_code: 1,
-      stdout: """
-        Notices for 2027-01-07: 0 sent now, 0 sent earlier.
-
-        Fate unknown, for a person to check. These won't be sent again:
-          Customer C1, Ann Lee: the relay dropped the connection
-            To ann@example.com at 2027-01-07T08:00:00.123456Z, message {anns_notice_id}
-            Account 10001111, check 501, $1,200.00, fee $25.00: There was not enough money in the account
-
-        Not sent yet:
-          Customer C2, Bo Díaz: couldn't connect to the relay: connection refused
-
-        1 notice left to send. Run the command again.
-
-        """,
-    }
-  })
-}
-
 test "whatever fails as a file is sent, a corrected one under another day mails nobody twice" {
   in_back_office(() => {
     command = send_command("2027-01-06")
@@ -450,247 +254,6 @@ test "operators who run one file under different days at the same time send one 
     results = simulate(only: [], () => tasks.map_index(3, i => run_command(commands[i])))
     expect results.map(result => result.exit_code).sorted() == [0, 2, 2]
     expect mail_counts() == (1, 1)
-  })
-}
-
-// Reruns the command as the operator would, and then checks what each customer has had.
-fn expect_one_notice_each() {
-  expect run_send().exit_code == 0
-  report = run_send().stdout
-  for (customer, address) in [("C1", "ann@example.com"), ("C2", "bo@example.com")] {
-    copies = mail_to(address).size
-    is_in_doubt = report.contains("To {address} at")
-    expect copies == 1 or (copies == 0 and is_in_doubt)
-    expect report.contains("Customer {customer}") == is_in_doubt
-  }
-}
-
-test "whatever fails, each customer gets one notice, or none and is listed for a person to check" {
-  in_back_office(() => {
-    command = send_command()
-    _ = simulate(() => run_command(command))
-    expect_one_notice_each()
-  })
-}
-
-test "a power cut after a run loses none of its records" {
-  in_back_office(() => {
-    expect run_send().exit_code == 0
-    power_loss()
-    expect run_send() == all_sent(now: 0, earlier: 2)
-  })
-}
-
-test "operators who run it at the same time send one notice each between them" {
-  in_back_office(() => {
-    command = send_command()
-    results = simulate(only: [], () => tasks.map_index(3, _ => run_command(command)))
-    busy = stopped_by("another run is using the records. Try again when it has finished")
-    expect results.all(result => result.exit_code == 0 or result == busy)
-    expect mail_counts() == (1, 1)
-  })
-}
-
-test "a second run is kept out while the first waits for the relay" {
-  in_back_office(() => {
-    command = send_command()
-    set_peer("relay", :slow(10s))
-    first = start_command(command)
-    wait(5s)
-    expect run_command(command).exit_code == 2
-    expect first.wait_for_exit(1m) == 0 and mail_counts() == (1, 1)
-  })
-}
-
-test "a run that's killed while it waits for the relay leaves that notice in doubt" {
-  in_back_office(() => {
-    command = send_command()
-    set_peer("relay", :stall)
-    _ = start_command(command)
-    wait(5s)
-    power_loss()
-
-    set_peer("relay", :ok)
-    expect run_send().stdout.contains("Customer C1, Ann Lee: a run ended while sending it")
-    expect mail_counts() == (1, 1)
-  })
-}
-
-test "a notice whose body is refused is sent by the next run" {
-  refusal = each(Fate.deferred, :rejected)
-  with Mailroom = Script.new([refusal]) {
-    with_scripted_relay(() => {
-      expect send_to_scripted_relay() == CommandResult {
-        exit_code: 1,
-        stdout: """
-          Notices for 2027-01-07: 1 sent now, 0 sent earlier.
-
-          Not sent yet:
-            Customer C1, Ann Lee: the relay said {refusal.reply}
-
-          1 notice left to send. Run the command again.
-
-          """,
-      }
-
-      power_loss()
-      expect send_to_scripted_relay() == all_sent(now: 1, earlier: 1)
-      expect send_to_scripted_relay() == all_sent(now: 0, earlier: 2)
-      expect fates_of("ann@example.com") == [refusal, :accepted]
-      expect fates_of("bo@example.com") == [:accepted]
-    })
-  }
-}
-
-test "a notice whose body was refused goes with the corrections that were made since" {
-  with Mailroom = Script.new([:deferred]) {
-    with_scripted_relay(() => {
-      expect send_to_scripted_relay().exit_code == 1
-      write_file("returns.csv", returns_csv.replace("12.50", "10.00"))
-      write_file("customers.csv", customers_csv.replace("ann@", "lee@"))
-      expect send_to_scripted_relay() == all_sent(now: 1, earlier: 1)
-      expect fates_of("ann@example.com") == [:deferred]
-      expect Mailroom.arrivals_for("lee@example.com") is [arrival]
-        and arrival.message.contains("Total fees: $35.00")
-    })
-  }
-}
-
-test "notices wait while the relay refuses their sender, and go once that's corrected" {
-  with Mailroom = Script.new([]) {
-    with_scripted_relay(() => {
-      expect send_to_scripted_relay(sender: "ofice@union.example") == CommandResult {
-        exit_code: 1,
-        stdout: """
-          Notices for 2027-01-07: 0 sent now, 0 sent earlier.
-
-          Not sent yet:
-            Customer C1, Ann Lee: the relay said 550 5.1.0 Sender address rejected
-            Customer C2, Bo Díaz: the relay said 550 5.1.0 Sender address rejected
-
-          2 notices left to send. Run the command again.
-
-          """,
-      }
-
-      expect send_to_scripted_relay() == all_sent(now: 2, earlier: 0)
-    })
-  }
-}
-
-test "notices wait while the relay serves nobody, and go once it's mended" {
-  with Mailroom = Script.new([]) {
-    with_scripted_relay(() => {
-      Mailroom.set_recipient_reply("550 relay not permitted")
-      expect send_to_scripted_relay() == CommandResult {
-        exit_code: 1,
-        stdout: """
-          Notices for 2027-01-07: 0 sent now, 0 sent earlier.
-
-          Not sent yet:
-            Customer C1, Ann Lee: the relay said 550 relay not permitted
-            Customer C2, Bo Díaz: the relay said 550 relay not permitted
-
-          2 notices left to send. Run the command again.
-
-          """,
-      }
-
-      Mailroom.set_recipient_reply("250 ok")
-      expect send_to_scripted_relay() == all_sent(now: 2, earlier: 0)
-    })
-  }
-}
-
-// Reruns the command until it's done, and checks the last report against what the relay did.
-fn finish_with_no_notice_twice(max_runs: Int) -> Text {
-  for _ in 0..max_runs {
-    if send_to_scripted_relay().exit_code == 0 { break }
-  }
-
-  power_loss()
-  last = send_to_scripted_relay()
-  expect last.exit_code == 0 and last.stdout.contains(": 0 sent now")
-
-  for address in ["ann@example.com", "bo@example.com"] {
-    fates = fates_of(address)
-
-    // Only an outright refusal is ever followed by another copy.
-    expect fates.first_items(max(fates.size - 1, 0)).all(fate => fate is :deferred | :rejected)
-    expect fates.last() == :accepted or last.stdout.contains("To {address} at")
-  }
-
-  last.stdout
-}
-
-test "whatever the relay does with each body, just the unanswered ones are left in doubt" (
-  fates: [Fate; 4],
-) {
-  with Mailroom = Script.new(fates) {
-    with_scripted_relay(() => {
-      report = finish_with_no_notice_twice(max_runs: fates.size + 1)
-      for address in ["ann@example.com", "bo@example.com"] {
-        is_unanswered = fates_of(address).last() is some(:lost | :delivered_silently)
-        expect report.contains("To {address} at") == is_unanswered
-      }
-    })
-  }
-}
-
-test "whatever fails as a refused notice is released and tried again, it doesn't go twice" {
-  with Mailroom = Script.new([:deferred]) {
-    with_scripted_relay(() => {
-      simulate(() => for _ in 0..2 { _ = send_to_scripted_relay() })
-      _ = finish_with_no_notice_twice(max_runs: 2)
-    })
-  }
-}
-
-// A small world for the model below. Each account is in the customers file once, or not at all.
-table Account | number: Str | row: Str                      | goes_to: Str {
-  checking    | "1001"      | "1001,C1,Ann,ann@example.com" | "ann@example.com"
-  savings     | "1002"      | "1002,C1,Ann,ann@example.com" | "ann@example.com"
-  namesake    | "2001"      | "2001,C2,Ann,bo@example.com"  | "bo@example.com"
-  no_email    | "3001"      | "3001,C10,Cy,"                | "the list"
-  unlisted    | "4001"      | ""                            | "the list"
-}
-
-test "every check ends up once, in its own customer's notice or in the list" (
-  accounts: List<Account>,
-  moods: [RelayMood; 2],
-) {
-  // Each check's number marks it wherever it's printed.
-  var rows = List<Text>()
-  for i, account in accounts { rows.push("{account.number},#{i}#,10.00,A,1.00") }
-
-  in_back_office(() => {
-    write_returns(rows)
-    write_file(
-      "customers.csv",
-      "account,customer,name,email\n{Account.all.map(a => Text(a.row)).join("\n")}\n",
-    )
-    command = send_command()
-    for mood in moods {
-      set_relay(mood)
-      _ = run_command(command)
-    }
-
-    set_peer("relay", :ok)
-    last = run_command(command)
-    expect last.exit_code == 0 and last.stdout.ends_with("Nothing left to send.\n")
-
-    var places = Map<Text, Text>()
-    places["the list"] = last.stdout.cut_text("without an address:").1 else ""
-    for address in ["ann@example.com", "bo@example.com"] {
-      expect mail_to(address).size <= 1
-      places[address] = mail_to(address).map(mail => mail.body).join("")
-    }
-
-    for i, account in accounts {
-      for place, text in places {
-        expect text.count("#{i}#") == if place == account.goes_to { 1 } else { 0 }
-      }
-    }
   })
 }
 

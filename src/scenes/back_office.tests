@@ -180,6 +180,25 @@ fn whole_disk() -> (Map<Text, List<u8>>, Map<Text, Bool>) {
 
 // Their answers
 
+pub const notice_to_ann = """
+  Dear Ann Lee,
+
+  The following 2 checks were returned unpaid, as reported to us on 2027-01-07.
+
+  Check 501 for $1,200.00, account ending in 1111
+    There was not enough money in the account. Fee: $25.00
+
+  Check 9 for $45.00, account ending in 2222
+    Payment was stopped. Fee: $12.50
+
+  Total fees: $37.50
+
+  If you have any questions, please contact us.
+
+  Elm Credit Union
+
+  """
+
 pub fn all_sent(now: Int, earlier: Int) -> CommandResult {
   counts = "{now} sent now, {earlier} sent earlier"
   CommandResult { stdout: "Notices for 2027-01-07: {counts}.\n\nNothing left to send.\n" }
