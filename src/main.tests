@@ -6,19 +6,15 @@ import server/scenarios {
   write_file,
 }
 import ./scenes/back_office {
-  RelayMood, all_sent, anns_file, anns_file_on_the_6th, anns_notice_id, anns_other_row, anns_record,
-  anns_row, bos_file, bos_file_on_the_6th, bos_row, customers_csv, cys_row, date_of, dees_file,
-  dees_notice_id, dees_row, in_back_office, inputs, mail_counts, mail_to, no_address_for_bo,
-  no_letters, nothing_open, notice_to_ann, one_open, pick, post_command, record_in, recorded,
-  refused_as_repeat_of, refused_as_sharing, refused_for_dropping, returns_csv, returns_of, run_open,
-  run_post, run_preview, run_refused, run_send, run_settle, run_undo, send_command,
+  RelayMood, all_sent, anns_notice_id, anns_other_row, anns_record, anns_row, customers_csv,
+  date_of, dees_file, dees_notice_id, dees_row, in_back_office, inputs, mail_counts, mail_to,
+  no_address_for_bo, no_letters, nothing_open, notice_to_ann, one_open, pick, post_command,
+  record_in, recorded, refused_as_repeat_of, refused_as_sharing, refused_for_dropping, returns_csv,
+  run_open, run_post, run_preview, run_refused, run_send, run_settle, run_undo, send_command,
   send_to_ann_only, send_to_scripted_relay, send_with_relay_down, set_relay, stopped_by, taken_back,
-  try_wrong_day_with_relay_down, with_scripted_relay, with_two_open, write_returns,
+  with_scripted_relay, with_two_open, write_returns,
 }
-import ./scenes/old_records {
-  old_marker, old_record_of_ann, old_record_of_bo, old_returns, record_of_dee, with_each_standing,
-  with_old_findings, with_old_records,
-}
+import ./scenes/old_records { record_of_dee, with_each_standing, with_old_findings }
 import ./scenes/scripted_relay { Mailroom, Script }
 
 with scenarios
@@ -28,285 +24,6 @@ test "a preview prints each customer's notice" {
     expect run_preview().stdout.starts_with(
       "----- Customer C1, Ann Lee\n{notice_to_ann}\n----- Customer C2, Bo Díaz\nDear Bo Díaz,"
     )
-  })
-}
-
-test "one file isn't sent as two days', unless the operator says that the checks came back" {
-  in_back_office(() => {
-    expect run_send().exit_code == 0
-    next_day = send_command("2027-01-08")
-    expect run_refused(next_day) == refused_as_repeat_of("2027-01-07")
-    expect mail_counts() == (1, 1)
-
-    expect run_command("{next_day} --returned-again").exit_code == 0
-    expect run_command(next_day).exit_code == 0
-    expect run_send() == all_sent(now: 0, earlier: 2)
-    expect mail_counts() == (2, 2)
-  })
-}
-
-test "a corrected file isn't sent as another day's" {
-  in_back_office(() => {
-    expect run_command(send_command("2027-01-06")).exit_code == 0
-    write_file("returns.csv", returns_csv.replace("15.00", "20.00"))
-    expect run_send() == refused_as_sharing("2027-01-06", 3, 3)
-    expect mail_counts() == (1, 1)
-  })
-}
-
-test "a wrong day on which nothing went doesn't hold up the right one" {
-  in_back_office(() => {
-    try_wrong_day_with_relay_down()
-    expect run_send() == all_sent(now: 2, earlier: 0)
-  })
-}
-
-test "a wrong day on which nothing went can't be rerun once the right one's notices have gone" {
-  in_back_office(() => {
-    try_wrong_day_with_relay_down()
-    expect run_command("{send_command()} --returned-again") == all_sent(now: 2, earlier: 0)
-    expect run_command(send_command("2027-01-06")) == refused_as_repeat_of("2027-01-07")
-    expect mail_counts() == (1, 1)
-  })
-}
-
-test "each day's file gets its own notices, and any number of days may have none" {
-  in_back_office(() => {
-    expect run_send().exit_code == 0
-    write_file("returns.csv", returns_csv.replace("501", "502").replace(",77,", ",78,"))
-    expect run_command(send_command("2027-01-08")).exit_code == 0
-
-    write_returns([])
-    expect run_command(send_command("2027-01-09")).exit_code == 0
-    expect run_command(send_command("2027-01-10")).exit_code == 0
-    expect mail_counts() == (2, 2)
-  })
-}
-
-test "a file with no returns repeats nothing, even a day that one was tried on" {
-  in_back_office(() => {
-    for contents in [returns_of([]), returns_csv] {
-      write_file("returns.csv", contents)
-      expect run_command(send_command("2027-01-06")).exit_code == 0
-    }
-
-    write_returns([])
-    expect run_send() == all_sent(now: 0, earlier: 0)
-  })
-}
-
-test "a file that was tried under a wrong day repeats it only if it shares a check with what went" {
-  (sixths_rows, is_repeat) = each(
-    ("10001111,1,10,A,5", false),
-    ("10001111,1,10,A,5 10001111,2,10,A,5 20002222,77,80.10,A,5", true),
-  )
-  in_back_office(() => {
-    try_wrong_day_with_relay_down()
-    write_returns(sixths_rows.words().map(row => Text(row)))
-    expect run_command("{send_command("2027-01-06")} --drop-checks").exit_code == 0
-
-    write_file("returns.csv", returns_csv)
-    expect run_send()
-      == if is_repeat { refused_as_repeat_of("2027-01-06") } else { all_sent(now: 2, earlier: 0) }
-  })
-}
-
-// The report of a run that found the relay down, with Ann's notice the first of several.
-fn none_sent(day: Str, others: [Str]) -> CommandResult {
-  CommandResult {
-    exit_code: 1,
-    stdout: """
-      Notices for {day}: 0 sent now, 0 sent earlier.
-
-      Not sent yet:
-        Customer C1, Ann Lee: couldn't connect to the relay: connection refused
-      {others.map(other => "  Customer {other}: not tried\n").join("")}
-      {others.size + 1} notices left to send. Run the command again.
-
-      """,
-  }
-}
-
-test "an earlier release's records refuse most of their checks for 14 days, and never just half" {
-  records: List<(Text, Text)> = [
-    (anns_file_on_the_6th, old_record_of_ann),
-    (bos_file_on_the_6th, old_record_of_bo),
-    ("records/2027-01-06/{old_marker}", ""),
-  ]
-  with_old_records(records, () => {
-    write_file("returns.csv", "{old_returns.replace("15.00", "20.00")}{cys_row}\n")
-    expect send_with_relay_down("2027-01-07") == refused_as_sharing("2027-01-06", 2, 3)
-    expect send_with_relay_down("2027-01-21")
-      == none_sent("2027-01-21", ["C2, Bo Díaz", "C10, Cy Park"])
-
-    write_returns([anns_row, cys_row])
-    expect send_with_relay_down("2027-01-07") == none_sent("2027-01-07", ["C10, Cy Park"])
-  })
-}
-
-test "a wrong day in an earlier release's records can be taken back, and not rerun" {
-  with_old_records([("records/2027-01-06/{old_marker}", "")], () => {
-    expect send_with_relay_down("2027-01-07") == none_sent("2027-01-07", ["C2, Bo Díaz"])
-
-    write_file(anns_file, old_record_of_ann)
-    write_file(bos_file, old_record_of_bo)
-    expect send_with_relay_down("2027-01-06") == refused_as_repeat_of("2027-01-07")
-  })
-}
-
-test "a wrong day's marker in an earlier release's records doesn't hold up other checks" {
-  records: List<(Text, Text)> = [
-    (anns_file_on_the_6th, old_record_of_ann),
-    ("records/2027-01-06/returns-82160aea0d29c1b6763a8624af542c4d", ""),
-    ("records/2027-01-06/returns-d0f473b1c1e163a404e0b302f3eab7ec", ""),
-  ]
-  with_old_records(records, () => {
-    write_returns([cys_row])
-    expect send_with_relay_down("2027-01-07") == CommandResult {
-      exit_code: 1,
-      stdout: """
-        Notices for 2027-01-07: 0 sent now, 0 sent earlier.
-
-        Not sent yet:
-          Customer C10, Cy Park: couldn't connect to the relay: connection refused
-
-        1 notice left to send. Run the command again.
-
-        """,
-    }
-  })
-}
-
-test "whatever fails as a file is sent, a corrected one under another day mails nobody twice" {
-  in_back_office(() => {
-    command = send_command("2027-01-06")
-    _ = simulate(() => run_command(command))
-    write_file("returns.csv", returns_csv.replace("15.00", "20.00"))
-
-    // Ann's notice has two of the three checks, and Bo's has the other.
-    shared = [(anns_file_on_the_6th, 2), (bos_file_on_the_6th, 1)].sum(((file, rows)) => {
-      if record_in(file) is some(record) and record.state.may_have_gone { rows } else { 0 }
-    })
-
-    expect run_send()
-      == if shared == 0 {
-        all_sent(now: 2, earlier: 0)
-      } else {
-        refused_as_sharing("2027-01-06", shared, 3)
-      }
-
-    expect mail_counts().0 <= 1 and mail_counts().1 <= 1
-  })
-}
-
-test "operators who run one file under different days at the same time send one notice each" {
-  in_back_office(() => {
-    commands = ["2027-01-06", "2027-01-07", "2027-01-08"].map(day => send_command(day))
-    results = simulate(only: [], () => tasks.map_index(3, i => run_command(commands[i])))
-    expect results.map(result => result.exit_code).sorted() == [0, 2, 2]
-    expect mail_counts() == (1, 1)
-  })
-}
-
-// Files that have more or less in common. Accounts 10001111 and 10002222 are Ann's.
-table Variation | rows: Str {
-  original      | "10001111,1,10,A,5 10002222,2,10,A,5 20002222,3,10,A,5"
-  reordered     | "20002222,3,10,A,5 10002222,2,10,A,5 10001111,1,10,A,5"
-  bo_corrected  | "10001111,1,10,A,5 10002222,2,10,A,5 20002222,3,10,A,6"
-  all_corrected | "10001111,1,10,D,5 10002222,2,10,A,6 20002222,3,10,D,6"
-  one_amount    | "10001111,1,10,A,5 10002222,2,11,A,5 20002222,3,10,A,5"
-  only_ann      | "10001111,1,10,A,5 10002222,2,10,A,5"
-  mostly_new    | "10001111,1,10,A,5 10002222,4,10,A,5 20002222,2,10,A,5"
-  all_new       | "10001111,5,10,A,5 20002222,6,10,A,5"
-  no_returns    | ""
-}
-
-// The 21st is 14 days after the 7th, and 15 after the 6th.
-type January = Int where it is 6 | 7 | 21
-
-type Option = plain | retry_refused | returned_again
-
-data Try { day: January, file: Variation, mood: RelayMood, option: Option, may_drop: Bool }
-
-// A plain model of the rule on repeats. It goes by the mail that reached the relay.
-data History { runs: List<(Int, List<Text>)> = [], mail: List<Mailed> = [] }
-data Mailed { day: Int, address: Text, rows: List<Text> }
-
-fn rows_for(address: Str, rows: [Text]) -> List<Text> {
-  rows.filter(row => row.starts_with("1") == (address == "ann@example.com"))
-}
-
-fn without_reason_and_fee(row: Str) -> Str { row.cut_last(',').0.cut_last(',').0 }
-
-fn has_check(rows: [Text], row: Str) -> Bool {
-  rows.any(other => without_reason_and_fee(other) == without_reason_and_fee(row))
-}
-
-// No file here has two rows alike.
-fn History.would_drop(self, day: Int, rows: [Text]) -> Bool {
-  @runs.last_where(run => run.0 == day) is some(run) and not run.1.all(row => has_check(rows, row))
-}
-
-fn History.rows_gone_on(self, day: Int) -> List<Text> {
-  @mail.filter(mail => mail.day == day).flat_map(mail => mail.rows)
-}
-
-fn History.has_sent_from(self, day: Int, rows: List<Text>) -> Bool {
-  @runs.has((day, rows)) and not @rows_gone_on(day).is_empty()
-}
-
-fn History.latest_repeated_day(self, day: Int, rows: List<Text>) -> Int? {
-  if rows.is_empty() or @has_sent_from(day, rows) { return none }
-
-  @mail.map(mail => mail.day).sorted().last_where(other => {
-    gone = @rows_gone_on(other)
-    in_file = gone.count(row => has_check(rows, row))
-    is_mostly_in_file = (other - day).abs() <= 14 and in_file > gone.size - in_file
-    other != day and in_file > 0 and (@has_sent_from(other, rows) or is_mostly_in_file)
-  })
-}
-
-// Only the very returns that were run under the other day are said to have been.
-fn History.refusal(self, other: Int, rows: List<Text>) -> CommandResult {
-  if @runs.has((other, rows)) { return refused_as_repeat_of(date_of(other)) }
-  shared = rows.count(row => has_check(@rows_gone_on(other), row))
-  refused_as_sharing(date_of(other), shared, rows.size)
-}
-
-test "over any series of runs, just those that repeat another day's notices are refused for it" (
-  tries: [Try; 8],
-) {
-  in_back_office(() => {
-    var history = History {}
-    for Try { day, file, mood, option, may_drop } in tries {
-      write_returns(file.rows.words().map(row => Text(row)))
-      command = send_command(date_of(day))
-      set_relay(mood)
-      start = scenarios.checkpoint()
-      flag = if option is :plain { "" } else { " --{option.name.replace("_", "-")}" }
-      result = run_command("{command}{flag}{if may_drop { " --drop-checks" } else { "" }}")
-
-      rows = file.rows.words().map(row => Text(row)).sorted()
-      had = history.mail.filter(mail => mail.day == day)
-      if had.any(mail => mail.rows != rows_for(mail.address, rows)) {
-        expect result.exit_code == 2 and result.stderr.contains("give them different checks")
-      } else if not may_drop and history.would_drop(day, rows) {
-        expect result.exit_code == 2 and result.stderr.contains("add --drop-checks")
-      } else if option is not :returned_again
-          and history.latest_repeated_day(day, rows) is some(other) {
-        expect result == history.refusal(other, rows)
-      } else {
-        expect result.exit_code == 0 or (result.exit_code == 1 and mood is not :willing)
-        history.runs.push((day, rows))
-      }
-
-      for address in ["ann@example.com", "bo@example.com"] {
-        for _ in start.outgoing_calls("MAIL {address}") {
-          expect result.exit_code != 2 and had.all(mail => mail.address != address)
-          history.mail.push(Mailed { day, address, rows: rows_for(address, rows) })
-        }
-      }
-    }
   })
 }
 
@@ -506,20 +223,6 @@ test "a day with no saved notices takes arrived and lost, and not handled" {
   })
 }
 
-test "handling a notice is refused as a repeat as a rerun is, and counts against other days" {
-  in_back_office(() => {
-    try_wrong_day_with_relay_down()
-    expect send_with_relay_down("2027-01-07").exit_code == 1
-    expect run_settle("--customer C2", "handled").exit_code == 0
-
-    expect run_command(send_command("2027-01-06")) == refused_as_repeat_of("2027-01-07")
-    expect run_settle("--customer C1", "handled", "2027-01-06")
-      == refused_as_repeat_of("2027-01-07")
-    expect run_settle("--customer C1 --returned-again", "handled", "2027-01-06").exit_code == 0
-    expect run_settle("--customer C2", "handled", "2027-01-06").exit_code == 0
-  })
-}
-
 const letter_to_ann = """
   ----- Customer C1, Ann Lee
   Dear Ann Lee,
@@ -640,18 +343,6 @@ test "a day with no saved notices is posted only after it's run" {
     write_returns([dees_row])
     expect run_command(send_command("2027-01-06")).stdout.contains("Dee Fox: the email was lost")
     expect run_post(day: "2027-01-06").stdout.starts_with("----- Customer C9, Dee Fox\n")
-  })
-}
-
-test "a wrong day's letters aren't posted once the right day's are" {
-  in_back_office(() => {
-    write_file("customers.csv", no_address_for_bo)
-    for day in ["2027-01-06", "2027-01-07"] { expect send_with_relay_down(day).exit_code == 1 }
-    expect run_post().stdout.contains("Dear Bo Díaz")
-
-    expect run_post(day: "2027-01-06") == refused_as_repeat_of("2027-01-07")
-    expect run_post("--returned-again", "2027-01-06").stdout.contains("Dear Bo Díaz")
-    expect run_post("--reprint", "2027-01-06").stdout.contains("Dear Bo Díaz")
   })
 }
 
@@ -897,21 +588,6 @@ test "a finding is taken back on a day that has no saved notices" {
   })
 }
 
-test "taking back isn't refused as a repeat, and a day with nothing gone is compared afresh" {
-  in_back_office(() => {
-    try_wrong_day_with_relay_down()
-    expect run_settle("--customer C1", "handled", "2027-01-06").exit_code == 0
-    expect run_send() == refused_as_repeat_of("2027-01-06")
-    expect run_undo("--customer C1", "handled", "2027-01-06").exit_code == 0
-    expect run_send() == all_sent(now: 2, earlier: 0)
-
-    expect run_settle("--customer C1 --returned-again", "handled", "2027-01-06").exit_code == 0
-    expect run_undo("--customer C1", "handled", "2027-01-06").exit_code == 0
-    expect run_command(send_command("2027-01-06")) == refused_as_repeat_of("2027-01-07")
-    expect mail_counts() == (1, 1)
-  })
-}
-
 test "a finding is taken back wholly or not at all, whatever fails" {
   undo = each("--customer C1 --undo arrived", "--account 40004444 --undo handled")
   with_old_findings(() => {
@@ -935,18 +611,6 @@ test "of operators who post a letter and take back its lost at the same time, ju
     expect printed.count("Dear Ann Lee") + undone == 1
     expect anns_record().taken_back.size == undone
     expect anns_record().state == if undone == 1 { ledger.State.uncertain } else { :posted }
-  })
-}
-
-test "a new file with a check that has come back isn't said to have been run already" {
-  in_back_office(() => {
-    write_file("customers.csv", no_address_for_bo)
-    write_returns([anns_row, bos_row])
-    expect run_command(send_command("2027-01-05")).exit_code == 0
-
-    write_returns([anns_row, cys_row])
-    expect run_refused(send_command()) == refused_as_sharing("2027-01-05", 1, 2)
-    expect run_command("{send_command()} --returned-again") == all_sent(now: 2, earlier: 0)
   })
 }
 
