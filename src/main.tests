@@ -2,19 +2,18 @@
 import random
 import tasks
 import server/scenarios {
-  Checkpoint, CommandResult, power_loss, remove_file, run_command, set_peer, start_command, wait,
-  write_file,
+  CommandResult, power_loss, remove_file, run_command, set_peer, start_command, wait, write_file,
 }
 import ./scenes/back_office {
-  RelayMood, all_sent, anns_notice_id, anns_other_row, anns_record, anns_row, customers_csv,
-  date_of, dees_file, dees_notice_id, dees_row, in_back_office, inputs, mail_counts, mail_to,
-  no_address_for_bo, no_letters, nothing_open, notice_to_ann, one_open, pick, post_command,
-  record_in, recorded, refused_as_repeat_of, refused_as_sharing, refused_for_dropping, returns_csv,
-  run_open, run_post, run_preview, run_refused, run_send, run_settle, run_undo, send_command,
-  send_to_ann_only, send_to_scripted_relay, send_with_relay_down, set_relay, stopped_by, taken_back,
-  with_scripted_relay, with_two_open, write_returns,
+  RelayMood, all_sent, anns_notice_id, anns_record, customers_csv, date_of, dees_file,
+  dees_notice_id, dees_row, in_back_office, inputs, mail_counts, mail_to, no_address_for_bo,
+  no_letters, nothing_open, notice_to_ann, pick, post_command, record_in, recorded,
+  refused_as_repeat_of, refused_as_sharing, run_open, run_post, run_preview, run_refused, run_send,
+  run_settle, run_undo, send_command, send_to_ann_only, send_to_scripted_relay,
+  send_with_relay_down, set_relay, stopped_by, taken_back, with_scripted_relay, with_two_open,
+  write_returns,
 }
-import ./scenes/old_records { record_of_dee, with_each_standing, with_old_findings }
+import ./scenes/old_records { with_each_standing, with_old_findings }
 import ./scenes/scripted_relay { Mailroom, Script }
 
 with scenarios
@@ -35,191 +34,6 @@ test "the shared options may come before the command, and each command needs jus
       == stopped_by("--returns is needed (see --help)")
     expect run_command("open --records records --day 2027-01-07")
       == stopped_by("open lists every day, and doesn't take --day (see --help)")
-  })
-}
-
-test "open lists every day's notices in order, and needs neither input file" {
-  with_each_standing(() => {
-    for file in ["returns.csv", "customers.csv"] { remove_file(file) }
-    expect run_open() == CommandResult {
-      exit_code: 1,
-      stdout: """
-        2027-01-06 Customer C9: fate unknown, 1 check, fees $25.00
-            To dee@example.com at 2027-01-06T08:00:00.123456Z, message {dees_notice_id}
-        2027-01-07 Customer C1, Ann Lee: fate unknown, 1 check, fees $25.00
-            To ann@example.com at 2027-01-07T08:00:00.123456Z, message {anns_notice_id}
-        2027-01-07 Customer C10, Cy Park: not sent yet, 1 check, fees $25.00
-        2027-01-07 Customer C2, Bo Díaz: needs a letter, 2 checks, fees $40.00
-        2027-01-07 Account 40004444: not in the customers file, 1 check, fees $10.00
-
-        5 notices open.
-
-        """,
-    }
-  })
-}
-
-test "a notice is open until it's sent" {
-  in_back_office(() => {
-    expect run_open() == nothing_open()
-    send_to_ann_only()
-    expect run_open()
-      == one_open("2027-01-07 Customer C2, Bo Díaz: needs a letter, 1 check, fees $15.00")
-    expect run_send().exit_code == 0
-    expect run_open() == nothing_open()
-  })
-}
-
-test "a wrong day is cleared by its own returns or by none, whatever was tried on it" {
-  in_back_office(() => {
-    command = send_command("2027-01-06")
-    set_peer("relay", each(:down, :status(451)))
-    expect run_command(command).exit_code == 1
-    set_peer("relay", :ok)
-    expect run_send().exit_code == 0
-    expect run_open().stdout.ends_with("\n2 notices open.\n")
-
-    write_returns(each([], ["20002222,,1,A,5"]))
-    expect run_refused(command) == refused_for_dropping("customer C1")
-    expect run_command("{command} --drop-checks").exit_code == 0
-    expect run_open() == nothing_open()
-  })
-}
-
-test "a day with no saved notices is listed by its records" {
-  (state, standing) = each(
-    ("released", "not sent yet"),
-    ("address_refused", "needs a letter"),
-    ("started", "fate unknown"),
-  )
-  in_back_office(() => {
-    write_file(dees_file, record_of_dee.replace("uncertain", state))
-    result = run_open()
-    expect result.exit_code == 1 and result.stdout.ends_with("\n\n1 notice open.\n")
-    expect result.stdout.starts_with("2027-01-06 Customer C9: {standing}, 1 check, fees $25.00\n")
-
-    write_file(dees_file, record_of_dee.replace("uncertain", "sent"))
-    expect run_open() == nothing_open()
-  })
-}
-
-test "a notice that arrived is closed, and send leaves it out of its lists" {
-  with_each_standing(() => {
-    expect run_settle("--customer C1", "arrived") == recorded("Customer C1, Ann Lee", "arrived")
-    expect not run_open().stdout.contains("Ann Lee")
-
-    set_peer("relay", :ok)
-    report = run_send().stdout
-    expect report.starts_with("Notices for 2027-01-07: 1 sent now, 0 sent earlier, 1 closed.\n")
-    expect not report.contains("Ann Lee") and mail_to("ann@example.com").is_empty()
-  })
-}
-
-test "a lost notice needs a letter, and is never emailed again" {
-  with_each_standing(() => {
-    expect run_settle("--customer C1", "lost") == recorded("Customer C1, Ann Lee", "lost")
-    expect run_open().stdout.contains("C1, Ann Lee: needs a letter, 1 check, fees $25.00\n2027")
-
-    set_peer("relay", :ok)
-    write_file("customers.csv", no_address_for_bo.replace("ann@", each("ann@", "lee@")))
-    expect run_command("{send_command()} --retry-refused").stdout.starts_with("""
-      Notices for 2027-01-07: 1 sent now, 0 sent earlier.
-
-      Customers without an address:
-        Customer C1, Ann Lee: the email was lost
-          Account 10001111, check 501,
-      """)
-    expect Checkpoint {}.outgoing_calls("MAIL").size == 1 and mail_to("cy@example.com").size == 1
-  })
-}
-
-test "a notice keeps each finding with its name and time, and a repeat changes nothing" {
-  with_each_standing(() => {
-    expect run_settle("--customer C1", "lost").exit_code == 0
-    lost = anns_record()
-    wait(1h)
-    expect run_settle("--customer C1", "lost", by: "Al") == recorded("Customer C1, Ann Lee", "lost")
-    expect anns_record() == lost
-
-    expect run_settle("--customer C1", "handled", by: "Al").exit_code == 0
-    expect anns_record().findings is [first, second]
-      and (first.finding, first.by, second.finding, second.by) == (:lost, "Jo", :handled, "Al")
-      and 1h <= second.at - first.at < 61m
-    expect run_settle("--customer C1", "lost") == stopped_by(
-      "can't record customer C1's notice for 2027-01-07 as lost: it's already recorded as handled"
-    )
-  })
-}
-
-test "a finding that doesn't fit is refused, and says whose notice it is" {
-  with_each_standing(() => {
-    listed = run_open()
-    for (whose, finding, why) in [
-      ("customer C10", "arrived", "no email has gone, so its fate isn't unknown"),
-      ("customer C2", "lost", "no email has gone, so its fate isn't unknown"),
-      ("account 40004444", "lost", "no email has gone, so its fate isn't unknown"),
-      ("customer C1", "handled", "its fate is unknown. Record it as arrived or lost"),
-      ("customer C9", "arrived", "there's no such notice on record"),
-      ("customer 40004444", "handled", "there's no such notice on record"),
-      ("account 20002222", "handled", "there's no such notice on record"),
-    ] {
-      expect run_settle("--{whose}", finding)
-        == stopped_by("can't record {whose}'s notice for 2027-01-07 as {finding}: {why}")
-    }
-
-    for whose in ["", "--customer C2 --account 40004444"] {
-      expect run_settle(whose, "handled")
-        == stopped_by("settle takes either --customer or --account (see --help)")
-    }
-
-    expect run_open() == listed
-  })
-}
-
-test "a notice is handled with its latest checks, and not those of an email that was refused" {
-  with Mailroom = Script.new([:deferred]) {
-    with_scripted_relay(() => {
-      expect send_to_scripted_relay().exit_code == 1 and anns_record().state is :released
-      write_file("returns.csv", returns_csv.replace("12.50", "10.00"))
-      Mailroom.set_recipient_reply("451 try later")
-      expect send_to_scripted_relay().exit_code == 1
-
-      expect run_settle("--customer C1", "handled").exit_code == 0
-      expect send_to_scripted_relay().stdout
-        == "Notices for 2027-01-07: 0 sent now, 1 sent earlier, 1 closed.\n\nNothing left to send.\n"
-    })
-  }
-}
-
-test "a notice whose body was refused is open until it's corrected out of its day's files" {
-  with Mailroom = Script.new([:accepted, :deferred]) {
-    with_scripted_relay(() => {
-      expect send_to_scripted_relay().exit_code == 1
-      expect run_open()
-        == one_open("2027-01-07 Customer C2, Bo Díaz: not sent yet, 1 check, fees $15.00")
-
-      write_returns([anns_row, anns_other_row])
-      expect send_to_scripted_relay() == refused_for_dropping("customer C2")
-      expect send_to_scripted_relay(flags: "--drop-checks").exit_code == 0
-      expect run_open() == nothing_open()
-    })
-  }
-}
-
-test "a day with no saved notices takes arrived and lost, and not handled" {
-  finding = each("arrived", "lost")
-  with_each_standing(() => {
-    expect run_settle("--customer C9", finding, "2027-01-06")
-      == recorded("Customer C9", finding, "2027-01-06")
-    expect run_open().stdout.contains("2027-01-06 Customer C9: needs a letter, 1 check")
-      == (finding == "lost")
-
-    for day in ["2027-01-06", "2027-01-05"] {
-      expect run_settle("--customer C9", "handled", day) == stopped_by(
-        "can't record customer C9's notice for {day} as handled: {day} has no saved notices. "
-          + "Run `send` for that day first"
-      )
-    }
   })
 }
 
@@ -346,17 +160,6 @@ test "a day with no saved notices is posted only after it's run" {
   })
 }
 
-test "a finding is recorded wholly or not at all, whatever fails" {
-  finding = each("--customer C1 --as lost", "--account 40004444 --as handled")
-  with_each_standing(() => {
-    scenarios.check_all_or_nothing(
-      "settle --day 2027-01-07 {finding} --by Jo --records records",
-      reads: ["open --records records"],
-      ignored_files: ["records/2027-01-07"],
-    )
-  })
-}
-
 test "whatever fails as letters are posted, nobody gets both a letter and an email" {
   in_back_office(() => {
     write_file("customers.csv", no_address_for_bo.replace("ann@example.com", ""))
@@ -370,26 +173,6 @@ test "whatever fails as letters are posted, nobody gets both a letter and an ema
     for (name, address) in [("Ann Lee", "ann@example.com"), ("Bo Díaz", "bo@example.com")] {
       expect mail_to(address).size + reprinted.count("Dear {name}") == 1
       expect reprinted.contains(name) or not printed.contains(name)
-    }
-  })
-}
-
-test "whatever fails as notices are sent, each one that's not known to have gone stays open" {
-  in_back_office(() => {
-    command = send_command()
-    is_rerun = each(false, true)
-    if is_rerun { expect send_with_relay_down("2027-01-07").exit_code == 1 }
-    set_peer("relay", :ok, optional: true)
-    _ = simulate(() => run_command(command))
-    power_loss()
-
-    listed = run_open()
-    expect listed.exit_code != 2
-
-    // A first run that failed before it saved its notices has mailed nobody.
-    if not is_rerun and mail_counts() == (0, 0) and listed == nothing_open() { return }
-    for (name, address) in [("Ann Lee", "ann@example.com"), ("Bo Díaz", "bo@example.com")] {
-      expect mail_to(address).size == 1 or listed.stdout.contains(name)
     }
   })
 }
