@@ -6,6 +6,7 @@ import ./back_office {
   dees_row, in_back_office, no_address_for_bo, returns_of, send_command, send_with_relay_down,
   unlisted_row, write_returns,
 }
+import ./scripted_relay { Fate }
 
 // These rows, and the records below, are as they were when an earlier release ran.
 pub const old_returns =
@@ -76,6 +77,50 @@ pub fn with_each_standing(scene: fn()) {
 
     scene()
   })
+}
+
+// These are the letters that can be posted for that 7th.
+pub const letter_to_ann = """
+  ----- Customer C1, Ann Lee
+  Dear Ann Lee,
+
+  The following check was returned unpaid, as reported to us on 2027-01-07.
+
+  Check 501 for $1,200.00, account ending in 1111
+    There was not enough money in the account. Fee: $25.00
+
+  Total fees: $25.00
+
+  If you have any questions, please contact us.
+
+  Elm Credit Union
+
+
+  """
+
+pub const letter_to_bo = """
+  ----- Customer C2, Bo Díaz
+  Dear Bo Díaz,
+
+  The following 2 checks were returned unpaid, as reported to us on 2027-01-07.
+
+  Check 77 for $80.10, account ending in 2222
+    The account is closed. Fee: $15.00
+
+  Check 78 for $19.90, account ending in 2222
+    There was not enough money in the account. Fee: $25.00
+
+  Total fees: $40.00
+
+  If you have any questions, please contact us.
+
+  Elm Credit Union
+
+
+  """
+
+pub fn both_letters() -> CommandResult {
+  CommandResult { stdout: "{letter_to_ann}\u{c}\n{letter_to_bo}" }
 }
 
 // This is how the release before --undo left a record that it had settled.
