@@ -120,8 +120,8 @@ pub fn send_command(day: Str = "2027-01-07") -> Text {
 
 pub fn run_send() -> CommandResult { run_command(send_command()) }
 
-pub fn send_with_relay_down(day: Str) -> CommandResult {
-  command = send_command(day)
+pub fn send_with_relay_down(day: Str, flags: Str = "") -> CommandResult {
+  command = "{send_command(day)} {flags}"
   set_peer("relay", :down, optional: true)
   run_command(command)
 }

@@ -7,6 +7,61 @@ import ./back_office {
 
 with scenarios
 
+test "columns may be in any order, and rows that are alike are two checks" {
+  in_back_office(() => {
+    write_file(
+      "returns.csv",
+      """
+        fee,reason,branch,amount,check,account
+        12.5,C,Elm St,45,,10002222
+        0,D,Elm St,5.00,12,40004444
+        25,A,Oak St,1200.00,501,10001111
+        25,A,Oak St,1200.00,501,10001111
+
+        """,
+    )
+    expect run_preview() == CommandResult {
+      stdout: """
+        ----- Customer C1, Ann Lee
+        Dear Ann Lee,
+
+        The following 3 checks were returned unpaid, as reported to us on 2027-01-07.
+
+        A check for $45.00, account ending in 2222
+          Payment was stopped. Fee: $12.50
+
+        Check 501 for $1,200.00, account ending in 1111
+          There was not enough money in the account. Fee: $25.00
+
+        Check 501 for $1,200.00, account ending in 1111
+          There was not enough money in the account. Fee: $25.00
+
+        Total fees: $62.50
+
+        If you have any questions, please contact us.
+
+        Elm Credit Union
+
+        ----- Account 40004444
+        Dear member,
+
+        The following check was returned unpaid, as reported to us on 2027-01-07.
+
+        Check 12 for $5.00, account ending in 4444
+          The account is closed. Fee: $0.00
+
+        Total fees: $0.00
+
+        If you have any questions, please contact us.
+
+        Elm Credit Union
+
+
+        """,
+    }
+  })
+}
+
 test "a file that's missing or damaged is named" {
   in_back_office(() => {
     write_file("returns.csv", "{returns_csv}10001111,502,ten,A,25.00\n")

@@ -162,3 +162,31 @@ pub fn with_old_findings(scene: fn()) {
     scene()
   })
 }
+
+pub const old_saved_notices = `{"notices":[{"owner":{"customer":"C1"},"contact":{"name":"Ann Lee",`
+  + `"email":"ann@example.com"},"checks":[{"account":"10001111","number":"501","amount":1200.00,`
+  + `"reason":"A","fee":25.00}],"total_fees":25.00},{"owner":{"customer":"C2"},"contact":{"name":`
+  + `"Bo Díaz","email":""},"checks":[{"account":"20002222","number":"77","amount":80.10,`
+  + `"reason":"D","fee":15.00}],"total_fees":15.00}]}`
+
+const old_posted_record_of_ann = `{"customer":"C1","address":"ann@example.com","checks":[{`
+  + `"account":"10001111","number":"501","amount":1200.00,"reason":"A","fee":25.00}],"state":`
+  + `"posted","detail":"the relay dropped the connection","at":"2027-01-07T08:00:00.123456Z",`
+  + `"findings":[{"finding":"lost","by":"Back office","at":"2027-01-07T08:00:00.123456Z"}]}`
+
+const old_posted_record_of_bo = `{"customer":"C2","address":"","checks":[{"account":"20002222",`
+  + `"number":"77","amount":80.10,"reason":"D","fee":15.00}],"state":"posted",`
+  + `"at":"2027-01-07T08:00:00.123456Z"}`
+
+// Both of the 7th's notices have been posted: Ann's email was lost, and Bo has no address.
+pub fn with_old_letters(scene: fn()) {
+  in_back_office(() => {
+    write_file("customers.csv", no_address_for_bo)
+    write_returns([anns_row, bos_row])
+    write_file("records/2027-01-07/notices", old_saved_notices)
+    write_file("records/2027-01-07/returns-21a0211d2fa33d1693b9ada4fc04eebc", "")
+    write_file(anns_file, old_posted_record_of_ann)
+    write_file(bos_file, old_posted_record_of_bo)
+    scene()
+  })
+}

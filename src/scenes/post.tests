@@ -4,10 +4,12 @@ import server/scenarios { CommandResult, power_loss, run_command, set_peer, writ
 import ./back_office {
   customers_csv, dees_row, in_back_office, mail_counts, mail_to, no_address_for_bo, no_letters,
   nothing_open, post_command, recorded, run_open, run_post, run_preview, run_send, run_settle,
-  send_command, send_to_ann_only, send_to_scripted_relay, send_with_relay_down, stopped_by,
-  with_scripted_relay, write_returns,
+  run_undo, send_command, send_to_ann_only, send_to_scripted_relay, send_with_relay_down,
+  stopped_by, with_scripted_relay, write_returns,
 }
-import ./old_records { both_letters, letter_to_ann, letter_to_bo, with_each_standing }
+import ./old_records {
+  both_letters, letter_to_ann, letter_to_bo, with_each_standing, with_old_letters,
+}
 import ./scripted_relay { Mailroom, Script }
 
 with scenarios
@@ -122,5 +124,33 @@ test "operators who send, post and settle at the same time tell a customer once 
     printed = results.map(result => result.stdout).join("")
     expect mail_counts().1 + printed.count("Dear Bo Díaz") + printed.count("as handled") == 1
     expect run_open() == nothing_open()
+  })
+}
+
+test "letters that an earlier release posted are reprinted, and can't be reopened" {
+  with_old_letters(() => {
+    expect run_undo("--customer C1", "lost") == stopped_by(
+      "can't take back lost from customer C1's notice for 2027-01-07: its letter has been posted since"
+    )
+    expect run_post("--reprint") == CommandResult {
+      stdout: """
+        {letter_to_ann}\u{c}
+        ----- Customer C2, Bo Díaz
+        Dear Bo Díaz,
+
+        The following check was returned unpaid, as reported to us on 2027-01-07.
+
+        Check 77 for $80.10, account ending in 2222
+          The account is closed. Fee: $15.00
+
+        Total fees: $15.00
+
+        If you have any questions, please contact us.
+
+        Elm Credit Union
+
+
+        """,
+    }
   })
 }

@@ -4,13 +4,15 @@ import server/scenarios {
   CommandResult, power_loss, remove_file, run_command, set_peer, start_command, wait, write_file,
 }
 import ./back_office {
-  all_sent, anns_other_row, anns_row, bos_other_row, bos_row, customers_csv, cys_row,
-  in_back_office, mail_counts, mail_to, no_address_for_bo, nothing_open, one_open, pick, recorded,
-  refused_as_sharing, refused_for_dropping, returns_csv, returns_of, run_open, run_refused,
-  run_send, run_settle, send_command, send_to_ann_only, send_with_relay_down, stopped_by,
-  with_two_open, write_returns,
+  all_sent, anns_file, anns_other_row, anns_row, bos_file, bos_other_row, bos_row, customers_csv,
+  cys_row, in_back_office, mail_counts, mail_to, no_address_for_bo, nothing_open, one_open, pick,
+  recorded, refused_as_sharing, refused_for_dropping, returns_csv, returns_of, run_open,
+  run_refused, run_send, run_settle, send_command, send_to_ann_only, send_with_relay_down,
+  stopped_by, with_two_open, write_returns,
 }
-import ./old_records { mixed_returns, with_each_standing }
+import ./old_records {
+  mixed_returns, old_record_of_ann, old_saved_notices, with_each_standing, with_old_letters,
+}
 
 with scenarios
 
@@ -128,6 +130,48 @@ test "a day whose saved notices are missing or damaged is rerun with no option" 
 
     write_returns([anns_row])
     expect send_with_relay_down("2027-01-06").exit_code == 0
+    expect run_open() == nothing_open()
+  })
+}
+
+test "saved notices that disagree with a sent one are replaced, whatever other checks they have" {
+  with_old_letters(() => {
+    remove_file(bos_file)
+    write_file(anns_file, old_record_of_ann)
+    write_file("records/2027-01-07/notices", old_saved_notices.replace("501", "502"))
+    write_returns([anns_row])
+    expect send_with_relay_down("2027-01-07") == all_sent(now: 0, earlier: 1)
+  })
+}
+
+test "--drop-checks can't take away a posted notice, but clears a day on which nothing went" {
+  with_old_letters(() => {
+    write_returns([anns_row])
+    expect run_refused("{send_command()} --drop-checks").stderr.contains("customer C2's notice")
+
+    write_returns([anns_row, bos_row])
+    expect send_with_relay_down("2027-01-08", "--returned-again") == CommandResult {
+      exit_code: 1,
+      stdout: """
+        Notices for 2027-01-08: 0 sent now, 0 sent earlier.
+
+        Customers without an address:
+          Customer C2, Bo Díaz: no address is on file
+            Account 20002222, check 77, $80.10, fee $15.00: The account is closed
+
+        Not sent yet:
+          Customer C1, Ann Lee: couldn't connect to the relay: connection refused
+
+        1 notice left to send. Run the command again.
+
+        """,
+    }
+
+    write_returns([])
+    expect send_with_relay_down("2027-01-08", "--drop-checks") == CommandResult {
+      stdout: "Notices for 2027-01-08: 0 sent now, 0 sent earlier.\n\nNothing left to send.\n",
+    }
+
     expect run_open() == nothing_open()
   })
 }
