@@ -4,6 +4,7 @@ import ./cells { Line }
 import ./ledger { Ledger, Record }
 import ./notices { Notice }
 import ./record_folder { DayFolder, Folder, Unusable }
+import ./repeats
 import ./reruns
 
 // Without saved notices, `notices` has one for each record, with no name.
@@ -22,9 +23,9 @@ pub NoSavedNotices is Shown {
 // A notice that goes by hand can give its customer a second one, just as an email can.
 pub fn Day.check_as_rerun(self, folder: DayFolder, is_returned_again: Bool) {
   // It's the comparison that `send` makes, of all the day's checks.
-  claim if succeeds { @has_saved_notices and DayFolder.register_returns returned _ }
-  claim if fails and @has_saved_notices { DayFolder.register_returns failed }
-  claim before DayFolder.register_returns(_, checks, records, is_forced) {
+  claim if succeeds { @has_saved_notices and repeats.register_returns returned _ }
+  claim if fails and @has_saved_notices { repeats.register_returns failed }
+  claim before repeats.register_returns(_, checks, records, is_forced) {
     checks == @notices.flat_map(notice => notice.checks)
       and records == @ledger.records.values()
       and is_forced == is_returned_again
@@ -34,7 +35,7 @@ pub fn Day.check_as_rerun(self, folder: DayFolder, is_returned_again: Bool) {
 
   // The `send` that saved these notices has left their marker, so this writes nothing.
   checks = @notices.flat_map(notice => notice.checks)
-  folder.register_returns(checks, @ledger.records.values(), is_returned_again)
+  repeats.register_returns(folder, checks, @ledger.records.values(), is_returned_again)
 }
 
 pub fn read(folder: Folder, date: time.Date) -> Day {

@@ -16,6 +16,7 @@ import ./open_list
 import ./posting
 import ./record_folder
 import ./relay { Relay, SmtpRelay }
+import ./repeats
 import ./report { Report }
 import ./reruns
 import ./returns
@@ -41,6 +42,7 @@ claim never uses undoing.take_back except [undoing.run]
 claim never uses delivery.send_one except [delivery.send_all]
 claim never uses delivery.send_all except [send_notices]
 claim never uses record_folder.DayFolder.save_notices except [send_notices]
+claim never uses record_folder.DayFolder.save_marker except [repeats.register_returns]
 
 // Nothing else may write, move or remove a record.
 claim never uses files except [
@@ -48,7 +50,7 @@ claim never uses files except [
   Records.save,
   io.sync,
   record_folder.lock,
-  record_folder.DayFolder.register_returns,
+  record_folder.DayFolder.save_marker,
   record_folder.DayFolder.save_notices,
 ]
 
@@ -253,7 +255,7 @@ fn send_notices(inputs: Inputs, send: Send) -> u8 {
 
   // All of the returns have been compared with other days', given this day's own records.
   claim before delivery.send_all(_, _) {
-    any record_folder.DayFolder.register_returns(_, compared, saved, is_returned_again) returned _ {
+    any repeats.register_returns(_, compared, saved, is_returned_again) returned _ {
       is_returned_again == send.returned_again
         and record_folder.Folder.load returned saved
         and any read_notices(_) returned day_notices {
@@ -267,7 +269,7 @@ fn send_notices(inputs: Inputs, send: Send) -> u8 {
   claim before record_folder.DayFolder.save_notices(_, saved) {
     (any read_notices(_) returned day_notices { saved == day_notices })
       and reruns.check_unchanged returned _
-      and record_folder.DayFolder.register_returns returned _
+      and repeats.register_returns returned _
   }
 
   // Without --drop-checks, the new notices have every check of the undamaged ones that they
@@ -342,7 +344,7 @@ fn send_notices(inputs: Inputs, send: Send) -> u8 {
 
   // The folder holds the lock, so it has to last until the sending is over.
   folder = all_days.into_day(inputs.day)
-  folder.register_returns(checks, records, send.returned_again)
+  repeats.register_returns(folder, checks, records, send.returned_again)
   folder.save_notices(day_notices)
   if send.retry_refused { ledger.forget_refusals() }
 
@@ -422,6 +424,7 @@ fn main() -> u8 {
     message = match e {
       Problem(problem) => problem.message
       record_folder.Unusable(problem) => "{problem}"
+      repeats.Repeated(problem) => "{problem}"
       reruns.NoticeChanged(problem) => "{problem}"
       reruns.CheckDropped(problem) => "{problem}"
       settling.Refused(problem) => "{problem}"

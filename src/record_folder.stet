@@ -1,5 +1,5 @@
-// Keeps the ledger on disk: a folder for each day, with a JSON file for each notice's record, and
-// one for the notices of the day's latest `send`.
+// Keeps the ledger on disk: a folder for each day, with a JSON file for each notice's record, one
+// for the notices of the day's latest `send`, and a marker for each file of returns that was run.
 import codec
 import io
 import json { Json }
@@ -8,20 +8,15 @@ import time
 import ./customers { Owner }
 import ./ledger { Record, Records }
 import ./notices { Notice }
-import ./repeats { Repeat }
 import ./returns { Check, in_standard_order }
 
 // While one of these or a DayFolder exists, no other run can use the records.
 pub type Folder { pub readonly root: Path, lock: io.File }
 
-pub type DayFolder { root: Path, path: Path, day: time.Date, lock: io.File }
+// The one day that a run may write in.
+pub type DayFolder { pub readonly all_days: Folder, pub readonly day: time.Date }
 
-pub type Unusable =
-  | missing
-  | not_records(folder: Text)
-  | busy
-  | damaged(file: Text, why: Text)
-  | used_on(time.Date, Repeat)
+pub type Unusable = missing | not_records(folder: Text) | busy | damaged(file: Text, why: Text)
 
 pub Unusable is Shown {
   fn text(self) -> Text {
@@ -32,11 +27,6 @@ pub Unusable is Shown {
         + "--records, or make an empty folder if this is the first run"
       :busy => "another run is using the records. Try again when it has finished"
       :damaged(file, why) => "the record {file} is damaged: {why}"
-      :used_on(day, :exact) => "these returns were already run as {day}. Use that --day, or add "
-        + "--returned-again if the very same checks have come back"
-      :used_on(day, :sharing(shared, rows)) => "this file shares checks with the notices of {day} "
-        + "({shared} of its {rows}). If it's a new file and they have come back, add "
-        + "--returned-again. If it's that day's file, corrected, use that --day"
     }
   }
 }
@@ -89,133 +79,18 @@ fn is_days_folder(path: Path) -> Bool {
 
 // The day's folder is made only when there's something to save, so a refusal leaves none.
 pub fn Folder.into_day(take self, day: time.Date) -> DayFolder {
-  claim result.day == day and result.root == @root and result.path == day_path(@root, day)
+  claim result.day == day and result.all_days.root == @root
 
-  DayFolder { root: @root, path: day_path(@root, day), day, lock: take @lock }
+  DayFolder { all_days: self, day }
 }
+
+fn DayFolder.path(self) -> Path { day_path(@all_days.root, @day) }
 
 fn day_path(root: Path, day: time.Date) -> Path { "{root}/{day}" }
 
 // Names a notice's record, and is also the start of its Message-ID. It's a hash because a
 // customer's id may have characters that neither allows.
 pub fn notice_id(day: time.Date, customer: Str) -> Text { short_hash("{day} {customer}") }
-
-// Marks these returns as this day's, unless they repeat another day's. `saved` is what `load` gave.
-pub fn DayFolder.register_returns(self, checks: [Check], saved: [Record], is_returned_again: Bool) {
-  // It changes no record.
-  claim never uses files except [files.read, io.make_folders, io.save]
-  claim before io.save(path, _, _) { path == path_in(@path, marker_name(checks)) }
-
-  // The comparison is skipped only when told to, or for returns that this day has begun to send.
-  claim if succeeds and not checks.is_empty() and not is_returned_again {
-    (any DayFolder.check_other_days(_, compared, name) returned _ {
-      compared == checks and name == marker_name(checks)
-    })
-      or (repeats.any_may_have_gone(saved)
-        and io.exists(path_in(@path, marker_name(checks))) returned true)
-  }
-
-  // A run that's refused leaves no mark, and only the comparison refuses one.
-  claim if fails Unusable.used_on(_, _) {
-    DayFolder.check_other_days failed and io.make_folders never called and io.save never called
-  }
-
-  if checks.is_empty() { return }
-  marker = marker_name(checks)
-  is_marked = io.exists(path_in(@path, marker))
-
-  // The marker alone isn't enough: until a notice goes, this may turn out to be the wrong day.
-  is_under_way = is_marked and repeats.any_may_have_gone(saved)
-  if not is_returned_again and not is_under_way { @check_other_days(checks, marker) }
-  if not is_marked {
-    io.make_folders(@path)
-    io.save(path_in(@path, marker), "")
-  }
-}
-
-fn DayFolder.check_other_days(self, checks: [Check], marker: Str) {
-  // Every other day in the folder has been compared.
-  claim if succeeds {
-    any io.list_names(folder) returned names {
-      folder == @root and every name in names {
-        if time.Date.read(name) is some(day) and day != @day {
-          DayFolder.repeat_of(day: day, checks: checks, marker: marker) returned none
-        }
-      }
-    }
-  }
-
-  claim if fails Unusable.used_on(day, repeat) {
-    DayFolder.repeat_of(day: day, checks: checks, marker: marker) returned some(repeat)
-  }
-
-  // A day holds up another only by a notice that may have gone, and has one of these checks.
-  claim if fails Unusable.used_on(day, _) {
-    day != @day and any read_records(folder, _) returned records {
-      folder == day_path(@root, day)
-        and repeats.any_may_have_gone(records)
-        and repeats.has_any_of(checks, records)
-    }
-  }
-
-  days = io.list_names(@root).filter_map(name => time.Date.read(name)).sorted()
-  for at, day in reverse days {
-    invariant every later in days[at..] {
-      later == @day or DayFolder.repeat_of(day: later, checks: checks, marker: marker) returned none
-    }
-
-    if day != @day and @repeat_of(day, checks, marker) is some(repeat) {
-      fail Unusable.used_on(day, repeat)
-    }
-  }
-}
-
-// This reads the other day's records only if the answer depends on them.
-fn DayFolder.repeat_of(self, day: time.Date, checks: [Check], marker: Str) -> Repeat? {
-  claim never fails Unusable.used_on(_, _)
-  claim if succeeds {
-    any io.exists(path) returned is_exact {
-      path == path_in(day_path(@root, day), marker)
-        and if is_exact or repeats.are_near(day, @day) {
-          any read_records(from, _) returned records {
-            from == day_path(@root, day)
-              and (result is not none)
-                == (repeats.has_any_of(checks, records)
-                  and (is_exact or repeats.has_most_of(checks, records)))
-              and (result is none
-                or result
-                  == if is_exact {
-                    Repeat.exact
-                  } else {
-                    :sharing(repeats.count_shared(checks, records), checks.size)
-                  })
-          }
-        } else {
-          result is none
-        }
-    }
-  }
-
-  folder = day_path(@root, day)
-  if io.exists(path_in(folder, marker)) {
-    return if repeats.has_any_of(checks, read_records(folder, day)) { :exact } else { none }
-  }
-
-  if not repeats.are_near(day, @day) { return none }
-  records = read_records(folder, day)
-  if not repeats.has_most_of(checks, records) { return none }
-  :sharing(repeats.count_shared(checks, records), checks.size)
-}
-
-fn marker_name(checks: [Check]) -> Text {
-  claim not is_record_name(result)
-
-  "returns-{short_hash(json.encode(in_standard_order(checks)))}"
-}
-
-fn is_marker_name(name: Str) -> Bool {
-  name.strip_prefix("returns-") is some(hash) and codec.from_hex(hash)?.size == 16
-}
 
 fn short_hash(text: Str) -> Text { codec.hex(sha256.sha256(text)[..16]) }
 
@@ -246,13 +121,15 @@ pub fn Folder.load(self, day: time.Date) -> List<Record> {
   // A run that was killed may have left a record that a power cut would undo. This run could list
   // that notice as never to be sent again, and a later one would send it.
   io.sync(path)
-  read_records(path, day)
+  @read_records(day)
 }
 
-// A record that can't be read stops the run, since its notice may have been sent.
-fn read_records(folder: Path, day: time.Date) -> List<Record> {
-  claim if succeeds { were_all_read(folder, day, result) }
+// A record that can't be read stops the run, since its notice may have been sent. Unlike `load`,
+// this needs the day to have a folder, and doesn't wait for the disk to sync it.
+pub fn Folder.read_records(self, day: time.Date) -> List<Record> {
+  claim if succeeds { were_all_read(day_path(@root, day), day, result) }
 
+  folder = day_path(@root, day)
   names = io.list_names(folder)
   var records = List<Record>()
   for at, name in names {
@@ -317,12 +194,12 @@ pub DayFolder is Records {
     // This record is saved durably, in the file that `load` takes for this notice's.
     claim if result is :saved { io.save returned _ }
     claim before io.save(path, _, durable) {
-      durable and path == path_in(@path, file_name(@day, record.owner()))
+      durable and path == path_in(@path(), file_name(@day, record.owner()))
     }
 
     claim before io.save(_, contents, _) { json.means_as_saved(contents, record) }
 
-    io.save(path_in(@path, file_name(@day, record.owner())), "{json.encode(record)}\n") catch e {
+    io.save(path_in(@path(), file_name(@day, record.owner())), "{json.encode(record)}\n") catch e {
       return :failed(e.unquoted())
     }
 
@@ -345,12 +222,12 @@ pub fn DayFolder.save_notices(self, notices: [Notice]) {
   claim if succeeds { io.save returned _ }
   claim before io.save(path, contents, durable) {
     durable
-      and path == path_in(@path, notices_name)
+      and path == path_in(@path(), notices_name)
       and json.means_as_saved(contents, SavedNotices { notices })
   }
 
-  io.make_folders(@path)
-  io.save(path_in(@path, notices_name), "{json.encode(SavedNotices { notices })}\n")
+  io.make_folders(@path())
+  io.save(path_in(@path(), notices_name), "{json.encode(SavedNotices { notices })}\n")
 }
 
 // Returns none for a day that was never run, or was last run by a release that saved no notices.
@@ -392,4 +269,33 @@ pub fn Folder.load_notices(self, day: time.Date) -> List<Notice>? {
   }
 
   saved.notices
+}
+
+// An empty file in a day's folder, whose name says that these very returns were run under that day.
+pub type Marker { name: Text }
+  claim not is_record_name(@name)
+
+pub fn Marker.of(checks: [Check]) -> Marker {
+  Marker { name: "returns-{short_hash(json.encode(in_standard_order(checks)))}" }
+}
+
+fn is_marker_name(name: Str) -> Bool {
+  name.strip_prefix("returns-") is some(hash) and codec.from_hex(hash)?.size == 16
+}
+
+pub fn Folder.has_marker(self, day: time.Date, marker: Marker) -> Bool {
+  claim if succeeds {
+    io.exists(path_in(day_path(@root, day), marker.name)) returned result
+  }
+
+  io.exists(path_in(day_path(@root, day), marker.name))
+}
+
+pub fn DayFolder.save_marker(self, marker: Marker) {
+  // It changes no record.
+  claim never uses files except [io.make_folders, io.save]
+  claim before io.save(path, _, _) { path == path_in(@path(), marker.name) }
+
+  io.make_folders(@path())
+  io.save(path_in(@path(), marker.name), "")
 }

@@ -4,6 +4,7 @@ import ./days { Day }
 import ./ledger { Record, Records }
 import ./notices { Notice }
 import ./record_folder
+import ./repeats
 import ./settling { Request }
 
 pub data Refused { request: Request, why: Text }
@@ -19,7 +20,7 @@ pub Refused is Shown {
 pub fn run(root: Path, request: Request) {
   claim never uses network
   claim never uses files except [files.read, record_folder.lock, io.sync, take_back]
-  claim never uses record_folder.DayFolder.register_returns
+  claim never uses repeats.register_returns
 
   // The finding is taken back from the day that was read, and only then is that said.
   claim days.read.calls.size <= 1 and take_back.calls.size <= 1
