@@ -164,6 +164,11 @@ fn any_may_have_gone(records: [Record]) -> Bool {
   records.any(record => record.state.may_have_gone)
 }
 
+// The checks in these records' notices that may have gone.
+fn checks_gone(records: [Record]) -> List<Check> {
+  records.filter(record => record.state.may_have_gone).flat_map(record => record.checks)
+}
+
 // Whether the file has any of the checks in these records' notices that may have gone.
 fn has_any_of(file: [Check], records: [Record]) -> Bool {
   claim result == any record in records {
@@ -171,9 +176,7 @@ fn has_any_of(file: [Check], records: [Record]) -> Bool {
   }
 
   in_file = Set.of(file.map(identity))
-  records.any(record => {
-    record.state.may_have_gone and record.checks.any(check => in_file.has(identity(check)))
-  })
+  checks_gone(records).any(check => in_file.has(identity(check)))
 }
 
 // Whether the file has more than half of the checks in these records' notices that may have gone.
@@ -188,7 +191,7 @@ fn has_most_of(file: [Check], records: [Record]) -> Bool {
   claim if result { any_may_have_gone(records) and has_any_of(file, records) }
 
   in_file = Set.of(file.map(identity))
-  told = records.filter(record => record.state.may_have_gone).flat_map(record => record.checks)
+  told = checks_gone(records)
   2 * told.count(check => in_file.has(identity(check))) > told.size
 }
 
@@ -198,8 +201,7 @@ fn count_shared(file: [Check], records: [Record]) -> Int {
     record.state.may_have_gone and has_row_for(record.checks, row)
   })
 
-  told = records.filter(record => record.state.may_have_gone).flat_map(record => record.checks)
-  in_notices = Set.of(told.map(identity))
+  in_notices = Set.of(checks_gone(records).map(identity))
   file.count(row => in_notices.has(identity(row)))
 }
 
