@@ -10,7 +10,7 @@ import ./customers { Owner }
 import ./days
 import ./delivery
 import ./ledger { Finding, Ledger, NotSaved, Records, without_refusal }
-import ./letters { Letterhead, due_letters, is_letter_for }
+import ./emails { Mailing, due_emails, is_email_for }
 import ./notices { Notice }
 import ./open_list
 import ./posting
@@ -158,7 +158,7 @@ fn read_whole_lines(file: cli.File) -> Text {
   contents = io.read(file.path())
   if contents.utf8() is some(text) and text.ends_with("\n") { return text }
 
-  // A cut can fall inside a letter, and that doesn't mean that the file has another encoding.
+  // A cut can fall inside a character, and that doesn't mean that the file has another encoding.
   if contents.trim_partial_char().utf8() is none { fail io.error(file.path(), :not_utf8) }
   fail Problem {
     message: "{file.text()}: it doesn't end with a line break, so it may have been cut short. "
@@ -210,12 +210,12 @@ fn send_notices(inputs: Inputs, send: Send) -> u8 {
   claim before record_folder.Folder.load(_, day) { day == inputs.day }
   claim before record_folder.Folder.into_day(_, day) { day == inputs.day }
 
-  // Every letter is made from one of the files' notices.
-  claim before delivery.send_all(_, letters) {
+  // Every email is made from one of the files' notices.
+  claim before delivery.send_all(_, emails) {
     any read_notices(_) returned day_notices {
-      any due_letters(_, _, head) returned _ {
-        head.day == inputs.day and every letter in letters {
-          any notice in day_notices { is_letter_for(notice, letter, head) }
+      any due_emails(_, _, mailing) returned _ {
+        mailing.day == inputs.day and every email in emails {
+          any notice in day_notices { is_email_for(notice, email, mailing) }
         }
       }
     }
@@ -234,12 +234,12 @@ fn send_notices(inputs: Inputs, send: Send) -> u8 {
     }
   }
 
-  // Nobody whose saved record says that a notice may have gone gets a letter, or other checks.
-  claim before delivery.send_all(_, letters) {
+  // Nobody whose saved record says that a notice may have gone gets an email, or other checks.
+  claim before delivery.send_all(_, emails) {
     any record_folder.Folder.load(_, _) returned saved {
       every record in saved {
-        every letter in letters {
-          letter.owner() != record.owner() or not record.state.may_have_gone
+        every email in emails {
+          email.owner() != record.owner() or not record.state.may_have_gone
         }
       }
     }
@@ -348,16 +348,16 @@ fn send_notices(inputs: Inputs, send: Send) -> u8 {
   folder.save_notices(day_notices)
   if send.retry_refused { ledger.forget_refusals() }
 
-  head = Letterhead {
+  mailing = Mailing {
     day: inputs.day,
     union_name: inputs.union_name,
     sender,
     written_at: Clock.now(),
   }
 
-  letters = due_letters(day_notices, ledger, head)
+  emails = due_emails(day_notices, ledger, mailing)
   with Records = folder, Relay = SmtpRelay.new(send.relay, sender, not send.no_tls) {
-    outcome = delivery.send_all(edit ledger, letters)
+    outcome = delivery.send_all(edit ledger, emails)
     summary = Report.of(inputs.day, day_notices, ledger, outcome)
     prove summary.due.is_empty() == not any notice in day_notices { report.is_due(notice, ledger) }
     Console.print(summary.text(inputs.day, outcome))

@@ -161,7 +161,7 @@ fn Session.send_body(edit self, message: Str) -> Relay.send_body {
 fn Session.check_still_waiting(edit self) {
   received = tasks.limit_waits(1ms, () => @connection.next()) catch e {
     if e.cause is :timed_out { return }
-    fail lost(e)
+    fail connection_trouble(e)
   }
 
   reply = received else fail Broken { why: "the relay dropped the connection" }
@@ -187,7 +187,7 @@ fn Session.next_step(edit self) -> smtp.Step {
 
   loop {
     @flush()
-    received = @connection.next() catch e { fail lost(e) }
+    received = @connection.next() catch e { fail connection_trouble(e) }
     reply = received else fail Broken { why: "the relay dropped the connection" }
     step = @client.read(reply, edit @unsent)
     if step is not :need_input { return step }
@@ -197,11 +197,11 @@ fn Session.next_step(edit self) -> smtp.Step {
 fn Session.flush(edit self) {
   bytes = replace(edit @unsent, [])
   if not bytes.is_empty() {
-    @connection.add(bytes) catch e { fail lost(e) }
+    @connection.add(bytes) catch e { fail connection_trouble(e) }
   }
 }
 
-fn lost(cause: error.Error) -> Broken {
+fn connection_trouble(cause: error.Error) -> Broken {
   what = if cause.cause is :timed_out { "stopped answering" } else { "dropped the connection" }
   Broken { why: "the relay {what}" }
 }

@@ -13,14 +13,14 @@ fn check_numbered(number: Line) -> Check {
 // Each word is a check's number.
 fn checks_of(numbers: Str) -> List<Check> { numbers.words().map(word => check_numbered(word)) }
 
-fn notice_of(checks: [Check], state: State = :sent) -> Record {
+fn record_with(checks: [Check], state: State = :sent) -> Record {
   Record { id: "C1", address: "a@example.com", checks, state, at: Moment.epoch() }
 }
 
 fn has_most(file: Str, sent: Str, released: Str) -> Bool {
   has_most_of(checks_of(file), [
-    notice_of(checks_of(sent)),
-    notice_of(checks_of(released), :released),
+    record_with(checks_of(sent)),
+    record_with(checks_of(released), :released),
   ])
 }
 
@@ -37,7 +37,7 @@ test has_most {
 
 test "a check is known by its account, number and amount, whatever its reason and fee" {
   check = check_numbered(each("", "7"))
-  told = [notice_of([check])]
+  told = [record_with([check])]
   expect has_most_of([Check { ..check, reason: :forgery, fee: 0 }], told)
 
   other = each(
@@ -49,7 +49,7 @@ test "a check is known by its account, number and amount, whatever its reason an
 }
 
 test "each of the file's rows counts as shared if it matches a check that may have gone" {
-  records = [notice_of(checks_of("1 2 2 2 3")), notice_of(checks_of("4"), :released)]
+  records = [record_with(checks_of("1 2 2 2 3")), record_with(checks_of("4"), :released)]
   expect count_shared(checks_of("1 1 2 4 5"), records) == 3
 }
 

@@ -23,7 +23,7 @@ table Person | id: Str | account: Str {
 // Each digit is a person's fee, and 0 means that they have no check.
 type Fees = Text where it is "555" | "556" | "500" | "055" | "000"
 
-// Each letter says whether a person has an address, has a blank one, or is unlisted.
+// Each character says whether a person has an address, has a blank one, or is unlisted.
 type Listings = Text where it is "aab" | "abu" | "bba" | "aaa"
 
 type EitherDay = Int where it is 6 | 7

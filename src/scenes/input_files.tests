@@ -109,7 +109,7 @@ test "wherever either file is cut, it's refused unless its last line is finished
   (file, contents) = each(("returns.csv", returns_csv), ("customers.csv", customers_csv))
   whole = contents.replace("\n", each("\n", "\r\n")).into_bytes()
   in_back_office(() => {
-    // This goes by bytes, so it also cuts a line break and a letter in two.
+    // This goes by bytes, so it also cuts a line break and a character in two.
     for size in 0..=whole.size {
       write_file(file, whole[..size])
       if whole[..size].last() == '\n' {

@@ -186,7 +186,7 @@ test "whatever fails, a rerun with no option drops no check" {
   })
 }
 
-// Rows that have the same letter are the same check.
+// Rows that have the same `check` are the same check.
 table Row       | check: Str | cells: Str {
   first         | "a"        | "10001111,1,10,A,5"
   other_fee     | "a"        | "10001111,1,10.00,A,6"
@@ -215,7 +215,7 @@ test "a rerun is refused just when a check would leave the day's notices, and sa
   var rng = random.new(each(0..200))
   saved = draw_rows(edit rng, 3)
   rerun = draw_rows(edit rng, 9)
-  lost = saved.filter(row => {
+  dropped = saved.filter(row => {
     saved.count(had => had.check == row.check) > rerun.count(new => new.check == row.check)
   })
 
@@ -224,17 +224,17 @@ test "a rerun is refused just when a check would leave the day's notices, and sa
     write_rows(saved)
     expect send_with_relay_down("2027-01-06").exit_code != 2
 
-    // A check that only moves to another notice isn't lost.
+    // A check that only moves to another notice isn't dropped.
     if rng.below(2) == 0 {
       write_file("customers.csv", "account,customer,name,email\n40004444,C1,Di,\n10001111,C7,Ed,\n")
     }
 
     write_rows(rerun)
-    if lost.is_empty() {
+    if dropped.is_empty() {
       expect send_with_relay_down("2027-01-06").exit_code != 2
     } else {
       result = run_refused(send_command("2027-01-06"))
-      expect lost.any(row => result == refused_for_dropping(whose_row(row)))
+      expect dropped.any(row => result == refused_for_dropping(whose_row(row)))
     }
   })
 }
