@@ -7,7 +7,7 @@ import ./delivery { Email }
 import ./ledger { Ledger }
 import ./notices { Notice }
 import ./record_folder
-import ./report { is_due }
+import ./standing { is_due }
 
 // What all of a run's emails share.
 pub data Mailing { day: time.Date, union_name: Id, sender: smtp.Address, written_at: Moment }
@@ -27,7 +27,7 @@ pub fn due_emails(day_notices: [Notice], ledger: Ledger, mailing: Mailing) -> Li
   }
 
   emails = day_notices.filter_map(notice => {
-    :due(customer, to) = report.standing(notice, ledger) else return none
+    :due(customer, to) = standing.of(notice, ledger) else return none
     write_email(notice, customer, to, mailing)
   })
 

@@ -21,6 +21,7 @@ import ./report { Report }
 import ./reruns
 import ./returns
 import ./settling
+import ./standing
 import ./undoing
 
 // The rules about sending are claims of these functions, so nothing may go around them.
@@ -314,7 +315,7 @@ fn send_notices(inputs: Inputs, send: Send) -> u8 {
   claim if succeeds {
     any read_notices(_) returned day_notices {
       any delivery.send_all(ledger, _) returned _ {
-        result == if any notice in day_notices { report.is_due(notice, ledger) } { 1 } else { 0 }
+        result == if any notice in day_notices { standing.is_due(notice, ledger) } { 1 } else { 0 }
       }
     }
   }
@@ -359,7 +360,8 @@ fn send_notices(inputs: Inputs, send: Send) -> u8 {
   with Records = folder, Relay = SmtpRelay.new(send.relay, sender, not send.no_tls) {
     outcome = delivery.send_all(edit ledger, emails)
     summary = Report.of(inputs.day, day_notices, ledger, outcome)
-    prove summary.due.is_empty() == not any notice in day_notices { report.is_due(notice, ledger) }
+    prove summary.due.is_empty()
+      == not any notice in day_notices { standing.is_due(notice, ledger) }
     Console.print(summary.text(inputs.day, outcome))
     if summary.due.is_empty() { 0 } else { 1 }
   }

@@ -4,8 +4,8 @@ import time
 import ./days { Day }
 import ./notices { Notice }
 import ./record_folder { Folder }
-import ./report
 import ./returns { dollars }
+import ./standing
 
 pub fn run(root: Path) -> u8 {
   claim never uses network
@@ -60,7 +60,7 @@ spec fn was_listed(date: time.Date, all: [Text]) -> Bool {
 
 fn entries_of(day: Day) -> List<Text> {
   // There's one entry for each notice that's open, and no other.
-  spec open = day.notices.filter(notice => report.is_open(notice, day.ledger))
+  spec open = day.notices.filter(notice => standing.is_open(notice, day.ledger))
   claim result.size == open.size
   claim every i in 0..open.size { result[i].starts_with(day.heading(open[i])) }
 
@@ -68,13 +68,13 @@ fn entries_of(day: Day) -> List<Text> {
 }
 
 fn entry_for(day: Day, notice: Notice) -> Text? {
-  claim (result is not none) == report.is_open(notice, day.ledger)
+  claim (result is not none) == standing.is_open(notice, day.ledger)
   claim if result is some(entry) { entry.starts_with(day.heading(notice)) }
 
   size = "{notice.checks.size.with_noun("check", "checks")}, fees {dollars(notice.total_fees)}"
-  words = match report.standing(notice, day.ledger) {
+  words = match standing.of(notice, day.ledger) {
     :sent | :closed => return none
-    :unknown(record) => "fate unknown, {size}\n    {report.log_clue(day.date, record)}"
+    :unknown(record) => "fate unknown, {size}\n    {standing.log_clue(day.date, record)}"
     :no_address(_) if notice.owner is :unlisted(_) => "not in the customers file, {size}"
     :no_address(_) => "needs a letter, {size}"
     :due(_, _) => "not sent yet, {size}"

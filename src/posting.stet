@@ -5,7 +5,7 @@ import ./days { Day }
 import ./ledger { Ledger, Records }
 import ./notices { Notice }
 import ./record_folder
-import ./report
+import ./standing
 
 pub data Request { date: time.Date, union_name: Id, is_reprint: Bool }
 
@@ -97,14 +97,14 @@ spec fn is_posted(notice: Notice, day: Day, request: Request) -> Bool {
 
 fn is_wanted(notice: Notice, ledger: Ledger, request: Request) -> Bool {
   claim request.is_reprint
-    or result == (notice.owner is :customer(_) and report.is_without_address(notice, ledger))
+    or result == (notice.owner is :customer(_) and standing.is_without_address(notice, ledger))
   claim if result and not request.is_reprint { ledger.can_go_by_hand(notice.owner) }
 
   if request.is_reprint {
     return ledger.records.get(notice.owner)?.state is some(:posted)
   }
 
-  notice.owner is :customer(_) and report.standing(notice, ledger) is :no_address(_)
+  notice.owner is :customer(_) and standing.of(notice, ledger) is :no_address(_)
 }
 
 fn print_letter(notice: Notice, request: Request) {

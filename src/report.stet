@@ -1,97 +1,10 @@
-// Works out where each notice stands, and tells the operator.
-import smtp
+// The report that `send` prints for the operator.
 import time
-import ./cells { Id }
 import ./delivery { Run }
 import ./ledger { Ledger, Record }
 import ./notices { Notice }
-import ./record_folder
 import ./returns { Check, dollars }
-
-pub type Standing =
-  | sent
-  | closed
-  | unknown(Record)
-  | no_address(why: Text)
-  | due(customer: Id, to: smtp.Mailbox)
-
-// The record comes first, so that editing an address can't change what has already happened.
-pub fn standing(notice: Notice, ledger: Ledger) -> Standing {
-  claim never panics
-  claim (result is :sent) == is_sent(notice, ledger)
-  claim (result is :closed) == is_closed(notice, ledger)
-  claim (result is :unknown(_)) == is_in_doubt(notice, ledger)
-  claim (result is :no_address(_)) == is_without_address(notice, ledger)
-  claim (result is :due(_, _)) == is_due(notice, ledger)
-  claim if result is :due(customer, to) {
-    notice.owner == :customer(customer)
-      and not ledger.may_have_gone(notice.owner)
-      and notice.contact is some(contact)
-      and contact.mailbox() == to
-  }
-
-  if ledger.records.get(notice.owner) is some(record) {
-    match record.state {
-      :sent => return :sent
-      :posted | :arrived | :handled => return :closed
-      :lost => return :no_address("the email was lost")
-      :started | :uncertain => return :unknown(record)
-      :address_refused if record.address == notice.contact?.email =>
-        return :no_address("{record.address} was refused: {record.detail}")
-      :address_refused | :released => {}
-    }
-  }
-
-  :customer(customer) = notice.owner else return :no_address("it isn't in the customers file")
-  contact = notice.contact else panic("each customer came from a row of the customers file")
-  if contact.email.is_empty() { return :no_address("no address is on file") }
-  to = contact.mailbox() else return :no_address("\"{contact.email}\" isn't an email address")
-  :due(customer, to)
-}
-
-spec fn record_of(notice: Notice, ledger: Ledger) -> Record? { ledger.records.get(notice.owner) }
-
-spec fn is_sent(notice: Notice, ledger: Ledger) -> Bool {
-  record_of(notice, ledger)?.state is some(:sent)
-}
-
-pub spec fn is_in_doubt(notice: Notice, ledger: Ledger) -> Bool {
-  record_of(notice, ledger)?.state is some(:started | :uncertain)
-}
-
-spec fn is_closed(notice: Notice, ledger: Ledger) -> Bool {
-  record_of(notice, ledger)?.state is some(:posted | :arrived | :handled)
-}
-
-spec fn is_lost(notice: Notice, ledger: Ledger) -> Bool {
-  record_of(notice, ledger)?.state is some(:lost)
-}
-
-pub spec fn is_open(notice: Notice, ledger: Ledger) -> Bool {
-  not is_sent(notice, ledger) and not is_closed(notice, ledger)
-}
-
-spec fn may_have_gone(notice: Notice, ledger: Ledger) -> Bool {
-  not is_open(notice, ledger) or is_in_doubt(notice, ledger) or is_lost(notice, ledger)
-}
-
-// The customers file gives an email address, and the relay hasn't refused that very one.
-spec fn has_address(notice: Notice, ledger: Ledger) -> Bool {
-  notice.owner is :customer(_)
-    and notice.contact is some(contact)
-    and smtp.Address.parse(contact.email) is not none
-    and not (record_of(notice, ledger) is some(record)
-      and record.state is :address_refused
-      and record.address == contact.email)
-}
-
-pub spec fn is_due(notice: Notice, ledger: Ledger) -> Bool {
-  not may_have_gone(notice, ledger) and has_address(notice, ledger)
-}
-
-pub spec fn is_without_address(notice: Notice, ledger: Ledger) -> Bool {
-  is_lost(notice, ledger) or (not may_have_gone(notice, ledger) and not has_address(notice, ledger))
-}
+import ./standing { is_closed, is_due, is_in_doubt, is_open, is_sent, is_without_address }
 
 // A notice that isn't known to have been sent, and the reason in words.
 pub data Entry { notice: Notice, why: Text }
@@ -123,7 +36,7 @@ pub fn Report.of(day: time.Date, notices: [Notice], ledger: Ledger, run: Run) ->
 
   var report = Report {}
   for notice in notices {
-    match standing(notice, ledger) {
+    match standing.of(notice, ledger) {
       :sent => report.sent += 1
       :closed => report.closed += 1
       :unknown(record) => report.unknown.push(Entry { notice, why: doubt(day, record) })
@@ -140,12 +53,7 @@ spec fn notices_in(entries: [Entry]) -> [Notice] { entries.map(entry => entry.no
 
 fn doubt(day: time.Date, record: Record) -> Text {
   why = if record.state is :started { "a run ended while sending it" } else { record.detail }
-  "{why}\n    {log_clue(day, record)}"
-}
-
-// Gives what a person needs to find the notice in the relay's log.
-pub fn log_clue(day: time.Date, record: Record) -> Text {
-  "To {record.address} at {record.at}, message {record_folder.notice_id(day, record.id)}"
+  "{why}\n    {standing.log_clue(day, record)}"
 }
 
 fn heading(entry: Entry) -> Text { "{entry.notice.addressee()}: {entry.why}" }

@@ -6,7 +6,7 @@ import ./days { Day, NoSavedNotices }
 import ./ledger { Finding, Records }
 import ./notices { Notice }
 import ./record_folder
-import ./report
+import ./standing
 
 pub data Request { date: time.Date, owner: Owner, finding: Finding, by: Name }
 
@@ -60,8 +60,8 @@ pub fn settle(edit day: Day, request: Request) -> Notice {
       notice.owner == request.owner
         and record.owner() == notice.owner
         and record.checks == notice.checks
-        and report.is_open(notice, ledger)
-        and report.is_in_doubt(notice, ledger) == (request.finding is :arrived | :lost)
+        and standing.is_open(notice, ledger)
+        and standing.is_in_doubt(notice, ledger) == (request.finding is :arrived | :lost)
     }
   }
 
@@ -83,8 +83,8 @@ pub fn settle(edit day: Day, request: Request) -> Notice {
     ledger = (old day).ledger
     notice.owner == request.owner
       and (is_repeat
-        or (report.is_open(notice, ledger)
-          and report.is_in_doubt(notice, ledger) == (request.finding is :arrived | :lost)))
+        or (standing.is_open(notice, ledger)
+          and standing.is_in_doubt(notice, ledger) == (request.finding is :arrived | :lost)))
   }
 
   Request { owner, finding, by, .. } = request
