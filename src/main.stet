@@ -9,17 +9,17 @@ import ./cells { Id, Name }
 import ./customers { Owner }
 import ./days
 import ./delivery
+import ./input_files { Inputs, read_notices }
 import ./ledger { Finding, Ledger, NotSaved, Records, without_refusal }
 import ./emails { Mailing, due_emails, is_email_for }
-import ./notices { Notice }
 import ./open_list
 import ./posting
+import ./previewing
 import ./record_folder
 import ./relay { Relay, SmtpRelay }
 import ./repeats
 import ./report { Report }
 import ./reruns
-import ./returns
 import ./settling
 import ./standing
 import ./undoing
@@ -121,14 +121,11 @@ Send is cli.Cli { sender as "--from ADDRESS", records as "--records FOLDER" }
 
 Options is cli.Cli { command as "COMMAND", union_name as "--union NAME" }
 
-// Something that stops the run, in words for the operator.
+// A mistake on the command line, in words for the operator.
 data Problem { message: Text }
 
 // The shared options may come before the command, so cli can't tell which of them are required.
 fn missing(option: Str) -> Problem { Problem { message: "{option} is needed (see --help)" } }
-
-// What a day's notices are written from.
-data Inputs { day: time.Date, returns: cli.File, customers: cli.File, union_name: Id }
 
 fn Options.inputs(self) -> Inputs {
   claim if succeeds {
@@ -145,61 +142,6 @@ fn Options.inputs(self) -> Inputs {
     customers: @customers else fail missing("--customers"),
     union_name: @union_name else fail missing("--union"),
   }
-}
-
-// What's left of a fee or an address that was cut short can still be valid.
-fn read_whole_lines(file: cli.File) -> Text {
-  // The text is all that the file holds, and its last line is finished.
-  claim if succeeds {
-    result.ends_with("\n") and any io.read(path, _) returned contents {
-      path == file.path() and contents == result.bytes
-    }
-  }
-
-  contents = io.read(file.path())
-  if contents.utf8() is some(text) and text.ends_with("\n") { return text }
-
-  // A cut can fall inside a character, and that doesn't mean that the file has another encoding.
-  if contents.trim_partial_char().utf8() is none { fail io.error(file.path(), :not_utf8) }
-  fail Problem {
-    message: "{file.text()}: it doesn't end with a line break, so it may have been cut short. "
-      + "If it's whole, add a line break at its end",
-  }
-}
-
-fn parse_file<T: Owned, E: Shown>(file: cli.File, parse: fn(Str) -> T fails E) -> T {
-  text = read_whole_lines(file)
-  parse(text) catch e { fail Problem { message: "{file.text()}: {e}" } }
-}
-
-fn read_notices(inputs: Inputs) -> List<Notice> {
-  // The notices are grouped from the two files that the operator named.
-  claim if succeeds {
-    any read_whole_lines(customers_file) returned customers_text {
-      any read_whole_lines(returns_file) returned returns_text {
-        customers_file.path() == inputs.customers.path()
-          and returns_file.path() == inputs.returns.path()
-          and customers.parse(customers_text) returns directory
-          and returns.parse(returns_text) returns checks
-          and notices.group(checks, directory) returns grouped
-          and result == grouped
-      }
-    }
-  }
-
-  directory = parse_file(inputs.customers, customers.parse)
-  parse_file(inputs.returns, text => notices.group(returns.parse(text), directory))
-}
-
-fn preview(inputs: Inputs) -> u8 {
-  claim never uses network
-  claim never uses files except [files.read]
-
-  for notice in read_notices(inputs) {
-    Console.print(notice.printout(inputs.day, inputs.union_name))
-  }
-
-  0
 }
 
 fn send_notices(inputs: Inputs, send: Send) -> u8 {
@@ -387,7 +329,10 @@ fn run(options: Options) -> u8 {
   claim if succeeds and options.command is :open(_) { open_list.run returned result }
 
   match options.command {
-    :preview => preview(options.inputs())
+    :preview => {
+      previewing.run(options.inputs())
+      0
+    }
     :send(send) => send_notices(options.inputs(), send)
     :open(open) => open_list.run(open.records.path())
     :settle(settle) => {
@@ -425,6 +370,7 @@ fn main() -> u8 {
   code = run(options) catch e {
     message = match e {
       Problem(problem) => problem.message
+      input_files.BadFile(problem) => "{problem}"
       record_folder.Unusable(problem) => "{problem}"
       repeats.Repeated(problem) => "{problem}"
       reruns.NoticeChanged(problem) => "{problem}"
