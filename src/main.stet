@@ -9,19 +9,17 @@ import ./cells { Id, Name }
 import ./customers { Owner }
 import ./days
 import ./delivery
-import ./input_files { Inputs, read_notices }
-import ./ledger { Finding, Ledger, NotSaved, Records, without_refusal }
-import ./emails { Mailing, due_emails, is_email_for }
+import ./input_files { Inputs }
+import ./ledger { Finding, Ledger, NotSaved, Records }
 import ./open_list
 import ./posting
 import ./previewing
 import ./record_folder
-import ./relay { Relay, SmtpRelay }
+import ./relay { Relay }
 import ./repeats
-import ./report { Report }
 import ./reruns
+import ./sending
 import ./settling
-import ./standing
 import ./undoing
 
 // The rules about sending are claims of these functions, so nothing may go around them.
@@ -41,8 +39,8 @@ claim never uses posting.print_letters except [posting.run]
 claim never uses settling.settle except [settling.run]
 claim never uses undoing.take_back except [undoing.run]
 claim never uses delivery.send_one except [delivery.send_all]
-claim never uses delivery.send_all except [send_notices]
-claim never uses record_folder.DayFolder.save_notices except [send_notices]
+claim never uses delivery.send_all except [sending.run]
+claim never uses record_folder.DayFolder.save_notices except [sending.run]
 claim never uses record_folder.DayFolder.save_marker except [repeats.register_returns]
 
 // Nothing else may write, move or remove a record.
@@ -144,168 +142,21 @@ fn Options.inputs(self) -> Inputs {
   }
 }
 
-fn send_notices(inputs: Inputs, send: Send) -> u8 {
-  // A run has one set of notices, one folder and one round of sending.
-  claim read_notices.calls.size <= 1
-    and record_folder.lock.calls.size <= 1
-    and delivery.send_all.calls.size <= 1
-  claim before record_folder.lock(root) { root == send.records.path() }
-  claim before record_folder.Folder.load(_, day) { day == inputs.day }
-  claim before record_folder.Folder.into_day(_, day) { day == inputs.day }
-
-  // Every email is made from one of the files' notices.
-  claim before delivery.send_all(_, emails) {
-    any read_notices(_) returned day_notices {
-      any due_emails(_, _, mailing) returned _ {
-        mailing.day == inputs.day and every email in emails {
-          any notice in day_notices { is_email_for(notice, email, mailing) }
-        }
-      }
-    }
-  }
-
-  // The sending starts from the saved records, less any refusals that the operator wants retried.
-  claim before delivery.send_all(ledger, _) {
-    any record_folder.Folder.load(_, _) returned saved {
-      (every owner, _ in ledger.records {
-        any record in saved { record.owner() == owner }
-      })
-        and every record in saved {
-          ledger.records.get(record.owner())
-            == if send.retry_refused { without_refusal(record) } else { record }
-        }
-    }
-  }
-
-  // Nobody whose saved record says that a notice may have gone gets an email, or other checks.
-  claim before delivery.send_all(_, emails) {
-    any record_folder.Folder.load(_, _) returned saved {
-      every record in saved {
-        every email in emails {
-          email.owner() != record.owner() or not record.state.may_have_gone
-        }
-      }
-    }
-  }
-
-  claim before delivery.send_all(_, _) {
-    any record_folder.Folder.load(_, _) returned saved {
-      any read_notices(_) returned day_notices {
-        every record in saved { reruns.is_unchanged(record, day_notices) }
-      }
-    }
-  }
-
-  // All of the returns have been compared with other days', given this day's own records.
-  claim before delivery.send_all(_, _) {
-    any repeats.register_returns(_, compared, saved, is_returned_again) returned _ {
-      is_returned_again == send.returned_again
-        and record_folder.Folder.load returned saved
-        and any read_notices(_) returned day_notices {
-          compared == day_notices.flat_map(notice => notice.checks)
-        }
-    }
-  }
-
-  // All of the notices are saved before any is mailed, and a run that's refused saves none.
-  claim before delivery.send_all(_, _) { record_folder.DayFolder.save_notices returned _ }
-  claim before record_folder.DayFolder.save_notices(_, saved) {
-    (any read_notices(_) returned day_notices { saved == day_notices })
-      and reruns.check_unchanged returned _
-      and repeats.register_returns returned _
-  }
-
-  // Without --drop-checks, the new notices have every check of the undamaged ones that they
-  // replace.
-  claim before record_folder.DayFolder.save_notices(_, replacing) {
-    send.drop_checks or any days.undamaged_notices(_, day, ledger) returned replaced {
-      day == inputs.day
-        and (any record_folder.Folder.load(_, _) returned records {
-          every _, record in ledger.records { records.has(record) }
-        })
-        and if replaced is some(had) {
-          reruns.loses_no_check(had, replacing.flat_map(notice => notice.checks))
-        }
-    }
-  }
-
-  // A run that's refused for that does lack a check, and has written nothing but the lock.
-  claim if fails reruns.CheckDropped(_) {
-    not send.drop_checks
-      and record_folder.Folder.into_day never called
-      and any days.undamaged_notices(_, _, _) returned replaced {
-        replaced is some(had) and any read_notices(_) returned day_notices {
-          not reruns.loses_no_check(had, day_notices.flat_map(notice => notice.checks))
-        }
-      }
-  }
-
-  // What's printed is the report on all of the notices, as the sending left them.
-  claim before Console.print(text) {
-    any read_notices(_) returned day_notices {
-      any delivery.send_all(ledger, _) returned _ {
-        any Report.of(_, listed, listed_by, _) returned summary {
-          listed == day_notices
-            and identical(listed_by, ledger)
-            and any Report.text(shown, _, _) returned words { shown == summary and words == text }
-        }
-      }
-    }
-  }
-
-  // It exits with 0, and says that nothing is left, just when the sending has left no notice due.
+fn Send.request(self) -> sending.Request {
   claim if succeeds {
-    any read_notices(_) returned day_notices {
-      any delivery.send_all(ledger, _) returned _ {
-        result == if any notice in day_notices { standing.is_due(notice, ledger) } { 1 } else { 0 }
-      }
-    }
+    result.retries_refused == @retry_refused
+      and result.is_returned_again == @returned_again
+      and result.may_drop_checks == @drop_checks
   }
 
-  claim if succeeds {
-    Console.print.calls.size == 1
-      and last Console.print(text) returned _
-      and (if result == 0 {
-        text.ends_with("\nNothing left to send.")
-      } else {
-        text.ends_with(" left to send. Run the command again.")
-      })
-  }
-
-  sender = smtp.Address.parse(send.sender)
-    else fail Problem { message: "--from isn't an email address" }
-  day_notices = read_notices(inputs)
-
-  all_days = record_folder.lock(send.records.path())
-  records = all_days.load(inputs.day)
-  var ledger = Ledger.new(records)
-  reruns.check_unchanged(day_notices, ledger)
-  checks = day_notices.flat_map(notice => notice.checks)
-  if not send.drop_checks and days.undamaged_notices(all_days, inputs.day, ledger) is some(saved) {
-    reruns.check_none_dropped(saved, checks)
-  }
-
-  // The folder holds the lock, so it has to last until the sending is over.
-  folder = all_days.into_day(inputs.day)
-  repeats.register_returns(folder, checks, records, send.returned_again)
-  folder.save_notices(day_notices)
-  if send.retry_refused { ledger.forget_refusals() }
-
-  mailing = Mailing {
-    day: inputs.day,
-    union_name: inputs.union_name,
-    sender,
-    written_at: Clock.now(),
-  }
-
-  emails = due_emails(day_notices, ledger, mailing)
-  with Records = folder, Relay = SmtpRelay.new(send.relay, sender, not send.no_tls) {
-    outcome = delivery.send_all(edit ledger, emails)
-    summary = Report.of(inputs.day, day_notices, ledger, outcome)
-    prove summary.due.is_empty()
-      == not any notice in day_notices { standing.is_due(notice, ledger) }
-    Console.print(summary.text(inputs.day, outcome))
-    if summary.due.is_empty() { 0 } else { 1 }
+  sending.Request {
+    sender: smtp.Address.parse(@sender)
+      else fail Problem { message: "--from isn't an email address" },
+    relay: @relay,
+    uses_tls: not @no_tls,
+    retries_refused: @retry_refused,
+    is_returned_again: @returned_again,
+    may_drop_checks: @drop_checks,
   }
 }
 
@@ -325,15 +176,22 @@ fn Settle.request(self, date: time.Date) -> settling.Request {
 }
 
 fn run(options: Options) -> u8 {
-  claim if succeeds and options.command is :send(_) { send_notices returned result }
+  claim if succeeds and options.command is :send(_) { sending.run returned result }
   claim if succeeds and options.command is :open(_) { open_list.run returned result }
+
+  // `send` gets the folder and the options that the operator gave.
+  claim before sending.run(root, _, request) {
+    options.command is :send(send)
+      and root == send.records.path()
+      and Send.request(send) returned request
+  }
 
   match options.command {
     :preview => {
       previewing.run(options.inputs())
       0
     }
-    :send(send) => send_notices(options.inputs(), send)
+    :send(send) => sending.run(send.records.path(), options.inputs(), send.request())
     :open(open) => open_list.run(open.records.path())
     :settle(settle) => {
       request = settle.request(options.day else fail missing("--day"))
