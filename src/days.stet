@@ -1,4 +1,4 @@
-// Reads a day back from the records folder, for the commands that have no input files.
+// Reads a day's saved notices back from the records folder, and checks them against its records.
 import time
 import ./cells { Line }
 import ./ledger { Ledger, Record }
@@ -72,11 +72,47 @@ pub fn read(folder: Folder, date: time.Date) -> Day {
 
   records = folder.load(date)
   ledger = Ledger.new(records)
-  saved = folder.load_notices(date) else {
+  saved = saved_notices(folder, date, ledger) else {
     recorded = records.map(record => notice_of(date, record))
     return Day { date, notices: in_order(recorded), ledger, has_saved_notices: false }
   }
 
+  Day { date, notices: in_order(saved), ledger, has_saved_notices: true }
+}
+
+// Returns none if the saved notices are missing or damaged. A rerun of `send` is what mends those.
+pub fn undamaged_notices(folder: Folder, date: time.Date, ledger: Ledger) -> List<Notice>? {
+  claim if succeeds {
+    (any Folder.load_notices(_, day) returned loaded {
+      day == date
+        and result == if loaded is some(listed) and agree(listed, ledger) { loaded } else { none }
+    })
+      or (result is none
+        and any Folder.load_notices(_, day) failed Unusable.damaged(_, _) { day == date })
+  }
+
+  saved_notices(folder, date, ledger) catch Unusable.damaged(_, _) { none }
+}
+
+// Returns none if they're missing. They're damaged if their file is, or if they disagree with a
+// record.
+fn saved_notices(folder: Folder, date: time.Date, ledger: Ledger) -> List<Notice>? {
+  claim if succeeds {
+    any Folder.load_notices(_, day) returned loaded { day == date and result == loaded }
+  }
+
+  claim if succeeds and result is some(listed) {
+    listed.all_distinct(notice => notice.owner) and agree(listed, ledger)
+  }
+
+  claim if fails Unusable.damaged(_, _) {
+    (any Folder.load_notices(_, day) failed Unusable.damaged(_, _) { day == date })
+      or any Folder.load_notices(_, day) returned loaded {
+        day == date and loaded is some(listed) and not agree(listed, ledger)
+      }
+  }
+
+  saved = try folder.load_notices(date)
   reruns.check_unchanged(saved, ledger) catch e {
     fail Unusable.damaged(
       "{date}/{record_folder.notices_name}",
@@ -84,30 +120,11 @@ pub fn read(folder: Folder, date: time.Date) -> Day {
     )
   }
 
-  Day { date, notices: in_order(saved), ledger, has_saved_notices: true }
+  saved
 }
 
-// Returns none if the saved notices are missing, or if `read` would call them damaged. A rerun of
-// `send` is what mends those.
-pub fn undamaged_notices(folder: Folder, date: time.Date, ledger: Ledger) -> List<Notice>? {
-  claim if succeeds {
-    (any Folder.load_notices(_, day) returned loaded {
-      day == date
-        and result
-          == if loaded is some(listed)
-              and (every _, record in ledger.records { reruns.is_unchanged(record, listed) }) {
-                loaded
-              } else {
-                none
-              }
-    })
-      or (result is none
-        and any Folder.load_notices(_, day) failed Unusable.damaged(_, _) { day == date })
-  }
-
-  saved = try (folder.load_notices(date) catch Unusable.damaged(_, _) { none })
-  reruns.check_unchanged(saved, ledger) catch _ { return none }
-  saved
+spec fn agree(notices: [Notice], ledger: Ledger) -> Bool {
+  every _, record in ledger.records { reruns.is_unchanged(record, notices) }
 }
 
 fn notice_of(date: time.Date, record: Record) -> Notice {
