@@ -38,6 +38,21 @@ pub fn Day.check_as_rerun(self, folder: DayFolder, is_returned_again: Bool) {
   repeats.register_returns(folder, checks, @ledger.records.values(), is_returned_again)
 }
 
+// Takes the lock, for a command that changes a day by its saved notices. The folder holds the lock,
+// so it has to last until the changes are saved.
+pub fn lock_and_read(root: Path, date: time.Date) -> (Day, DayFolder) {
+  claim read.calls.size <= 1
+  claim before Folder.into_day(_, day) { day == date }
+  claim if succeeds {
+    result.0.notices.all_distinct(notice => notice.owner)
+      and any read(_, day) returned found { day == date and identical(found, result.0) }
+  }
+
+  all_days = record_folder.lock(root)
+  day = read(all_days, date)
+  (day, all_days.into_day(date))
+}
+
 pub fn read(folder: Folder, date: time.Date) -> Day {
   // The ledger has just the day's records.
   claim if succeeds {

@@ -27,9 +27,7 @@ pub fn run(root: Path, request: Request, is_returned_again: Bool) {
       }
   }
 
-  all_days = record_folder.lock(root)
-  var day = days.read(all_days, request.date)
-  folder = all_days.into_day(request.date)
+  var (day, folder) = days.lock_and_read(root, request.date)
   day.check_as_rerun(folder, is_returned_again)
   with Records = folder { print_letters(edit day, request) }
 }

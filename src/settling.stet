@@ -37,9 +37,7 @@ pub fn run(root: Path, request: Request, is_returned_again: Bool) {
   claim before record_folder.Folder.into_day(_, date) { date == request.date }
   claim before Console.print(_) { settle returned _ }
 
-  all_days = record_folder.lock(root)
-  var day = days.read(all_days, request.date)
-  folder = all_days.into_day(request.date)
+  var (day, folder) = days.lock_and_read(root, request.date)
   if request.finding is :handled {
     day.check_as_rerun(folder, is_returned_again) catch NoSavedNotices(e) {
       fail Refused { request, why: "{e}" }

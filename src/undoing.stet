@@ -32,9 +32,8 @@ pub fn run(root: Path, request: Request) {
   claim before record_folder.Folder.into_day(_, date) { date == request.date }
   claim before Console.print(_) { take_back returned _ }
 
-  all_days = record_folder.lock(root)
-  var day = days.read(all_days, request.date)
-  notice = with Records = all_days.into_day(request.date) { take_back(edit day, request) }
+  var (day, folder) = days.lock_and_read(root, request.date)
+  notice = with Records = folder { take_back(edit day, request) }
   Console.print("{day.heading(notice)}: {request.finding.name} is taken back.")
 }
 
