@@ -9,6 +9,7 @@ import ./cells { Id, Name }
 import ./customers { Owner }
 import ./days
 import ./delivery
+import ./findings { Action }
 import ./input_files { Inputs }
 import ./ledger { Finding, Ledger, NotSaved, Records }
 import ./open_list
@@ -160,19 +161,20 @@ fn Send.request(self) -> sending.Request {
   }
 }
 
-fn Settle.request(self, date: time.Date) -> settling.Request {
+fn Settle.request(self, date: time.Date) -> findings.Request {
   owner: Owner = match (@customer, @account) {
     (some(id), none) => :customer(id)
     (none, some(account)) => :unlisted(account)
     else => fail Problem { message: "settle takes either --customer or --account (see --help)" }
   }
 
-  finding = match (@finding, @undo) {
-    (some(named), none) | (none, some(named)) => named
+  (action, finding) = match (@finding, @undo) {
+    (some(named), none) => (Action.record, named)
+    (none, some(named)) => (Action.take_back, named)
     else => fail Problem { message: "settle takes either --as or --undo (see --help)" }
   }
 
-  settling.Request { date, owner, finding, by: @by }
+  findings.Request { action, date, owner, finding, by: @by }
 }
 
 fn run(options: Options) -> u8 {
@@ -195,10 +197,9 @@ fn run(options: Options) -> u8 {
     :open(open) => open_list.run(open.records.path())
     :settle(settle) => {
       request = settle.request(options.day else fail missing("--day"))
-      if settle.undo is none {
-        settling.run(settle.records.path(), request, settle.returned_again)
-      } else {
-        undoing.run(settle.records.path(), request)
+      match request.action {
+        :record => settling.run(settle.records.path(), request, settle.returned_again)
+        :take_back => undoing.run(settle.records.path(), request)
       }
 
       0
@@ -233,8 +234,7 @@ fn main() -> u8 {
       repeats.Repeated(problem) => "{problem}"
       reruns.NoticeChanged(problem) => "{problem}"
       reruns.CheckDropped(problem) => "{problem}"
-      settling.Refused(problem) => "{problem}"
-      undoing.Refused(problem) => "{problem}"
+      findings.Refused(problem) => "{problem}"
       days.NoSavedNotices(problem) => "{problem}"
       NotSaved(problem) => "{problem}"
       io.Error(error) => Text(error.unquoted())

@@ -1,23 +1,11 @@
 // The `settle` command, which records what a person has found out about a notice, or done about it.
-import time
-import ./cells { Name }
 import ./customers { Owner }
 import ./days { Day, NoSavedNotices }
-import ./ledger { Finding, Records }
+import ./findings { Refused, Request }
+import ./ledger { Records }
 import ./notices { Notice }
 import ./record_folder
 import ./standing
-
-pub data Request { date: time.Date, owner: Owner, finding: Finding, by: Name }
-
-pub data Refused { request: Request, why: Text }
-
-pub Refused is Shown {
-  fn text(self) -> Text {
-    Request { date, owner, finding, .. } = @request
-    "can't record {owner.in_words()}'s notice for {date} as {finding.name}: {@why}"
-  }
-}
 
 pub fn run(root: Path, request: Request, is_returned_again: Bool) {
   claim never uses network
@@ -25,8 +13,8 @@ pub fn run(root: Path, request: Request, is_returned_again: Bool) {
   // It's the day that was read that's compared and settled, and only `handled` is compared.
   claim days.read.calls.size <= 1 and settle.calls.size <= 1
   claim if request.finding is not :handled { Day.check_as_rerun never called }
-  claim before settle(day, settled) {
-    settled == request
+  claim before settle(day, asked) {
+    asked == request
       and (any days.read(_, date) returned read { date == request.date and identical(read, day) })
       and (request.finding is not :handled
         or any Day.check_as_rerun(compared, _, is_forced) returned _ {
@@ -86,8 +74,7 @@ pub fn settle(edit day: Day, request: Request) -> Notice {
   }
 
   Request { owner, finding, by, .. } = request
-  notice = day.notices.first_where(listed => listed.owner == owner)
-    else fail Refused { request, why: "there's no such notice on record" }
+  notice = request.notice_in(day)
   if day.ledger.latest_finding(owner) == finding { return notice }
   if not day.ledger.can_take(owner, finding) { fail Refused { request, why: obstacle(day, owner) } }
 

@@ -1,20 +1,11 @@
 // `settle --undo`, which takes back a finding that was made by mistake.
 import io
 import ./days { Day }
+import ./findings { Refused, Request }
 import ./ledger { Record, Records }
 import ./notices { Notice }
 import ./record_folder
 import ./repeats
-import ./settling { Request }
-
-pub data Refused { request: Request, why: Text }
-
-pub Refused is Shown {
-  fn text(self) -> Text {
-    Request { date, owner, finding, .. } = @request
-    "can't take back {finding.name} from {owner.in_words()}'s notice for {date}: {@why}"
-  }
-}
 
 // This tells no customer anything, so the day isn't compared with others.
 pub fn run(root: Path, request: Request) {
@@ -84,8 +75,7 @@ pub fn take_back(edit day: Day, request: Request) -> Notice {
       and had.state.name == request.finding.name)
 
   Request { owner, finding, by, .. } = request
-  notice = day.notices.first_where(listed => listed.owner == owner)
-    else fail Refused { request, why: "there's no such notice on record" }
+  notice = request.notice_in(day)
   if not day.ledger.can_take_back(owner, finding) {
     fail Refused { request, why: obstacle(day, request) }
   }
