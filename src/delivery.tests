@@ -1,4 +1,4 @@
-import ./ledger { NotSaved, Record, SignedFinding, TakenBack }
+import ./ledger { NotSaved, Record, SignedFinding, TakenBack, WillingDisk }
 
 data WillingRelay {}
 
@@ -6,12 +6,6 @@ WillingRelay is Relay {
   fn offer(self, _to: smtp.Address) -> Relay.offer { :ready }
   fn send_body(self, _message: Str) -> Relay.send_body { :accepted }
   fn hang_up(self) -> Relay.hang_up { :done }
-}
-
-data WillingDisk {}
-
-WillingDisk is Records {
-  fn save(self, _record: Record) -> Records.save { :saved }
 }
 
 with Relay = WillingRelay {}, Records = WillingDisk {}

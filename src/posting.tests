@@ -1,13 +1,7 @@
 import ./customers
 import ./notices
-import ./ledger { NotSaved, Record }
+import ./ledger { NotSaved, WillingDisk }
 import ./returns { Check }
-
-data WillingDisk {}
-
-WillingDisk is Records {
-  fn save(self, _record: Record) -> Records.save { :saved }
-}
 
 with Records = WillingDisk {}
 
