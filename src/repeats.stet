@@ -165,8 +165,18 @@ fn any_may_have_gone(records: [Record]) -> Bool {
 }
 
 // The checks in these records' notices that may have gone.
-fn checks_gone(records: [Record]) -> List<Check> {
-  records.filter(record => record.state.may_have_gone).flat_map(record => record.checks)
+fn checks_gone(records: [Record]) -> List<read Check> {
+  claim result
+    == records.filter(record => record.state.may_have_gone).flat_map(record => record.checks)
+
+  var gone = List<read Check>()
+  for record in records {
+    if record.state.may_have_gone {
+      for check in record.checks { gone.push(check) }
+    }
+  }
+
+  gone
 }
 
 // Whether the file has any of the checks in these records' notices that may have gone.
@@ -192,6 +202,7 @@ fn has_most_of(file: [Check], records: [Record]) -> Bool {
 
   in_file = Set.of(file.map(identity))
   told = checks_gone(records)
+  prove told == gone
   2 * told.count(check => in_file.has(identity(check))) > told.size
 }
 
