@@ -1,282 +1,265 @@
 # notices
 
-Emails each customer of a credit union one notice of the day's returned checks, with the reasons
-and fees. It's safe to rerun after a dropped connection or a crash: nobody gets a notice twice. It
-also prints letters for those whom email can't reach, and follows every notice until it's closed.
+This program is for a credit union's back office. Each morning it reads the file of checks that
+bounced overnight, and writes each customer one notice that lists their checks, the reasons and the
+fees. It emails the notices through the union's mail relay, and prints letters for those whom email
+can't reach. You can rerun it after a dropped connection or a crash, and it won't send a day's
+notice twice.
 
-## Running it
+It has five commands. `preview` shows the notices, `send` emails them, `open` lists those that still
+need something done, `post` prints the letters, and `settle` records what a person has found out.
 
-Build it with `stet release`, which writes the program to `out/main`. Ship that whole folder.
+## Words that it uses
 
-It reads two UTF-8 CSV files. Columns are found by name, and others are ignored. `returns.csv` is
-the day's returns. `reason` is the bank's letter code (src/reasons.stet), and `check` is optional.
-Returns that have that heading only in another case, such as `Check`, are refused. Other spellings,
-such as `check_number`, are ignored, so those notices go without check numbers.
+- The **records** are a folder in which the program keeps what has become of each notice.
+- A day's **saved notices** are the copy that `send` keeps in the records, from its latest run that
+  wasn't refused. `open`, `settle` and `post` go by these, and need no input files.
+- A notice's **fate is unknown** if its email had started to go, and the relay's answer was never
+  recorded. The program doesn't send it again, so a person has to look in the relay's log.
+- A **finding** is what a person records about a notice. It's `arrived` or `lost` for an email of
+  unknown fate, and `handled` for any other open notice that the office has dealt with by hand.
+- A notice is **closed** once it's posted as a letter, or recorded as `arrived` or `handled`. It's
+  **open** until it's sent or closed.
+- A notice **may have gone** if it's sent, closed, lost or of unknown fate. Such a notice is never
+  emailed, and a rerun can't change its checks.
 
-    account,check,amount,reason,fee
-    10001111,501,1200.00,A,25.00
-    20001111,77,80.10,D,15.00
+## A morning's notices
 
-`customers.csv` has a row for each account. `email` may be blank.
+Only `send` talks to the relay. This example starts with the relay down, so you need one only for
+step 6. Build the program, and go to an empty folder:
 
-    account,customer,name,email
-    10001111,C1,Ann Lee,ann@example.com
-    20001111,C2,Bo Diaz,
+    stet release -o out/notices
+    PATH="$PWD/out:$PATH"
+    cd "$(mktemp -d)"
 
-Each file has to end with a line break, or it's refused as one that may have been cut short. A cut
-between two rows can't be seen: checks after it are in no notice or list, and accounts after it count
-as not being in the customers file.
+To install it elsewhere, copy the whole of `out/`.
 
-To read the notices without sending or recording them:
+**1. Get the two files.** One has the day's returns, and the other has a row for each account.
 
-    out/main preview --day 2027-01-07 --returns returns.csv --customers customers.csv \
-      --union "Elm Credit Union"
+```sh
+cat > returns.csv <<END
+account,check,amount,reason,fee
+10001111,501,1200.00,A,25.00
+20002222,77,80.10,D,15.00
+END
+cat > customers.csv <<END
+account,customer,name,email
+10001111,C1,Ann Lee,ann@example.com
+20002222,C2,Bo Diaz,
+END
+```
 
-To send them, make a records folder once, and use the same one for every run. It's all that stops a
-second notice, so don't edit it or restore an older copy. It holds account numbers, names and
-addresses. Every command refuses a folder that's neither empty nor already used as the records. A
-wrong folder that's empty can't be caught, and from then on it counts as used. So does a wrong one
-that an earlier release was run on, unless it's a day's folder, or has no days and holds the records.
+Both are UTF-8 CSV, and have to end with a line break. Columns are found by name, and others are
+ignored. `reason` is the bank's code (src/reasons.stet), `check` is optional, and `email` may be
+blank.
 
-    mkdir -m 700 records
-    out/main send --day 2027-01-07 --returns returns.csv --customers customers.csv \
-      --union "Elm Credit Union" --from office@union.example --relay localhost:2525 --records records
+**2. Read the notices.** `preview` sends and records nothing. Its output begins with Ann's notice.
 
-Repeat the command until it says that nothing is left:
+```sh
+notices preview --day 2027-01-07 --returns returns.csv --customers customers.csv \
+  --union "Elm Credit Union" | head -n 13
+```
+```text
+----- Customer C1, Ann Lee
+Dear Ann Lee,
 
-    Notices for 2027-01-07: 1 sent now, 0 sent earlier.
+The following check was returned unpaid, as reported to us on 2027-01-07.
 
-    Customers without an address:
-      Customer C2, Bo Diaz: no address is on file
-        Account 20001111, check 77, $80.10, fee $15.00: The account is closed
+Check 501 for $1,200.00, account ending in 1111
+  There was not enough money in the account. Fee: $25.00
 
-    Nothing left to send.
+Total fees: $25.00
 
-A notice whose fate is unknown is listed too, with the time and message id to look for in the
-relay's log. The exit code is 0 if nothing is left to send, 1 if something is, and 2 if a bad input,
-another run or a disk error stopped it. It's 101 if the report couldn't be written, and a rerun
-prints it again.
+If you have any questions, please contact us.
 
-For notices that can't have gone, a rerun may add checks, correct fees and reasons, and change the
-customers file. But it's refused if its returns lack a check that's in the day's saved notices, as
-when a new file is run under yesterday's `--day`. A check is known by its account, number and amount,
-and two alike need two rows. If the check really shouldn't be there, pass `--drop-checks`, which
-overrides no other refusal. A day whose saved notices are missing or damaged isn't compared like this.
+Elm Credit Union
+```
 
-The relay has to offer STARTTLS, unless you pass `--no-tls`. If its certificate is from the union's
-own authority, name that authority's PEM file in `SSL_CERT_FILE`. `send --help` has the other
-options, and NOTES.md has the rules for unusual cases.
+**3. Send them.** Make the records folder once, and use the same one every day. It's all that stops
+a second notice, so never edit it or restore an older copy. It holds account numbers, names and
+addresses.
 
-### Following notices to their end
+```sh
+mkdir -m 700 records
+notices send --day 2027-01-07 --returns returns.csv --customers customers.csv \
+  --union "Elm Credit Union" --from office@union.example --records records \
+  --relay localhost:2525 --no-tls
+```
+```text
+Notices for 2027-01-07: 0 sent now, 0 sent earlier.
 
-"Nothing left to send" is only about one day's email. These three commands deal with the rest. They
-need neither input file, since they go by the notices that were saved by each day's latest `send`
-that wasn't refused. Like `send`, they exit with 2 if the records are missing, busy or damaged, and
-with 101 if their output couldn't be written.
+Customers without an address:
+  Customer C2, Bo Diaz: no address is on file
+    Account 20002222, check 77, $80.10, fee $15.00: The account is closed
 
-    out/main open --records records
+Not sent yet:
+  Customer C1, Ann Lee: couldn't connect to the relay: connection refused
 
-lists every day's notices that are neither sent nor closed. It exits with 1, or says "Nothing is
-open." and exits with 0.
+1 notice left to send. Run the command again.
+```
 
-    2027-01-07 Customer C2, Bo Diaz: needs a letter, 1 check, fees $15.00
+Leave out `--no-tls` if your relay offers STARTTLS. If its certificate is from the union's own
+authority, name that authority's PEM file in `SSL_CERT_FILE`.
 
-| Standing | What to do |
+**4. See what's open, and print the letters.** `open` lists the open notices of every day.
+
+```sh
+notices open --records records
+notices post --day 2027-01-07 --union "Elm Credit Union" --records records > letters.txt
+```
+```text
+2027-01-07 Customer C1, Ann Lee: not sent yet, 1 check, fees $25.00
+2027-01-07 Customer C2, Bo Diaz: needs a letter, 1 check, fees $15.00
+
+2 notices open.
+```
+
+`post` has recorded Bo's letter as posted, and written it to `letters.txt`. If the run or the
+printer fails, add `--reprint` to get all of the day's posted letters again.
+
+| If `open` says | Do this |
 |-|-|
-| not sent yet | Rerun that day's `send` |
-| fate unknown | Look for it in the relay's log, and `settle` it as `arrived` or `lost` |
-| needs a letter | `post` it. Or correct the address and rerun `send`, unless its email was lost |
-| not in the customers file | Correct the file and rerun `send`, or deal with it by hand |
+| not sent yet | Rerun that day's `send`. |
+| fate unknown | Look in the relay's log for the time and message id that it gives, and record `arrived` or `lost`. |
+| needs a letter | Run `post`. Or correct the address and rerun `send`, unless the email was lost. |
+| not in the customers file | Correct the file and rerun `send`, or deal with it by hand and record `handled`. |
 
-To clear a day that was run by mistake, rerun it with `--drop-checks`, and either its own returns or
-a file of no rows.
+**5. Record any findings.** This records one, and then takes it back as a mistake. For an account
+that isn't in the customers file, pass `--account NUMBER` in place of `--customer`.
 
-    out/main settle --day 2027-01-07 --customer C1 --as lost --by "Jo Park" --records records
+```sh
+notices settle --day 2027-01-07 --customer C1 --as handled --by "Jo Park" --records records
+notices settle --day 2027-01-07 --customer C1 --undo handled --by "Jo Park" --records records
+```
+```text
+2027-01-07 Customer C1, Ann Lee: recorded as handled.
+2027-01-07 Customer C1, Ann Lee: handled is taken back.
+```
 
-records a finding, with the time and the name, which can't be blank or only white space. For an
-unlisted account, pass `--account NUMBER` in place of `--customer`. `arrived` closes a notice of
-unknown fate, and `lost` leaves it open, to get a letter. `handled` closes any other open notice,
-which the office has dealt with by hand. Repeating a notice's latest finding changes nothing, and
-anything else is refused with exit code 2.
+**6. Rerun `send` until nothing is left.** This step needs a relay at `localhost:2525`.
 
-    out/main settle --day 2027-01-07 --customer C1 --undo lost --by "Jo Park" --records records
+```sh
+notices send --day 2027-01-07 --returns returns.csv --customers customers.csv \
+  --union "Elm Credit Union" --from office@union.example --records records \
+  --relay localhost:2525 --no-tls
+notices open --records records
+```
+```text
+Notices for 2027-01-07: 1 sent now, 0 sent earlier, 1 closed.
 
-takes back the notice's latest finding, which you have to name. The notice then stands as it did
-before that finding, except that taking back `handled` also forgets a refusal of its address. You can
-then take back the finding before it, or record any afresh. The record keeps the finding, with who
-took it back and when. Any other finding is refused with exit code 2, and so is `lost` once its
-letter has been posted. Don't go back to an earlier release after an `--undo`: it would drop the
-findings that were taken back from any record that it rewrote.
+Nothing left to send.
+Nothing is open.
+```
 
-    out/main post --day 2027-01-07 --union "Elm Credit Union" --records records > letters.txt
+`send` exits with 1 while a notice is left to send, and `open` does while one is open. Otherwise a
+command exits with 0, or with 2 if it's refused or stopped by an error, or with 101 if its output
+couldn't be written. Each command has `--help`, and NOTES.md has the rules for unusual cases.
 
-prints the day's letters, with a form feed between two, for customers who have no address or whose
-email was lost. Each is recorded as posted, which closes it, before it's printed. So if the run or
-the printer fails, add `--reprint`, which prints all of the day's posted letters and changes nothing.
-Use `post`, and not `preview`, for a letter that you'll mail, or a rerun may email it too.
+## When a file is refused
 
-While a notice is closed or lost, it isn't emailed, and a rerun can't change or move its checks.
-`send` counts the closed ones in its first line, and lists the lost ones among the customers without
-an address.
+**It lacks a check.** A rerun may add checks and make corrections, for notices that can't have gone.
+But it's refused if it lacks a check that's in the day's saved notices, as when a new file is run
+under yesterday's `--day`. If the check shouldn't be there, pass `--drop-checks`. To clear a day
+that was run by mistake, use that option with the day's own returns, or with a file of no rows.
 
-**A day that was last run by an earlier release has no saved notices.** `open`, `arrived`, `lost` and
-`--undo` go by its records alone, without names. So there `open` misses every notice with no record:
-customers with a blank or malformed address, unlisted accounts, and notices that were never tried or
-whose tries all ended before the body. It may also list a refused notice that has since been
-corrected. Rerun that day's `send` to save its notices, which `post` and `handled` need. That also
-emails any that are due, even one that you've since posted by hand, so leave that address blank, and
-then record the notice as `handled`.
+**It repeats another day's.** The returns file has no date, so `send` compares it with the notices
+of other days that may have gone. A check is known by its account, number and amount. The file is
+refused in either of these cases:
+- The very same returns were run under another day, however long ago, and they have at least one of
+  the checks in those notices.
+- Another day is at most 14 days before or after `--day`, and the file has more than half of the
+  checks in those notices.
 
-### Returns that repeat another day's
-
-The returns file has no date, so `send` compares it with each other day that has a notice that may
-have gone: one that's recorded as started, sent, uncertain, lost or closed. It refuses the file, with
-exit code 2 and the latest such day, if either is true:
-- The file has exactly the same returns as one that was run under that day, however long ago, and at
-  least one of the checks in that day's notices that may have gone.
-- That day is at most 14 days before or after `--day`, and the file has more than half of the checks
-  in its notices that may have gone. A check is known by its account, number and amount, whatever
-  its reason and fee.
-
-Only in the first case does it say that the returns were already run. In the second it says how many
-of the file's rows match a check in those notices, since it may be a new file and not a corrected one.
-
-So if you gave the wrong `--day` and nothing went, just run the right one. If the same checks really
-have come back, pass `--returned-again`, and keep passing it until one of the day's notices has gone.
-`post` and `handled` are refused just when a rerun of their day would be, and take the same option.
-
-These repeats still get through, and give their customers a second notice:
-- A file that has half or fewer of the other day's checks, even if it has nothing else. A check
-  whose account, number or amount was corrected counts as another check.
-- A file that differs at all, under a day that's more than 14 days off, as after a slip in the month.
-- A run with `--returned-again`.
-- A rerun of returns that were already run under this `--day`, once one of this day's notices may
-  have gone. It isn't compared again, whatever other days have sent since.
-- A run with another records folder, or with an empty folder.
+If you gave the wrong `--day`, run the right one. If the same checks really have come back, pass
+`--returned-again`, and keep passing it until one of the day's notices has gone.
 
 ## Limits
 
+**The input**
+- A file that's cut between two rows looks whole. Checks after the cut are in no notice or list, and
+  accounts after it count as not being in the customers file. Once such a file has gone, the whole
+  file can be refused under its day.
+- A heading such as `check_number` is ignored, so the notices go without check numbers.
+- A `--day` in the future is accepted, and so is a `--union` that's only white space.
+
+**A customer can get a second notice** in these cases:
+- A file has half or fewer of the checks that may have gone on another day, even if it has no
+  others. A check whose account, number or amount was corrected counts as another check.
+- A file that differs at all is run under a day that's more than 14 days off.
+- The run has `--returned-again`, or uses another records folder or an empty one.
+- Returns are rerun under a day that they were already run under, once one of its notices may have
+  gone. They aren't compared again, whatever other days have sent since.
+- An unsent check is carried into the next day's file, and its first day is then rerun.
+- You mail a notice that `preview` printed. Use `post`, or a rerun may email it too.
+
+**Following up**
 - An email that the relay accepts, and that bounces later, can't be recorded as lost or get a letter
   from `post`.
-- An unsent check that's carried into the next day's file goes twice if its first day is then rerun.
-- A file that's deleted from the records isn't noticed. Deleting a record, or `lock` during a run,
-  can send a notice twice.
-- Once a file that was cut between rows has gone, the whole file can be refused under its day.
-- A `--day` in the future is accepted.
 - `open` knows nothing of a day whose every `send` was refused.
 - `--reprint` doesn't tell new letters from those already mailed.
-- A `--union` that's only white space is accepted.
+- If output goes to a pipe that's closed early, the command ends with 141, and not 101.
 
-## What's proved
+**The records**
+- A file that's deleted from the records isn't noticed. Deleting a record, or `lock` during a run,
+  can send a notice twice. A day whose saved notices are deleted is taken for an earlier release's.
+- If a day's saved notices are missing or damaged, a rerun can drop checks without `--drop-checks`.
+- A wrong folder is refused, unless it's empty, and from then on that one counts as the records. So
+  does a wrong one that an earlier release was run on, unless it's a day's folder, or has no days
+  and holds the records.
+
+**Earlier releases**
+- Don't go back to an earlier release after an `--undo`. It would drop the findings that were taken
+  back from any record that it rewrote.
+- A day that was last run by a release that saved no notices has only its records, without names.
+  There `open` misses every notice with no record: those with a blank or malformed address, unlisted
+  accounts, and emails that never started to go. It may also list a refused notice that has since
+  been corrected.
+- `post` and `handled` need you to rerun such a day's `send` first. That emails any notice that's
+  due, so if you've posted one by hand, leave its address blank, and then record it as `handled`.
+
+## What's proved, and what's only tested
 
 The proofs start from the rows of the two files, and end at the calls to the disk and to the SMTP
-client. They take Stet's own libraries as given. A notice "may have gone" if it's recorded as
-started, sent, uncertain, lost or closed.
+client. They take Stet's own libraries as given, and the limits above still apply.
 
-**Who is told what**
-- Notices are made only from files that end with a line break.
-- An account's owner, name and address are the ones in the customers file, and an account that
-  isn't there is nobody's. That file's rows are refused just when two contradict each other.
-- Every check is grouped into exactly one notice, which has only its owner's checks.
-- A notice's fee total is the sum of its checks' fees. Its text has that total, and each check's
-  reason and fee. That it has no other lines, and how an amount is spelled, are only tested.
-- One email is written for each notice that's due, with that notice's own address and text. When it
-  goes, the relay is given that one recipient and that body, and the record has that notice's checks.
+**Who is told what.** Notices are made only from files that end with a line break. Every check is in
+exactly one notice, which has only its owner's checks, and is emailed only to that owner's address.
+Its text has each check's reason and fee, and a total that's the sum of those fees. The rest of its
+wording, and how an amount is spelled, are only tested.
 
-**Nobody is emailed twice for one day**
-- A body goes to the relay only after its notice has been recorded as started.
-- A notice is recorded as sent only after the SMTP client has read the relay's acceptance.
-- A `send` tries each customer at most once. It doesn't email a notice that may have gone, or
-  replace its record. One that it started can be tried again only if the end of its body never
-  left, or the relay refused it.
-- A record counts as saved only once it has been durably written to its notice's file. A `send`
-  reads all of the day's records first, or else stops. It can't tell that one has been deleted.
-  That the disk keeps them through a crash, that a file's name is the same from run to run and
-  differs between notices, and that two runs can't overlap, are only tested. That no notice has
-  two records is checked on every run.
-- A folder's lock file, which every command needs before it writes, is made only once the folder has
-  passed as the records. Which folders pass is only tested.
-- A rerun sends nothing if its files would change the checks in a notice that may have gone. No
-  other files are refused for that reason.
+**Nobody is emailed twice for one day.** An email's body leaves only after its notice is durably
+recorded as started, and it's recorded as sent only after the relay accepts it. `send` reads all of
+the day's records first. It doesn't email a notice that may have gone, and sends nothing if its
+files would change that notice's checks. It's only tested that the disk keeps records through a
+crash, that each notice always has a file name of its own, and that two runs can't overlap.
 
-**Returns that repeat another day's are refused,** apart from the repeats above that get through
-- Nothing is sent until the returns have been compared with every other day, by the rule above. The
-  records that the rule needs are all read, or else the run stops. The comparison is skipped only
-  for a file of no rows, with `--returned-again`, or for returns that have been run under this day,
-  once one of its notices may have gone.
-- Returns are refused as a repeat only for another day that meets the rule, so never unless they
-  share a check with one of its notices that may have gone. A run that's refused doesn't mark them as
-  its day's.
-- A refusal is for returns that were already run just when that day has their marker. Otherwise it
-  has the count of the file's rows that match a check in that day's notices that may have gone.
-  The words of both messages are only tested.
-- `post` and `handled` put all of their day's saved checks through that same comparison first.
-- Returns are known to have been run under a day by a marker in its folder. That a run leaves one,
-  that it matches just the same returns, and that a refusal names the latest day, are only tested.
+**Repeats are refused.** `send`, `post` and `handled` first compare the day's checks with the other
+days, by the rule above. They skip that only for a file of no rows, with `--returned-again`, or for
+the reruns that the limits name. Returns are refused as a repeat only if they meet the rule.
+Recognizing the very same returns, and naming the latest such day, are only tested.
 
-**What the operator is told**
-- Each notice is counted as sent, counted as closed, or in exactly one of the report's three lists.
-  The lists of unknown fates and of customers without an address print every check of each notice.
-  What a check's line says, the printed counts of notices sent and closed, and that nothing is
-  printed twice or under the wrong heading, are only tested.
-- A notice is listed as without an address only if its email was lost, or if it can't have gone and
-  has nowhere to go: its account is unlisted, or its address is blank, malformed or refused.
-- An address is recorded as refused only for a 5xx reply to the recipient whose status starts with
-  5.1 or 5.2. Which of those statuses count is only tested.
-- A `send` that gets as far as its report says "Nothing left to send" and exits with 0 if no notice
-  is due. Otherwise it gives the number that are due, which leaves out those of unknown fate, says
-  to run again, and exits with 1.
-- Any command that finishes exits with 101, in place of its own code, if its output was lost, as on
-  a full disk. A pipe that's closed early ends it before that, with 141.
+**No notice is overlooked.** `send` saves its notices before it mails any. Without `--drop-checks`,
+no check leaves saved notices that are undamaged. In the report, each notice is counted as sent or
+closed, or is in exactly one list, and `send` exits with 0 only if none is left to send. `open`
+prints an entry for each saved notice that's open. The layout of both, and their other details, are
+only tested.
 
-**Every saved notice is followed to its end**
-- `send` durably saves all of its notices before it mails any, and saves none if it's refused as a
-  repeat or for changing a notice. They replace the day's earlier ones.
-- Without `--drop-checks`, no check leaves a day's saved notices, unless those are damaged: they
-  can't be decoded, have two notices for one owner, or disagree with the day's records. A run is
-  refused for this only if it lacks one of their checks, and it then saves nothing.
-- `open`, `settle` and `post` read just those notices back, or stop if they can't. That they agree
-  with the day's records is checked each time. But if the day's file of notices is missing, the day
-  is taken for an earlier release's, and `open` misses the notices that have no record.
-- `open` reads every day in the folder, and prints an entry with the day and the addressee for each
-  of those notices that's neither sent nor closed. It exits with 0 just when there's no entry. The
-  order, the rest of each entry, the count, and that it prints no others, are only tested.
-- `settle` records `arrived` or `lost` only for a notice of unknown fate, and `handled` only for
-  another that's open, with that notice's checks and the person's name. Repeating the latest finding
-  saves nothing, and it's never wrong in saying that a finding doesn't fit. Which finding is the
-  latest is only tested.
-- `post` records a letter only for a customer whose email can't have gone, or is recorded as lost. It
-  prints a letter only after it's recorded as posted, and one that finishes has printed every letter
-  that's needed. A reprint saves no record. That it records no other notice as posted, and prints no
-  letter twice in a run, are only tested.
+**Letters and findings.** `post` records a letter only for a customer whose email can't have gone or
+was lost, and prints it only after it's recorded. One that finishes has printed every letter that's
+needed. `settle` records only a finding that fits the notice, and no command erases one. `--undo`
+changes that notice's record alone, and never reopens one that was sent or posted. It's only tested
+that a run prints no letter twice, and that no email had gone when taking back `handled` lets a
+notice be emailed.
 
-**A finding can be taken back, and is never erased**
-- A command that rewrites a record keeps every finding, with who made it, who took it back, and when.
-- `--undo` changes that notice's record alone, and records the person's name. If it refuses, it
-  changes none.
-- It takes a finding back just when you name the latest one, and the notice hasn't been sent or
-  posted since.
-- After `arrived` or `lost` is taken back, the notice's fate is unknown. That its "To …" line, and
-  the reason for the doubt, are the same as before the finding is only tested.
-- After `handled` is taken back, the notice is open. If an earlier finding still stands, such as
-  `lost`, it can't be emailed. Otherwise it counts as not yet emailed, and it's only tested that no
-  email had gone.
+**These are only tested, too:** reading the command line and the CSV, the reason codes, the recorded
+times, which folders pass as the records, TLS, most of the handling of the relay's replies, and that
+a run gets to its end when the disk and the relay work. The tests kill the program, cut the power,
+fail the disk, run several commands at once, and compare long series of commands with plain models.
 
-The compiler also checks that a started notice is always handed on to be recorded as sent, released
-or uncertain. If that record can't be written, the notice stays started, and is listed as unknown.
-It checks too that only `send` sends a body or saves notices, that only `send`, `settle` and `post`
-write a record, that `--undo` never compares days, and that `preview` sends and saves nothing.
+## Changing it
 
-## What's only tested
-
-Besides the above: reading the command line and the CSV, the wording and the reason codes, the times
-that are recorded, TLS, which troubles with the relay stop a run early, noticing that it hung up
-before a body's end, and that a run gets to the end when the disk and the relay work.
-
-The tests kill the program, cut the power and fail the disk as it sends, and as it retries a body
-that the relay refused. They run several copies at once, try each kind of reply at each stage of
-SMTP, with and without pipelining, and run the built program against a relay that drops connections
-in place of each reply. They also kill, cut the power and fail the disk as `settle`, `--undo` and
-`post` run, race `settle` and `post` against `send` and `--undo` against `post`, and check long
-series of all of these and `open` against a plain model. They try every command on each kind of wrong
-folder, and with its output on a full disk.
+src/main.stet is the command line, and hands each command to a module of its own. Each module begins
+by saying what it's for. The tests of the whole program are in src/scenes/, by subject, and share
+the helpers in `back_office.tests`. The scripts in test/ run the built program, on this page's
+example too. Before you land a change, run `stet prove --thorough` and
+`stet test --thorough --scripts`.
