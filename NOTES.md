@@ -27,64 +27,79 @@ README.md explains the words that are used here.
 16. Nothing is written in a folder that's refused as the records.
 
 ## Other rules
-- The inputs are two CSV files: the day's returns, and a list of whose each account is.
+
+### The input files and options
 - The reason codes are the letters A to Z of the check image standard, X9.100-188. A file with any
   other code is refused.
-- Each account is listed under one customer, even a joint account.
-- Customers who share an email address each get their own notice there.
 - One bad row in either file stops the run before anything is sent. So does a customer with two
-  different names or addresses.
+  different names or addresses, or an account that's listed under two customers, even a joint one.
+- Returns that have the heading `check` only in another case, such as `Check`, are refused.
 - Accounts and customer ids are compared as text, so leading zeros and case count.
-- Two rows of returns that are alike are two checks.
-- A notice shows only the last four characters of an account, and a letter with its accents is one.
-  The operator's report shows all of it.
+- Two rows of returns that are alike are two checks, so a rerun needs both.
+- A command refuses an option that it has no use for, such as `open --day`. It also refuses one that
+  takes a value and is given twice, even with the same value.
+
+### Notices and addresses
+- A notice shows only the last four characters of an account, counting a character and its accents as
+  one. The operator's report shows all of it.
+- Customers who share an email address each get their own notice there.
 - A customer is without an address if it's blank, isn't a plain ASCII email address, or was refused
-  for good by the relay. An account that isn't in the customers file is listed with them. A rerun
-  sends the notice once the file is corrected, unless that customer's may have gone.
+  for good by the relay. `send` lists unlisted accounts and lost notices with them.
 - An address is refused for good by a 5xx reply to the recipient whose status blames that address
   or its mailbox: 5.1.1 to 5.1.4, 5.1.6, 5.1.10, 5.2.1 or 5.2.2.
 - An address with a recorded refusal is tried again only if it changes, or with `--retry-refused`.
   That option lasts for one run, so keep passing it until nothing is left to send. To `open` and
   `post`, the notice needs a letter until a retry gets as far as its body.
-- After any other refusal, including every one with no status, the notice is still left to send,
-  with the relay's words. If the relay will never take it, blank the address to move it to the list
-  of customers without one.
+
+### The relay
+- The program doesn't sign in to the relay. Without `--no-tls`, it sends nothing to one that lacks
+  STARTTLS.
+- The relay has 5 minutes to get ready for a body, and 10 to accept it, by a reply of 250, 251 or 252.
+- After a refusal that isn't for good, including every one with no status, the notice is still left
+  to send, with the relay's words. If the relay will never take it, blank the address to move it to
+  the list of customers without one.
 - If the relay is seen to hang up or speak before a body's end has left, the notice is still left to
-  send. A connection that drops after that leaves its fate unknown.
-- No command sends a notice of unknown fate again, and it doesn't count as left to send.
+  send. A connection that drops after that leaves its fate unknown, and so does an outcome that can't
+  be recorded. Such a notice doesn't count as left to send.
 - A run stops early if the relay fails before it's told a recipient, or a notice's fate becomes
   unknown. After any other trouble with the relay, it goes on to the next notice.
-- The program doesn't sign in to the relay.
-- A reply of 251 or 252 after a body is acceptance, as 250 is.
-- The report's "Not sent yet" names customers, and doesn't list their checks.
-- The relay has 5 minutes to get ready for a body, and 10 to accept it.
-- A rerun is refused if its files would change which checks are in a notice that may have gone.
-  Other corrections are taken up, with `--drop-checks` if they take a check away.
-- So an unlisted account can't be added to a notice that may have gone. Its checks stay in the list,
-  and that day's other notices go only with the account left out of the customers file.
-- Likewise, while an unlisted account is handled, that day's reruns have to leave it unlisted.
-- Saved notices that disagree with their day's records count as damaged, so a rerun replaces them
-  with no option. Ones that the disk won't read stop it, unless it has `--drop-checks`.
+
+### Reruns and repeats
+- An unlisted account can't be added to a notice that may have gone, or be listed while it's handled.
+  That day's reruns have to leave it out of the customers file.
+- `--drop-checks` overrides no other refusal.
+- A refusal as a repeat names the latest day that's repeated. It says that the returns were already
+  run only if they're the very same, and otherwise says how many of the file's rows match.
 - A run that's refused as a repeat makes no difference to any later run.
-- Another day's record that can't be read stops the run, if the comparison needs it. A file with no
-  returns repeats nothing, so it needs none.
+- `post` and `handled` are refused as a repeat just when a rerun of their day would be, and take
+  `--returned-again`. That goes for `post` even with `--reprint` or no letters. `arrived`, `lost` and
+  `--undo` never are.
+- A day whose only notices that may have gone were handled, and have all been taken back, is again
+  one on which nothing has gone. It holds up no other day, and its reruns are compared afresh.
+
+### Findings and letters
+- A finding is recorded with its time and the name in `--by`, which can't be only white space.
+- Repeating a notice's latest finding changes nothing, and any other that doesn't fit is refused.
+  Posting isn't a finding, so `lost` can still be repeated once its letter is posted.
+- `--undo` takes back only a notice's latest finding that hasn't been taken back, which you have to
+  name. So unlike `--as`, it's refused if it's run a second time.
+- The notice then stands as it did before that finding, so one whose email was lost is lost again.
+  The exception is that taking back `handled` also forgets a refusal of its address.
+- `post` puts a form feed between two letters. A reprint changes nothing, and has the name from the
+  day's latest `send`, and the `--union` that it's given.
+
+### The records
+- Every command refuses a records folder that's missing, or that's neither empty nor already used. A
+  folder with only a hidden file isn't empty.
 - A folder has been used as the records if it has the empty file `lock`, or a day's folder with a
-  marker of returns. Other files beside those don't matter. A folder with only a hidden file isn't
-  empty.
+  marker of returns, whose name begins with `returns-`. Other files beside those don't matter.
 - Even with a `lock`, a day's own folder is refused, and so is one that has no days and holds a
   records folder. An earlier release left a `lock` wherever it was pointed.
 - A second run of any command on the same records folder is refused while the first is going.
-- Posting isn't a finding, so `lost` can still be repeated once its letter is posted. A notice keeps
-  every finding, each with the name and time that it was first recorded with.
-- `settle --undo` takes back only a notice's latest finding that hasn't been taken back. So unlike
-  `--as`, it's refused if it's run a second time.
-- Taking back `handled` leaves a notice whose email was lost as lost, so it still isn't emailed.
-- A day whose only notices that may have gone were handled, and have all been taken back, is again
-  one on which nothing has gone. It holds up no other day, and its reruns are compared afresh.
-- `arrived`, `lost` and `--undo` are never refused as a repeat of another day's returns. `post` is, even
-  with `--reprint` or no letters.
-- A reprint has the name from the day's latest `send`, and the `--union` that it's given.
-- A damaged record on any day stops `open`, which then lists nothing. So do saved notices that are
-  damaged, or that disagree with their day's records, until that day's `send` is rerun.
-- A command refuses an option that it has no use for, such as `open --day`. It also refuses one that
-  takes a value and is given twice, even with the same value. A flag may be repeated.
+- A damaged record stops any command on its day, and stops `open`, which then lists nothing. It stops
+  a run on another day only if the comparison for repeats needs it. A file with no returns repeats
+  nothing, so it needs none.
+- Saved notices are damaged if they can't be decoded, have two notices for one owner, or disagree with
+  their day's records. They then stop `open`, and that day's `settle` and `post`, until a rerun of
+  `send` replaces them. Ones that the disk won't read stop that rerun, unless it has `--drop-checks`.
+- `arrived`, `lost` and `--undo` work on a day that has no saved notices, by its records alone.
